@@ -1,0 +1,11 @@
+// The words and numbers that callers send. Each one's range is part of its type, so it's checked
+// once, where it's read from a request or from the disk.
+
+pub type Name = Text where is_word(it, 200)
+
+// How many of a build's duplicates may run at once.
+pub type Budget = Int where 0 <= it <= 10_000
+
+fn is_word(text: Str, max_size: Int) -> Bool {
+  1 <= text.size <= max_size and text.bytes.all(c => c is '!'..='~')
+}

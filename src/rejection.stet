@@ -1,0 +1,7 @@
+// Why a request was rejected. The caller gets "ERR" and the case's name.
+pub type Rejection =
+  | unknown  // There's no such command.
+  | args     // It has the wrong number of arguments.
+  | bad      // An argument is malformed or out of range.
+  | exists   // The name is in use, with other settings.
+  | full     // A quota is used up.
