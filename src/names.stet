@@ -2,6 +2,7 @@
 // once, where it's read from a request or from the disk.
 
 pub type Name = Text where is_word(it, 200)
+pub type AttemptId = distinct Text
 
 // How many of a build's duplicates may run at once.
 pub type Budget = Int where 0 <= it <= 10_000

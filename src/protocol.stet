@@ -1,21 +1,36 @@
 // Parses a line into a request. README.md lists the commands.
+import ./attempt { Worker }
 import ./names { Budget, Name }
 import ./rejection { Rejection }
+import ./state { TaskKey }
 
-pub type Command = open_build(build: Name, budget: Budget)
+pub type Request = query(Query) | command(Command)
 
-pub fn parse(line: [u8]) -> Command {
+pub type Query = status(TaskKey)
+
+pub type Command =
+  | open_build(build: Name, budget: Budget)
+  | add_task(key: TaskKey, kind: Name)
+  | next(Worker)
+
+pub fn parse(line: [u8]) -> Request {
   text = line.utf8() else fail Rejection.unknown
   match text.words().list()[..] {
-    ["BUILD", build, budget] => :open_build(parse_name(build), parse_budget(budget))
+    ["BUILD", build, budget] => :command(:open_build(parse_name(build), parse_budget(budget)))
+    ["TASK", build, task, kind] => :command(:add_task(parse_key(build, task), parse_name(kind)))
+    ["STATUS", build, task] => :query(:status(parse_key(build, task)))
+    ["NEXT", name, machine] =>
+      :command(:next(Worker { name: parse_name(name), machine: parse_name(machine) }))
     [word, ..] if is_command(word) => fail Rejection.args
     else => fail Rejection.unknown
   }
 }
 
-fn is_command(word: Str) -> Bool { word is "BUILD" }
+fn is_command(word: Str) -> Bool { word is "BUILD" | "TASK" | "STATUS" | "NEXT" }
 
 fn parse_name(word: Str) -> Name { Name.of(word) else fail Rejection.bad }
+
+fn parse_key(build: Str, task: Str) -> TaskKey { (parse_name(build), parse_name(task)) }
 
 fn parse_number(word: Str) -> Int { word.parse_digits(10) else fail Rejection.bad }
 

@@ -3,12 +3,36 @@ import server/saved_state
 import server/store
 import ./names { Budget, Name }
 import ./rejection { Rejection }
+import ./task { Task }
 
 const max_builds = 10_000
+const max_tasks_per_build = 100_000
+const max_tasks = 1_000_000
 
 pub data Build { budget: Budget }
 
-pub type State { pub readonly builds: store.Table<Name, Build> = store.Table() }
+// The names of the build and of the task.
+pub type TaskKey = (Name, Name)
+
+pub data TaskIndexes {
+  waiting: store.Index<Int>,  // by position
+  worker: store.Index<Name>,  // by the workers that are running it
+}
+
+pub TaskIndexes is store.Indexes<TaskKey, Task> {
+  fn add_keys(edit self, _key: TaskKey, task: Task) {
+    if task.stage() is :waiting { @waiting.add(task.position) }
+    for attempt in task.attempts {
+      if attempt.is_running() { @worker.add_unique(attempt.worker.name) }
+    }
+  }
+}
+
+pub type State {
+  pub readonly builds: store.Table<Name, Build> = store.Table(),
+  pub readonly tasks: store.Table<TaskKey, Task, store.InMemory, TaskIndexes> = store.Table(),
+  tasks_added: Int = 0,
+}
 
 pub State is store.Tables
 
@@ -31,4 +55,40 @@ pub fn State.open_build(edit self, name: Name, budget: Budget) {
 
   if @builds.size() >= max_builds { fail Rejection.full }
   @builds.insert(name, Build { budget })
+}
+
+// ## Tasks
+
+// Adding a task again with the same kind does nothing, so the request is safe to repeat.
+pub fn State.add_task(edit self, key: TaskKey, kind: Name) {
+  (build, _) = key
+  if not @builds.has(build) { fail Rejection.missing }
+  if @tasks.get(key) is some(task) {
+    if task.kind != kind { fail Rejection.exists }
+    return
+  }
+
+  if @tasks.size() >= max_tasks or @tasks.count_under(build) >= max_tasks_per_build {
+    fail Rejection.full
+  }
+
+  @tasks.insert(key, Task(kind, @tasks_added))
+  @tasks_added += 1
+}
+
+pub fn State.edit_task(edit self, key: TaskKey, make_edit: fn(edit Task)) {
+  var task = @tasks.get(key) else panic("the caller has just found this task")
+  make_edit(edit task)
+  @tasks.put(key, task)
+}
+
+// ## Attempts
+
+// Where an attempt is kept: in the task with this key, at this place in its list.
+pub data Place { key: TaskKey, at: Size }
+
+pub fn State.find_running_on(self, worker: Name) -> Place? {
+  (key, task) = try @tasks.find(it => it.worker, worker)
+  at = task.attempts.find_where(attempt => attempt.is_running() and attempt.worker.name == worker)
+  Place { key, at: at else panic("the index has only the workers of running attempts") }
 }

@@ -4,7 +4,9 @@ import net
 import server/listener
 import server/rules
 import ./commands
+import ./names { AttemptId }
 import ./protocol
+import ./queries
 import ./rejection { Rejection }
 import ./state { database }
 
@@ -45,6 +47,10 @@ pub fn send_goodbye(socket: net.Conn, reason: listener.EndReason) {
 }
 
 fn respond(line: [u8]) -> Text {
-  command = protocol.parse(line)
-  database.change(rules.no_caller(), (state, _) => commands.run(edit state, command))
+  match protocol.parse(line) {
+    :query(query) => queries.run(database.state(), query)
+    :command(command) => database.change(rules.no_caller(), (state, tx) => {
+      commands.run(edit state, command, () => AttemptId(tx.new_id()))
+    })
+  }
 }

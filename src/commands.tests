@@ -1,0 +1,42 @@
+import ./farm { farm_with }
+
+test "a rejected request is told why" {
+  var farm = farm_with(["x"])
+  for (line, rejection) in [
+    ("NOPE", "unknown"),
+    ("", "unknown"),
+    ("BUILD lib", "args"),
+    ("NEXT w1", "args"),
+    ("BUILD lib -1", "bad"),
+    ("BUILD lib 10001", "bad"),
+    ("BUILD lib 99999999999999999999", "bad"),
+    ("TASK app é cc", "bad"),
+    ("TASK app {"x".repeat(201)} cc", "bad"),
+    ("BUILD app 2", "exists"),
+    ("TASK app x link", "exists"),
+    ("TASK lib x cc", "missing"),
+    ("STATUS app y", "missing"),
+  ] {
+    expect farm.send(line) == "ERR {rejection}"
+  }
+}
+
+test "tasks are handed out once each, in the order that they were added to any build" {
+  var farm = farm_with(["z"])
+  for line in ["BUILD lib 0", "TASK lib y cc", "TASK app x cc", "TASK app z cc"] {
+    expect farm.send(line) == "OK"
+  }
+
+  expect farm.send("STATUS app z") == "OK waiting"
+  expect farm.send("NEXT w1 m1") == "RUN a1 app z"
+  expect farm.send("NEXT w2 m1") == "RUN a2 lib y"
+  expect farm.send("NEXT w3 m2") == "RUN a3 app x"
+  expect farm.send("TASK app z cc") == "OK"
+  expect farm.send("NEXT w4 m2") == "WAIT"
+}
+
+test "a worker that asks again has given up its attempt" {
+  var farm = farm_with(["x", "y"])
+  expect farm.send("NEXT w1 m1") == "RUN a1 app x"
+  expect farm.send("NEXT w1 m1") == "RUN a2 app x"
+}

@@ -1,0 +1,34 @@
+// A referee with no disk or network, for the tests of other modules.
+import ./commands
+import ./names { AttemptId }
+import ./protocol
+import ./queries
+import ./state { State }
+
+// Its attempts are named a1, a2 and so on, in the order that they start.
+pub data Farm { state: State = State.new(), attempts_started: Int = 0 }
+
+// Handles a request as talk.stet does. A rejected request's draft is discarded.
+pub fn Farm.send(edit self, line: Str) -> Text {
+  var draft = copy @state
+  id = AttemptId("a{@attempts_started + 1}")
+  reply = match protocol.parse(line) {
+    :query(query) => queries.run(draft, query)
+    :command(command) => commands.run(edit draft, command, () => id)
+  } catch e {
+    return "ERR {e.name}"
+  }
+
+  @state = draft
+  if reply.starts_with("RUN") { @attempts_started += 1 }
+  reply
+}
+
+// Returns a farm with one build, named app, whose tasks are all of the kind cc.
+pub fn farm_with(task_names: [Str], budget: Int = 1) -> Farm {
+  var farm = Farm {}
+  expect farm.send("BUILD app {budget}") == "OK"
+  for name in task_names { expect farm.send("TASK app {name} cc") == "OK" }
+
+  farm
+}
