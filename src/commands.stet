@@ -21,5 +21,10 @@ pub fn run(edit state: State, command: Command, new_id: fn() -> AttemptId) -> Te
       (build, task) = dispatch.assign(edit state, worker, id) else return "WAIT"
       "RUN {id} {build} {task}"
     }
+    :publish(id, output) => {
+      place = state.find_attempt(id) else return "STOP unknown"
+      has_published = state.edit_task(place.key, task => task.publish(place.at, output))
+      if has_published { "PUBLISHED" } else { "STOP beaten" }
+    }
   }
 }

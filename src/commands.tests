@@ -40,3 +40,26 @@ test "a worker that asks again has given up its attempt" {
   expect farm.send("NEXT w1 m1") == "RUN a1 app x"
   expect farm.send("NEXT w1 m1") == "RUN a2 app x"
 }
+
+test "only the first attempt to ask publishes, even if it was presumed dead" {
+  (first, second) = each(("1", "2"), ("2", "1"))
+  var farm = farm_with(["x"])
+  expect farm.send("NEXT w1 m1") == "RUN a1 app x"
+  expect farm.send("NEXT w1 m2") == "RUN a2 app x"
+
+  expect farm.send("PUBLISH a{first} one") == "PUBLISHED"
+  expect farm.send("PUBLISH a{second} two") == "STOP beaten"
+  expect farm.send("PUBLISH a{second} one") == "STOP beaten"
+  expect farm.send("STATUS app x") == "OK published one m{first}"
+  expect farm.send("NEXT w1 m1") == "WAIT"
+}
+
+test "an attempt can repeat its request to publish, but can't change its output" {
+  var farm = farm_with(["x"])
+  expect farm.send("PUBLISH a1 early") == "STOP unknown"
+  expect farm.send("NEXT w1 m1") == "RUN a1 app x"
+  for _ in 0..2 { expect farm.send("PUBLISH a1 one") == "PUBLISHED" }
+
+  expect farm.send("PUBLISH a1 two") == "STOP beaten"
+  expect farm.send("STATUS app x") == "OK published one m1"
+}

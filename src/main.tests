@@ -1,4 +1,5 @@
 // These tests run the real main on a simulated network, disk and clock.
+import tasks
 import server/scenarios { power_loss, start, write_bytes }
 
 with scenarios
@@ -11,6 +12,19 @@ fn with_server(scenario: fn()) {
 // there wasn't one.
 fn send(connection: Str, request: Str) -> Text {
   write_bytes(connection, "{request}\n", 10s).bytes().utf8_lossy().trim_end()
+}
+
+fn open_build(task_names: [Str], budget: Int = 1) {
+  expect send("driver", "BUILD app {budget}") == "OK"
+  for name in task_names { expect send("driver", "TASK app {name} cc") == "OK" }
+}
+
+// Has a worker on this machine ask for work, and returns the id of its attempt at `task`.
+fn start_attempt(machine: Str, task: Str, worker: Str = "") -> Text {
+  reply = send(machine, "NEXT {if worker == "" { machine } else { worker }} {machine}")
+  words = reply.words().list()
+  expect words.size == 4 and words[0] == "RUN" and words[3] == task
+  words[1]
 }
 
 test "a build survives a power failure" {
@@ -36,5 +50,40 @@ test "a line may end in CR LF, and one that's too long is refused" {
   with_server(() => {
     expect send("driver", "BUILD app 2\r") == "OK"
     expect send("driver", "BUILD {"a".repeat(3_000)} 2") == "ERR long"
+  })
+}
+
+test "of three attempts that ask to publish at once, exactly one may" {
+  with_server(() => {
+    open_build(["x"])
+    ids = List.filled_by(3, i => start_attempt("m{i}", "x", worker: "roamer"))
+    replies = simulate(only: [], () => {
+      tasks.map_index(3, i => send("m{i}", "PUBLISH {ids[i]} out{i}"))
+    })
+
+    expect replies.sorted() == ["PUBLISHED", "STOP beaten", "STOP beaten"]
+    winner = replies.find("PUBLISHED") else panic("there's a winner")
+    expect send("driver", "STATUS app x") == "OK published out{winner} m{winner}"
+  })
+}
+
+// This runs many times, each with a different fault inside `simulate`: a crash, a power loss, a
+// full disk or a failed sync, at each write and sync in turn.
+test "whatever fails, an attempt that was told it had published is the only one" {
+  with_server(() => {
+    open_build(["x"])
+    ids = List.filled_by(2, i => start_attempt("m{i}", "x", worker: "roamer"))
+    replies = simulate(() => tasks.map_index(2, i => send("m{i}", "PUBLISH {ids[i]} out{i}")))
+
+    // Either may have had no answer, so both ask again, in the other order.
+    second = send("again", "PUBLISH {ids[1]} out1")
+    repeats = [send("again", "PUBLISH {ids[0]} out0"), second]
+    expect repeats.sorted() == ["PUBLISHED", "STOP beaten"]
+    for i, reply in replies { expect reply == repeats[i] or reply is "" | "ERR down" }
+
+    power_loss()
+    start([])
+    winner = repeats.find("PUBLISHED") else panic("there's a winner")
+    expect send("after", "STATUS app x") == "OK published out{winner} m{winner}"
   })
 }

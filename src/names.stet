@@ -4,6 +4,9 @@
 pub type Name = Text where is_word(it, 200)
 pub type AttemptId = distinct Text
 
+// Says where an attempt has put what it built, as a digest or a URL does.
+pub type Output = Text where is_word(it, 1_000)
+
 // How many of a build's duplicates may run at once.
 pub type Budget = Int where 0 <= it <= 10_000
 

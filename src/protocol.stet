@@ -1,6 +1,6 @@
 // Parses a line into a request. README.md lists the commands.
 import ./attempt { Worker }
-import ./names { Budget, Name }
+import ./names { AttemptId, Budget, Name, Output }
 import ./rejection { Rejection }
 import ./state { TaskKey }
 
@@ -12,6 +12,7 @@ pub type Command =
   | open_build(build: Name, budget: Budget)
   | add_task(key: TaskKey, kind: Name)
   | next(Worker)
+  | publish(id: AttemptId, output: Output)
 
 pub fn parse(line: [u8]) -> Request {
   text = line.utf8() else fail Rejection.unknown
@@ -21,16 +22,21 @@ pub fn parse(line: [u8]) -> Request {
     ["STATUS", build, task] => :query(:status(parse_key(build, task)))
     ["NEXT", name, machine] =>
       :command(:next(Worker { name: parse_name(name), machine: parse_name(machine) }))
+    ["PUBLISH", id, output] => :command(:publish(parse_id(id), parse_output(output)))
     [word, ..] if is_command(word) => fail Rejection.args
     else => fail Rejection.unknown
   }
 }
 
-fn is_command(word: Str) -> Bool { word is "BUILD" | "TASK" | "STATUS" | "NEXT" }
+fn is_command(word: Str) -> Bool { word is "BUILD" | "TASK" | "STATUS" | "NEXT" | "PUBLISH" }
 
 fn parse_name(word: Str) -> Name { Name.of(word) else fail Rejection.bad }
 
 fn parse_key(build: Str, task: Str) -> TaskKey { (parse_name(build), parse_name(task)) }
+
+fn parse_id(word: Str) -> AttemptId { AttemptId(parse_name(word)) }
+
+fn parse_output(word: Str) -> Output { Output.of(word) else fail Rejection.bad }
 
 fn parse_number(word: Str) -> Int { word.parse_digits(10) else fail Rejection.bad }
 

@@ -15,5 +15,9 @@ fn status(task: Task) -> Text {
   match task.stage() {
     :waiting => "OK waiting"
     :running => "OK running"
+    :published => {
+      publication = task.publication else panic("a published task has an output")
+      "OK published {publication.output} {task.attempts[publication.by].worker.machine}"
+    }
   }
 }

@@ -1,7 +1,7 @@
 // The stored data, and the rules that every change to it has to follow.
 import server/saved_state
 import server/store
-import ./names { Budget, Name }
+import ./names { AttemptId, Budget, Name }
 import ./rejection { Rejection }
 import ./task { Task }
 
@@ -16,6 +16,7 @@ pub type TaskKey = (Name, Name)
 
 pub data TaskIndexes {
   waiting: store.Index<Int>,  // by position
+  attempt: store.Index<AttemptId>,
   worker: store.Index<Name>,  // by the workers that are running it
 }
 
@@ -23,6 +24,7 @@ pub TaskIndexes is store.Indexes<TaskKey, Task> {
   fn add_keys(edit self, _key: TaskKey, task: Task) {
     if task.stage() is :waiting { @waiting.add(task.position) }
     for attempt in task.attempts {
+      @attempt.add_unique(attempt.id)
       if attempt.is_running() { @worker.add_unique(attempt.worker.name) }
     }
   }
@@ -41,7 +43,14 @@ pub const database = saved_state.Database<State>.new()
 pub fn State.new() -> State { State {} }
 
 pub State is saved_state.Stored {
-  fn rules(_before: State, _after: State, edit _tx: saved_state.Tx) {}
+  // This runs after every change, and nothing is saved if a rule is broken.
+  fn rules(before: State, after: State, edit tx: saved_state.Tx) {
+    outputs_stay = after.tasks.all_changes(before.tasks, (_, old_task, new_task) => {
+      old_task?.publication is none or new_task?.publication == old_task?.publication
+    })
+
+    tx.guard_rule("a task's output is never replaced", outputs_stay)
+  }
 }
 
 // ## Builds
@@ -76,16 +85,23 @@ pub fn State.add_task(edit self, key: TaskKey, kind: Name) {
   @tasks_added += 1
 }
 
-pub fn State.edit_task(edit self, key: TaskKey, make_edit: fn(edit Task)) {
+pub fn State.edit_task<T: Owned>(edit self, key: TaskKey, make_edit: fn(edit Task) -> T) -> T {
   var task = @tasks.get(key) else panic("the caller has just found this task")
-  make_edit(edit task)
+  answer = make_edit(edit task)
   @tasks.put(key, task)
+  answer
 }
 
 // ## Attempts
 
 // Where an attempt is kept: in the task with this key, at this place in its list.
 pub data Place { key: TaskKey, at: Size }
+
+pub fn State.find_attempt(self, id: AttemptId) -> Place? {
+  (key, task) = try @tasks.find(it => it.attempt, id)
+  at = task.attempts.find_where(attempt => attempt.id == id)
+  Place { key, at: at else panic("the index has only the ids of a task's attempts") }
+}
 
 pub fn State.find_running_on(self, worker: Name) -> Place? {
   (key, task) = try @tasks.find(it => it.worker, worker)

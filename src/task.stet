@@ -1,21 +1,36 @@
 // One task and its attempts. Other modules can't write its fields.
 import server/store
 import ./attempt { Attempt, Worker }
-import ./names { AttemptId, Name }
+import ./names { AttemptId, Name, Output }
 
-pub type Stage = waiting | running
+pub type Stage = waiting | running | published
+
+// `by` is the attempt's place in the task's list.
+pub data Publication { by: Size, output: Output }
 
 pub type Task {
   pub readonly kind: Name,     // Tasks of one kind are expected to take about as long.
   pub readonly position: Int,  // Waiting tasks are handed out in this order.
   pub readonly attempts: List<Attempt> = [],
+  pub readonly publication: Publication? = none,
 }
+  // **One output.** Once an output is recorded, nothing replaces or removes it.
+  claim every method {
+    if old @publication is some(first) { @publication == first }
+  }
+
+  // One attempt counts as published if there's an output, and otherwise none does.
+  claim if @publication is some(publication) { publication.by < @attempts.size }
+  claim every at, attempt in @attempts {
+    (attempt.status is :published) == (@publication?.by == at)
+  }
 
 pub Task is store.Row
 
 pub fn Task.new(kind: Name, position: Int) -> Task { Task { kind, position } }
 
 pub fn Task.stage(self) -> Stage {
+  if @publication is not none { return :published }
   if @attempts.any(attempt => attempt.is_running()) { :running } else { :waiting }
 }
 
@@ -30,4 +45,24 @@ pub fn Task.lose(edit self, at: Size) {
   require at < @attempts.size and @attempts[at].is_running()
 
   @attempts[at].status = :lost
+}
+
+// Records an attempt's output, unless the task has one. Returns whether the task's output is now
+// this one from this attempt, so a request that's repeated gets the same answer.
+pub fn Task.publish(edit self, at: Size, output: Output) -> Bool {
+  require at < @attempts.size
+
+  // **The first to ask** may publish, even if it was presumed dead.
+  claim if old @publication is none { result }
+  claim result == (@publication?.by == at and @publication?.output == output)
+  claim not @attempts[at].is_running()
+
+  if @publication is some(first) {
+    if @attempts[at].is_running() { @attempts[at].status = :stopped }
+    return first.by == at and first.output == output
+  }
+
+  @attempts[at].status = :published
+  @publication = Publication { by: at, output }
+  true
 }

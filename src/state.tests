@@ -1,0 +1,19 @@
+// These tests break each rule in `State.rules` on purpose, which the commands never do.
+import ./farm { farm_with }
+
+fn is_allowed(before: State, make_edit: fn(edit State)) -> Bool {
+  var after = copy before, tx = saved_state.fake_tx("", Moment.epoch())
+  make_edit(edit after)
+  saved_state.run_rules(before, after, edit tx)
+  tx.broken_rule is none
+}
+
+test "a published task can't be started over or removed" {
+  var farm = farm_with(["x", "y"])
+  expect farm.send("NEXT w1 m1") == "RUN a1 app x"
+  expect farm.send("PUBLISH a1 one") == "PUBLISHED"
+
+  expect is_allowed(farm.state, state => state.tasks.remove(("app", "y")))
+  expect not is_allowed(farm.state, state => state.tasks.remove(("app", "x")))
+  expect not is_allowed(farm.state, state => state.tasks.put(("app", "x"), Task("cc", 0)))
+}
