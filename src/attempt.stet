@@ -1,5 +1,8 @@
-// One worker's attempt at a task.
-import ./names { AttemptId, Name }
+// One worker's attempt at a task, and the estimate of when it will finish.
+import ./names { AttemptId, Name, Percent }
+
+// An attempt's pace follows roughly its latest 10%, so a machine that slows down is soon noticed.
+const pace_window = 10
 
 pub data Worker { name: Name, machine: Name }
 
@@ -9,6 +12,47 @@ pub type Status =
   | stopped    // It has been told to stop.
   | lost       // Its worker is presumed dead, but may return.
 
-pub data Attempt { id: AttemptId, worker: Worker, status: Status = :running }
+pub data Progress {
+  percent: Percent = 0,
+  reached_at: Moment,   // When that percentage was first reported.
+  pace: Duration = 0s,  // How long 1% takes.
+}
+
+pub data Attempt {
+  id: AttemptId,
+  worker: Worker,
+  status: Status = :running,
+  started_at: Moment,
+  heard_at: Moment,  // Its latest sign of life, which is its end once it isn't running.
+  progress: Progress,
+}
+
+pub fn Attempt.new(id: AttemptId, worker: Worker, now: Moment) -> Attempt {
+  Attempt { id, worker, started_at: now, heard_at: now, progress: Progress { reached_at: now } }
+}
 
 pub fn Attempt.is_running(self) -> Bool { @status is :running }
+
+pub fn Attempt.end(edit self, status: Status, now: Moment) {
+  @status = status
+  @heard_at = now
+}
+
+// A percentage that's no higher than before only shows that the worker is alive.
+pub fn Attempt.hear(edit self, percent: Percent, now: Moment) {
+  @heard_at = now
+  gain = percent - @progress.percent
+  if gain <= 0 { return }
+
+  window = max(min(percent, pace_window), gain)
+  window_time = @progress.pace * (window - gain) + (now - @progress.reached_at)
+  @progress = Progress { percent, reached_at: now, pace: window_time / window }
+}
+
+// An attempt is expected to keep its pace. But one that has been stuck for a while is expected to
+// take at least as long again, even at 99%.
+pub fn Attempt.expected_finish(self) -> Moment {
+  at_its_pace = @progress.reached_at + @progress.pace * (100 - @progress.percent)
+  stuck_for = @heard_at - @progress.reached_at
+  max(at_its_pace, @heard_at + stuck_for)
+}

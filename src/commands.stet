@@ -4,9 +4,10 @@ import ./dispatch
 import ./names { AttemptId }
 import ./protocol { Command }
 import ./state { State }
+import ./task { StopReason }
 
 // Returns the reply. `new_id` is only called by a command that may start an attempt.
-pub fn run(edit state: State, command: Command, new_id: fn() -> AttemptId) -> Text {
+pub fn run(edit state: State, command: Command, now: Moment, new_id: fn() -> AttemptId) -> Text {
   match command {
     :open_build(build, budget) => {
       state.open_build(build, budget)
@@ -18,13 +19,20 @@ pub fn run(edit state: State, command: Command, new_id: fn() -> AttemptId) -> Te
     }
     :next(worker) => {
       id = new_id()
-      (build, task) = dispatch.assign(edit state, worker, id) else return "WAIT"
+      (build, task) = dispatch.assign(edit state, worker, id, now) else return "WAIT"
       "RUN {id} {build} {task}"
     }
+    :progress(id, percent) => {
+      place = state.find_attempt(id) else return stop(:unknown)
+      verdict = state.edit_task(place.key, task => task.hear(place.at, percent, now))
+      if verdict is some(reason) { stop(reason) } else { "CONTINUE" }
+    }
     :publish(id, output) => {
-      place = state.find_attempt(id) else return "STOP unknown"
-      has_published = state.edit_task(place.key, task => task.publish(place.at, output))
-      if has_published { "PUBLISHED" } else { "STOP beaten" }
+      place = state.find_attempt(id) else return stop(:unknown)
+      has_published = state.edit_task(place.key, task => task.publish(place.at, output, now))
+      if has_published { "PUBLISHED" } else { stop(:beaten) }
     }
   }
 }
+
+fn stop(reason: StopReason) -> Text { "STOP {reason.name}" }

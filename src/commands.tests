@@ -12,6 +12,7 @@ test "a rejected request is told why" {
     ("BUILD lib 99999999999999999999", "bad"),
     ("TASK app é cc", "bad"),
     ("TASK app {"x".repeat(201)} cc", "bad"),
+    ("PROGRESS a1 101", "bad"),
     ("BUILD app 2", "exists"),
     ("TASK app x link", "exists"),
     ("TASK lib x cc", "missing"),
@@ -62,4 +63,21 @@ test "an attempt can repeat its request to publish, but can't change its output"
 
   expect farm.send("PUBLISH a1 two") == "STOP beaten"
   expect farm.send("STATUS app x") == "OK published one m1"
+}
+
+test "progress gives an estimate, and a beaten attempt is told to stop" {
+  var farm = farm_with(["x"])
+  expect farm.send("PROGRESS a1 5") == "STOP unknown"
+  expect farm.send("NEXT w1 m1") == "RUN a1 app x"
+  expect farm.send("NEXT w1 m1") == "RUN a2 app x"
+  farm.wait(5)
+  expect farm.send("PROGRESS a1 90") == "STOP ended"
+  expect farm.send("PROGRESS a2 25") == "CONTINUE"
+  expect farm.send("STATUS app x") == "OK running 1 15000"
+  farm.wait(16)
+  expect farm.send("STATUS app x") == "OK running 1 0"
+
+  expect farm.send("PUBLISH a1 one") == "PUBLISHED"
+  expect farm.send("PROGRESS a2 50") == "STOP beaten"
+  expect farm.send("PROGRESS a1 100") == "STOP ended"
 }

@@ -4,14 +4,14 @@ import ./names { AttemptId }
 import ./state { State, TaskKey }
 
 // Starts an attempt with this id and returns its task, or returns none if the worker should wait.
-pub fn assign(edit state: State, worker: Worker, id: AttemptId) -> TaskKey? {
+pub fn assign(edit state: State, worker: Worker, id: AttemptId, now: Moment) -> TaskKey? {
   // A worker that asks is idle. If it had an attempt, it has restarted or missed our reply.
   if state.find_running_on(worker.name) is some(place) {
     state.edit_task(place.key, task => task.lose(place.at))
   }
 
   key = try first_waiting(state)
-  state.edit_task(key, task => task.start_original(id, worker))
+  state.edit_task(key, task => task.start_original(id, worker, now))
   key
 }
 

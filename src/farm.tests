@@ -6,15 +6,19 @@ import ./queries
 import ./state { State }
 
 // Its attempts are named a1, a2 and so on, in the order that they start.
-pub data Farm { state: State = State.new(), attempts_started: Int = 0 }
+pub data Farm {
+  state: State = State.new(),
+  now: Moment = Moment.epoch(),
+  attempts_started: Int = 0,
+}
 
 // Handles a request as talk.stet does. A rejected request's draft is discarded.
 pub fn Farm.send(edit self, line: Str) -> Text {
   var draft = copy @state
   id = AttemptId("a{@attempts_started + 1}")
   reply = match protocol.parse(line) {
-    :query(query) => queries.run(draft, query)
-    :command(command) => commands.run(edit draft, command, () => id)
+    :query(query) => queries.run(draft, query, @now)
+    :command(command) => commands.run(edit draft, command, @now, () => id)
   } catch e {
     return "ERR {e.name}"
   }
@@ -23,6 +27,8 @@ pub fn Farm.send(edit self, line: Str) -> Text {
   if reply.starts_with("RUN") { @attempts_started += 1 }
   reply
 }
+
+pub fn Farm.wait(edit self, seconds: Int) { @now += 1s * seconds }
 
 // Returns a farm with one build, named app, whose tasks are all of the kind cc.
 pub fn farm_with(task_names: [Str], budget: Int = 1) -> Farm {

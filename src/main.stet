@@ -8,6 +8,7 @@ import system
 import tasks
 import server/listener
 import server/saved_state
+import ./clock { SteadyClock }
 import ./state { database }
 import ./talk
 
@@ -17,12 +18,13 @@ data Options is cli.Cli {
 }
 
 fn serve(address: net.Address) {
+  clock = SteadyClock(database.state().latest_time())
   has_listened = listener.serve(
     address.host,
     address.port,
     talk.options,
     port => Console.line("listening on {address.line_with_port(port)}"),
-    connection => talk.handle_connection(edit connection),
+    connection => talk.handle_connection(edit connection, clock),
     talk.send_goodbye,
   )
   if not has_listened { tasks.quit(1) }

@@ -1,6 +1,7 @@
 // These tests run the real main on a simulated network, disk and clock.
+import sim
 import tasks
-import server/scenarios { power_loss, start, write_bytes }
+import server/scenarios { move_clock, power_loss, start, wait, write_bytes }
 
 with scenarios
 
@@ -85,5 +86,19 @@ test "whatever fails, an attempt that was told it had published is the only one"
     start([])
     winner = repeats.find("PUBLISHED") else panic("there's a winner")
     expect send("after", "STATUS app x") == "OK published out{winner} m{winner}"
+  })
+}
+
+test "setting the machine's date doesn't change an estimate" {
+  sim.set_max_delay(0ms)
+  with_server(() => {
+    open_build(["x"])
+    id = start_attempt("m1", "x")
+    move_clock(each(-1h, 1h))
+    wait(10s)
+    expect send("m1", "PROGRESS {id} 50") == "CONTINUE"
+
+    // Each `send` takes 100 ms, so that was half the work in 10.1 s, and it was 0.1 s ago.
+    expect send("driver", "STATUS app x") == "OK running 1 10000"
   })
 }

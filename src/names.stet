@@ -7,6 +7,8 @@ pub type AttemptId = distinct Text
 // Says where an attempt has put what it built, as a digest or a URL does.
 pub type Output = Text where is_word(it, 1_000)
 
+pub type Percent = Int where 0 <= it <= 100
+
 // How many of a build's duplicates may run at once.
 pub type Budget = Int where 0 <= it <= 10_000
 

@@ -1,6 +1,6 @@
 // Parses a line into a request. README.md lists the commands.
 import ./attempt { Worker }
-import ./names { AttemptId, Budget, Name, Output }
+import ./names { AttemptId, Budget, Name, Output, Percent }
 import ./rejection { Rejection }
 import ./state { TaskKey }
 
@@ -12,6 +12,7 @@ pub type Command =
   | open_build(build: Name, budget: Budget)
   | add_task(key: TaskKey, kind: Name)
   | next(Worker)
+  | progress(id: AttemptId, percent: Percent)
   | publish(id: AttemptId, output: Output)
 
 pub fn parse(line: [u8]) -> Request {
@@ -22,13 +23,16 @@ pub fn parse(line: [u8]) -> Request {
     ["STATUS", build, task] => :query(:status(parse_key(build, task)))
     ["NEXT", name, machine] =>
       :command(:next(Worker { name: parse_name(name), machine: parse_name(machine) }))
+    ["PROGRESS", id, percent] => :command(:progress(parse_id(id), parse_percent(percent)))
     ["PUBLISH", id, output] => :command(:publish(parse_id(id), parse_output(output)))
     [word, ..] if is_command(word) => fail Rejection.args
     else => fail Rejection.unknown
   }
 }
 
-fn is_command(word: Str) -> Bool { word is "BUILD" | "TASK" | "STATUS" | "NEXT" | "PUBLISH" }
+fn is_command(word: Str) -> Bool {
+  word is "BUILD" | "TASK" | "STATUS" | "NEXT" | "PROGRESS" | "PUBLISH"
+}
 
 fn parse_name(word: Str) -> Name { Name.of(word) else fail Rejection.bad }
 
@@ -41,3 +45,5 @@ fn parse_output(word: Str) -> Output { Output.of(word) else fail Rejection.bad }
 fn parse_number(word: Str) -> Int { word.parse_digits(10) else fail Rejection.bad }
 
 fn parse_budget(word: Str) -> Budget { Budget.of(parse_number(word)) else fail Rejection.bad }
+
+fn parse_percent(word: Str) -> Percent { Percent.of(parse_number(word)) else fail Rejection.bad }

@@ -5,16 +5,22 @@ import ./state { State }
 import ./task { Task }
 
 // Returns the reply.
-pub fn run(state: State, query: Query) -> Text {
+pub fn run(state: State, query: Query, now: Moment) -> Text {
   match query {
-    :status(key) => status(state.tasks.get(key) else fail Rejection.missing)
+    :status(key) => status(state.tasks.get(key) else fail Rejection.missing, now)
   }
 }
 
-fn status(task: Task) -> Text {
+fn status(task: Task, now: Moment) -> Text {
   match task.stage() {
     :waiting => "OK waiting"
-    :running => "OK running"
+    :running => {
+      finishes = task.running_attempts().map(attempt => attempt.expected_finish())
+      earliest = finishes.min() else panic("a running task has a running attempt")
+
+      // An attempt that's overdue is expected at any moment.
+      "OK running {finishes.size} {max(earliest - now, 0s).ms()}"
+    }
     :published => {
       publication = task.publication else panic("a published task has an output")
       "OK published {publication.output} {task.attempts[publication.by].worker.machine}"

@@ -108,3 +108,13 @@ pub fn State.find_running_on(self, worker: Name) -> Place? {
   at = task.attempts.find_where(attempt => attempt.is_running() and attempt.worker.name == worker)
   Place { key, at: at else panic("the index has only the workers of running attempts") }
 }
+
+// The latest time that any attempt was heard from.
+pub fn State.latest_time(self) -> Moment {
+  var latest = Moment.epoch()
+  for row in @tasks.all() {
+    for attempt in row.value().attempts { latest = max(latest, attempt.heard_at) }
+  }
+
+  latest
+}

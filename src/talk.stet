@@ -3,6 +3,7 @@ import error
 import net
 import server/listener
 import server/rules
+import ./clock { SteadyClock }
 import ./commands
 import ./names { AttemptId }
 import ./protocol
@@ -18,11 +19,11 @@ pub const options: listener.Options = listener.Options {
   shutdown_timeout: 4s,
 }
 
-pub fn handle_connection(edit connection: listener.Connection) {
+pub fn handle_connection(edit connection: listener.Connection, clock: SteadyClock) {
   loop {
     connection.mark_idle()  // A shutdown doesn't wait for a connection that is between requests.
     line = connection.read_line(max_line_size)
-    reply = respond(line) catch e {
+    reply = respond(line, clock) catch e {
       match e {
         // The caller may be speaking another protocol, so its later lines mustn't run as commands.
         Rejection(:unknown) => return connection.send("ERR unknown\n")
@@ -46,11 +47,11 @@ pub fn send_goodbye(socket: net.Conn, reason: listener.EndReason) {
   }
 }
 
-fn respond(line: [u8]) -> Text {
+fn respond(line: [u8], clock: SteadyClock) -> Text {
   match protocol.parse(line) {
-    :query(query) => queries.run(database.state(), query)
+    :query(query) => queries.run(database.state(), query, clock.now())
     :command(command) => database.change(rules.no_caller(), (state, tx) => {
-      commands.run(edit state, command, () => AttemptId(tx.new_id()))
+      commands.run(edit state, command, clock.now(), () => AttemptId(tx.new_id()))
     })
   }
 }

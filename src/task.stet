@@ -1,9 +1,14 @@
 // One task and its attempts. Other modules can't write its fields.
 import server/store
 import ./attempt { Attempt, Worker }
-import ./names { AttemptId, Name, Output }
+import ./names { AttemptId, Name, Output, Percent }
 
 pub type Stage = waiting | running | published
+
+pub type StopReason =
+  | beaten   // Another attempt has published.
+  | ended    // This one has ended, or its worker was presumed dead.
+  | unknown  // There's no such attempt.
 
 // `by` is the attempt's place in the task's list.
 pub data Publication { by: Size, output: Output }
@@ -34,10 +39,32 @@ pub fn Task.stage(self) -> Stage {
   if @attempts.any(attempt => attempt.is_running()) { :running } else { :waiting }
 }
 
-pub fn Task.start_original(edit self, id: AttemptId, worker: Worker) {
+pub fn Task.running_attempts(self) -> List<Attempt> {
+  @attempts.filter(attempt => attempt.is_running())
+}
+
+pub fn Task.start_original(edit self, id: AttemptId, worker: Worker, now: Moment) {
   require @stage() is :waiting
 
-  @attempts.push(Attempt { id, worker })
+  @attempts.push(Attempt(id, worker, now))
+}
+
+// Takes a report from an attempt. Returns why it should stop, or none if it should carry on.
+pub fn Task.hear(edit self, at: Size, percent: Percent, now: Moment) -> StopReason? {
+  require at < @attempts.size
+
+  // **The others are told to stop,** and an attempt only counts as running if it isn't.
+  claim if @publication is some(first) and first.by != at { result == :beaten }
+  claim (result is none) == @attempts[at].is_running()
+
+  if @publication is some(first) and first.by != at {
+    if @attempts[at].is_running() { @attempts[at].end(:stopped, now) }
+    return :beaten
+  }
+
+  if not @attempts[at].is_running() { return :ended }
+  @attempts[at].hear(percent, now)
+  none
 }
 
 // Stops waiting for a running attempt, whose worker is presumed dead.
@@ -49,7 +76,7 @@ pub fn Task.lose(edit self, at: Size) {
 
 // Records an attempt's output, unless the task has one. Returns whether the task's output is now
 // this one from this attempt, so a request that's repeated gets the same answer.
-pub fn Task.publish(edit self, at: Size, output: Output) -> Bool {
+pub fn Task.publish(edit self, at: Size, output: Output, now: Moment) -> Bool {
   require at < @attempts.size
 
   // **The first to ask** may publish, even if it was presumed dead.
@@ -58,11 +85,11 @@ pub fn Task.publish(edit self, at: Size, output: Output) -> Bool {
   claim not @attempts[at].is_running()
 
   if @publication is some(first) {
-    if @attempts[at].is_running() { @attempts[at].status = :stopped }
+    if @attempts[at].is_running() { @attempts[at].end(:stopped, now) }
     return first.by == at and first.output == output
   }
 
-  @attempts[at].status = :published
+  @attempts[at].end(:published, now)
   @publication = Publication { by: at, output }
   true
 }
