@@ -10,6 +10,7 @@ pub type Status =
   | running    // As far as we know, its worker is still at it.
   | published  // Its output is the task's.
   | stopped    // It has been told to stop.
+  | failed     // Its worker said that it couldn't finish.
   | lost       // Its worker is presumed dead, but may return.
 
 pub data Progress {

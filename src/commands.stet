@@ -32,6 +32,11 @@ pub fn run(edit state: State, command: Command, now: Moment, new_id: fn() -> Att
       has_published = state.edit_task(place.key, task => task.publish(place.at, output, now))
       if has_published { "PUBLISHED" } else { stop(:beaten) }
     }
+    :give_up(id) => {
+      place = state.find_attempt(id) else return stop(:unknown)
+      state.edit_task(place.key, task => task.give_up(place.at, now))
+      "OK"
+    }
   }
 }
 

@@ -39,7 +39,8 @@ test "tasks are handed out once each, in the order that they were added to any b
 test "a worker that asks again has given up its attempt" {
   var farm = farm_with(["x", "y"])
   expect farm.send("NEXT w1 m1") == "RUN a1 app x"
-  expect farm.send("NEXT w1 m1") == "RUN a2 app x"
+  expect farm.send("NEXT w1 m1") == "RUN a2 app y"
+  expect farm.send("NEXT w2 m2") == "RUN a3 app x"
 }
 
 test "only the first attempt to ask publishes, even if it was presumed dead" {
@@ -69,7 +70,7 @@ test "progress gives an estimate, and a beaten attempt is told to stop" {
   var farm = farm_with(["x"])
   expect farm.send("PROGRESS a1 5") == "STOP unknown"
   expect farm.send("NEXT w1 m1") == "RUN a1 app x"
-  expect farm.send("NEXT w1 m1") == "RUN a2 app x"
+  expect farm.send("NEXT w1 m2") == "RUN a2 app x"
   farm.wait(5)
   expect farm.send("PROGRESS a1 90") == "STOP ended"
   expect farm.send("PROGRESS a2 25") == "CONTINUE"
@@ -80,4 +81,49 @@ test "progress gives an estimate, and a beaten attempt is told to stop" {
   expect farm.send("PUBLISH a1 one") == "PUBLISHED"
   expect farm.send("PROGRESS a2 50") == "STOP beaten"
   expect farm.send("PROGRESS a1 100") == "STOP ended"
+}
+
+test "a silent worker's task goes back to the front of the queue" {
+  var farm = farm_with(["x", "y"])
+  expect farm.send("NEXT w1 m1") == "RUN a1 app x"
+  farm.wait(29)
+  expect farm.send("PROGRESS a1 0") == "CONTINUE"
+  farm.wait(29)
+  expect farm.send("STATUS app x") == "OK running 1 0"
+  farm.wait(1)
+  expect farm.send("STATUS app x") == "OK waiting"
+  expect farm.send("NEXT w2 m2") == "RUN a2 app x"
+
+  expect farm.send("PUBLISH a2 two") == "PUBLISHED"
+  expect farm.send("PUBLISH a1 one") == "STOP beaten"
+  expect farm.send("STATUS app x") == "OK published two m2"
+}
+
+test "a machine that fails a task leaves it to others for a while" {
+  var farm = farm_with(["x"])
+  expect farm.send("NEXT w1 m1") == "RUN a1 app x"
+  expect farm.send("FAIL a1") == "OK"
+  farm.wait(29)
+  expect farm.send("NEXT w2 m1") == "WAIT"
+  farm.wait(1)
+  expect farm.send("NEXT w2 m1") == "RUN a2 app x"
+}
+
+test "a task is given up after five tries" {
+  var farm = farm_with(["x"])
+  for n in 1..=5 {
+    expect farm.send("NEXT w{n} m{n}") == "RUN a{n} app x"
+    expect farm.send("FAIL a{n}") == "OK"
+  }
+
+  expect farm.send("STATUS app x") == "OK failed"
+  expect farm.send("NEXT w6 m6") == "WAIT"
+}
+
+test "an attempt can't take back its output by failing" {
+  var farm = farm_with(["x"])
+  expect farm.send("NEXT w1 m1") == "RUN a1 app x"
+  expect farm.send("PUBLISH a1 one") == "PUBLISHED"
+  expect farm.send("FAIL a1") == "OK"
+  expect farm.send("STATUS app x") == "OK published one m1"
 }

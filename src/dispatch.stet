@@ -1,7 +1,11 @@
 // Decides what a worker that asks for work should do.
 import ./attempt { Worker }
-import ./names { AttemptId }
+import ./names { AttemptId, Name }
 import ./state { State, TaskKey }
+
+// How far down the queue a worker looks. A machine that has just failed this many tasks gets no
+// more for a while.
+const max_lookahead = 100
 
 // Starts an attempt with this id and returns its task, or returns none if the worker should wait.
 pub fn assign(edit state: State, worker: Worker, id: AttemptId, now: Moment) -> TaskKey? {
@@ -10,11 +14,15 @@ pub fn assign(edit state: State, worker: Worker, id: AttemptId, now: Moment) -> 
     state.edit_task(place.key, task => task.lose(place.at))
   }
 
-  key = try first_waiting(state)
+  key = try first_waiting(state, worker.machine, now)
   state.edit_task(key, task => task.start_original(id, worker, now))
   key
 }
 
-fn first_waiting(state: State) -> TaskKey? {
-  state.tasks.all_by(it => it.waiting).limit(1).keys().first()
+fn first_waiting(state: State, machine: Name, now: Moment) -> TaskKey? {
+  for row in state.tasks.all_by(it => it.waiting).limit(max_lookahead) {
+    if not row.value().avoids(machine, now) { return row.key() }
+  }
+
+  none
 }

@@ -1,6 +1,7 @@
 // A referee with no disk or network, for the tests of other modules.
 import ./commands
 import ./names { AttemptId }
+import ./patrol
 import ./protocol
 import ./queries
 import ./state { State }
@@ -28,7 +29,11 @@ pub fn Farm.send(edit self, line: Str) -> Text {
   reply
 }
 
-pub fn Farm.wait(edit self, seconds: Int) { @now += 1s * seconds }
+// Lets time pass, and then patrols as the server does, with its default timeout.
+pub fn Farm.wait(edit self, seconds: Int) {
+  @now += 1s * seconds
+  patrol.lose_silent(edit @state, @now - 30s)
+}
 
 // Returns a farm with one build, named app, whose tasks are all of the kind cc.
 pub fn farm_with(task_names: [Str], budget: Int = 1) -> Farm {

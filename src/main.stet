@@ -1,4 +1,4 @@
-// referee --listen HOST:PORT [--data DIR]
+// referee --listen HOST:PORT [--data DIR] [--timeout 30s]
 //
 // Hands out a build farm's tasks, backs up the slow ones, and lets one attempt publish each task's
 // output. README.md lists the commands.
@@ -9,15 +9,17 @@ import tasks
 import server/listener
 import server/saved_state
 import ./clock { SteadyClock }
+import ./patrol
 import ./state { database }
 import ./talk
 
 data Options is cli.Cli {
-  listen: net.Address,  // where workers and build drivers connect
-  data: cli.File?,      // the folder that holds the builds (data by default)
+  listen: net.Address,      // where workers and build drivers connect
+  data: cli.File?,          // the folder that holds the builds (data by default)
+  timeout: Duration = 30s,  // how long a worker may be silent before it's presumed dead
 }
 
-fn serve(address: net.Address) {
+fn serve(address: net.Address, timeout: Duration) {
   clock = SteadyClock(database.state().latest_time())
   has_listened = listener.serve(
     address.host,
@@ -26,6 +28,7 @@ fn serve(address: net.Address) {
     port => Console.line("listening on {address.line_with_port(port)}"),
     connection => talk.handle_connection(edit connection, clock),
     talk.send_goodbye,
+    background: () => patrol.run(clock, timeout),
   )
   if not has_listened { tasks.quit(1) }
 }
@@ -35,8 +38,12 @@ fn serve(address: net.Address) {
 fn main() {
   system.private_file_modes()  // so that this machine's other users can't read what it saves
   options = cli.read<Options>("referee")
+  if options.timeout < 1s {
+    fail cli.invalid("referee", "--timeout has to be at least 1s")
+  }
+
   data: Path = options.data?.path() else "data"
   with saved_state.Store = database.open_in(data, saved_state.Options {}) {
-    database.upkeep().run(() => serve(options.listen))
+    database.upkeep().run(() => serve(options.listen, options.timeout))
   }
 }

@@ -1,7 +1,7 @@
 // These tests run the real main on a simulated network, disk and clock.
 import sim
 import tasks
-import server/scenarios { move_clock, power_loss, start, wait, write_bytes }
+import server/scenarios { move_clock, power_loss, set_disk_fault, start, wait, write_bytes }
 
 with scenarios
 
@@ -100,5 +100,46 @@ test "setting the machine's date doesn't change an estimate" {
 
     // Each `send` takes 100 ms, so that was half the work in 10.1 s, and it was 0.1 s ago.
     expect send("driver", "STATUS app x") == "OK running 1 10000"
+  })
+}
+
+test "a presumed-dead worker that returns after a restart can't publish a second output" {
+  with_server(() => {
+    open_build(["x"])
+    first = start_attempt("m1", "x")
+    wait(31s)
+    second = start_attempt("m2", "x")
+    expect send("m2", "PUBLISH {second} two") == "PUBLISHED"
+
+    power_loss()
+    start([])
+    expect send("returned", "PUBLISH {first} one") == "STOP beaten"
+    expect send("returned", "STATUS app x") == "OK published two m2"
+  })
+}
+
+test "a worker isn't presumed dead because the server was down" {
+  with_server(() => {
+    open_build(["x"])
+    id = start_attempt("m1", "x")
+    power_loss()
+    wait(5m)
+    start([])
+    wait(20s)
+    expect send("after", "PROGRESS {id} 50") == "CONTINUE"
+  })
+}
+
+test "a worker isn't presumed dead because the disk was failing" {
+  with_server(() => {
+    open_build(["x"])
+    id = start_attempt("m1", "x")
+    set_disk_fault(:full)
+    wait(20s)
+    expect send("m1", "PROGRESS {id} 25") == "ERR down"
+    wait(20s)
+    set_disk_fault(:ok)
+    wait(5s)
+    expect send("after", "PROGRESS {id} 50") == "CONTINUE"
   })
 }

@@ -14,6 +14,7 @@ pub type Command =
   | next(Worker)
   | progress(id: AttemptId, percent: Percent)
   | publish(id: AttemptId, output: Output)
+  | give_up(AttemptId)
 
 pub fn parse(line: [u8]) -> Request {
   text = line.utf8() else fail Rejection.unknown
@@ -25,13 +26,14 @@ pub fn parse(line: [u8]) -> Request {
       :command(:next(Worker { name: parse_name(name), machine: parse_name(machine) }))
     ["PROGRESS", id, percent] => :command(:progress(parse_id(id), parse_percent(percent)))
     ["PUBLISH", id, output] => :command(:publish(parse_id(id), parse_output(output)))
+    ["FAIL", id] => :command(:give_up(parse_id(id)))
     [word, ..] if is_command(word) => fail Rejection.args
     else => fail Rejection.unknown
   }
 }
 
 fn is_command(word: Str) -> Bool {
-  word is "BUILD" | "TASK" | "STATUS" | "NEXT" | "PROGRESS" | "PUBLISH"
+  word is "BUILD" | "TASK" | "STATUS" | "NEXT" | "PROGRESS" | "PUBLISH" | "FAIL"
 }
 
 fn parse_name(word: Str) -> Name { Name.of(word) else fail Rejection.bad }

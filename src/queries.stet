@@ -14,6 +14,7 @@ pub fn run(state: State, query: Query, now: Moment) -> Text {
 fn status(task: Task, now: Moment) -> Text {
   match task.stage() {
     :waiting => "OK waiting"
+    :failed => "OK failed"
     :running => {
       finishes = task.running_attempts().map(attempt => attempt.expected_finish())
       earliest = finishes.min() else panic("a running task has a running attempt")

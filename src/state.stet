@@ -16,6 +16,7 @@ pub type TaskKey = (Name, Name)
 
 pub data TaskIndexes {
   waiting: store.Index<Int>,  // by position
+  running: store.Index<Int>,  // by position, if any attempt is running
   attempt: store.Index<AttemptId>,
   worker: store.Index<Name>,  // by the workers that are running it
 }
@@ -23,6 +24,7 @@ pub data TaskIndexes {
 pub TaskIndexes is store.Indexes<TaskKey, Task> {
   fn add_keys(edit self, _key: TaskKey, task: Task) {
     if task.stage() is :waiting { @waiting.add(task.position) }
+    if task.attempts.any(attempt => attempt.is_running()) { @running.add(task.position) }
     for attempt in task.attempts {
       @attempt.add_unique(attempt.id)
       if attempt.is_running() { @worker.add_unique(attempt.worker.name) }
@@ -91,6 +93,9 @@ pub fn State.edit_task<T: Owned>(edit self, key: TaskKey, make_edit: fn(edit Tas
   @tasks.put(key, task)
   answer
 }
+
+// Returns the tasks that have a running attempt, including those that another has published.
+pub fn State.busy_tasks(self) -> List<(TaskKey, Task)> { @tasks.all_by(it => it.running).to_list() }
 
 // ## Attempts
 

@@ -3,7 +3,14 @@ import server/store
 import ./attempt { Attempt, Worker }
 import ./names { AttemptId, Name, Output, Percent }
 
-pub type Stage = waiting | running | published
+// A task that breaks every worker that runs it is given up after this many tries.
+const max_tries = 5
+
+// A machine whose attempt came to nothing leaves the retry to other machines for this long.
+// Otherwise a broken one, which fails at once and so is the first to ask, would use up every try.
+const retry_pause = 30s
+
+pub type Stage = waiting | running | published | failed
 
 pub type StopReason =
   | beaten   // Another attempt has published.
@@ -36,7 +43,12 @@ pub fn Task.new(kind: Name, position: Int) -> Task { Task { kind, position } }
 
 pub fn Task.stage(self) -> Stage {
   if @publication is not none { return :published }
-  if @attempts.any(attempt => attempt.is_running()) { :running } else { :waiting }
+  if @attempts.any(attempt => attempt.is_running()) { return :running }
+  if @attempts.size < max_tries { :waiting } else { :failed }
+}
+
+pub fn Task.avoids(self, machine: Name, now: Moment) -> Bool {
+  @attempts.any(tried => tried.worker.machine == machine and now - tried.heard_at < retry_pause)
 }
 
 pub fn Task.running_attempts(self) -> List<Attempt> {
@@ -72,6 +84,13 @@ pub fn Task.lose(edit self, at: Size) {
   require at < @attempts.size and @attempts[at].is_running()
 
   @attempts[at].status = :lost
+}
+
+// Ends an attempt whose worker can't finish it. One that has already ended stays as it is.
+pub fn Task.give_up(edit self, at: Size, now: Moment) {
+  require at < @attempts.size
+
+  if @attempts[at].is_running() { @attempts[at].end(:failed, now) }
 }
 
 // Records an attempt's output, unless the task has one. Returns whether the task's output is now

@@ -1,0 +1,35 @@
+// The background work, which notices what no request would tell us.
+import tasks
+import server/rules
+import ./clock { SteadyClock }
+import ./state { database, State }
+
+const interval = 500ms
+
+// Runs until it's canceled. A worker that's silent for `timeout` is presumed dead.
+pub fn run(clock: SteadyClock, timeout: Duration) {
+  // Workers can't report while the server or its disk is down, so that isn't counted as silence.
+  var listening_since = clock.now()
+  while tasks.sleep(interval) is :woke {
+    database.change(rules.no_caller(), (state, tx) => {
+      tx.allow_when_full()
+      now = clock.now()
+      if now - listening_since >= timeout { lose_silent(edit state, now - timeout) }
+    }) catch e {
+      if tasks.is_canceled() { return }
+      Log.line("can't save a change: {e}")
+      listening_since = clock.now()
+    }
+  }
+}
+
+// Presumes dead each running attempt that hasn't been heard from after `cutoff`.
+pub fn lose_silent(edit state: State, cutoff: Moment) {
+  for (key, busy) in state.busy_tasks() {
+    for at, attempt in busy.attempts {
+      if attempt.is_running() and attempt.heard_at <= cutoff {
+        state.edit_task(key, task => task.lose(at))
+      }
+    }
+  }
+}
