@@ -34,6 +34,8 @@ pub fn Attempt.new(id: AttemptId, worker: Worker, now: Moment) -> Attempt {
 
 pub fn Attempt.is_running(self) -> Bool { @status is :running }
 
+pub fn Attempt.run_time(self) -> Duration { @heard_at - @started_at }
+
 pub fn Attempt.end(edit self, status: Status, now: Moment) {
   @status = status
   @heard_at = now

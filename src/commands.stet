@@ -29,8 +29,7 @@ pub fn run(edit state: State, command: Command, now: Moment, new_id: fn() -> Att
     }
     :publish(id, output) => {
       place = state.find_attempt(id) else return stop(:unknown)
-      has_published = state.edit_task(place.key, task => task.publish(place.at, output, now))
-      if has_published { "PUBLISHED" } else { stop(:beaten) }
+      if state.publish(place, output, now) { "PUBLISHED" } else { stop(:beaten) }
     }
     :give_up(id) => {
       place = state.find_attempt(id) else return stop(:unknown)

@@ -43,3 +43,20 @@ pub fn farm_with(task_names: [Str], budget: Int = 1) -> Farm {
 
   farm
 }
+
+// Returns a farm whose tasks t1, t2 and so on have each run for ten seconds, and reached these
+// percentages. Task t1 has attempt a1, by worker w1 on machine m1.
+pub fn farm_running(percents: [Int], budget: Int = 1) -> Farm {
+  var farm = farm_with([], budget)
+  for n in 1..=percents.size {
+    expect farm.send("TASK app t{n} cc") == "OK"
+    expect farm.send("NEXT w{n} m{n}") == "RUN a{n} app t{n}"
+  }
+
+  farm.wait(10)
+  for i, percent in percents {
+    expect farm.send("PROGRESS a{i + 1} {percent}") == "CONTINUE"
+  }
+
+  farm
+}

@@ -1,7 +1,8 @@
 // The stored data, and the rules that every change to it has to follow.
 import server/saved_state
 import server/store
-import ./names { AttemptId, Budget, Name }
+import ./history { History }
+import ./names { AttemptId, Budget, Name, Output }
 import ./rejection { Rejection }
 import ./task { Task }
 
@@ -35,6 +36,7 @@ pub TaskIndexes is store.Indexes<TaskKey, Task> {
 pub type State {
   pub readonly builds: store.Table<Name, Build> = store.Table(),
   pub readonly tasks: store.Table<TaskKey, Task, store.InMemory, TaskIndexes> = store.Table(),
+  pub readonly history: History = History.new(),
   tasks_added: Int = 0,
 }
 
@@ -87,8 +89,12 @@ pub fn State.add_task(edit self, key: TaskKey, kind: Name) {
   @tasks_added += 1
 }
 
+pub fn State.task(self, key: TaskKey) -> Task {
+  @tasks.get(key) else panic("the caller has just found this task")
+}
+
 pub fn State.edit_task<T: Owned>(edit self, key: TaskKey, make_edit: fn(edit Task) -> T) -> T {
-  var task = @tasks.get(key) else panic("the caller has just found this task")
+  var task = @task(key)
   answer = make_edit(edit task)
   @tasks.put(key, task)
   answer
@@ -112,6 +118,18 @@ pub fn State.find_running_on(self, worker: Name) -> Place? {
   (key, task) = try @tasks.find(it => it.worker, worker)
   at = task.attempts.find_where(attempt => attempt.is_running() and attempt.worker.name == worker)
   Place { key, at: at else panic("the index has only the workers of running attempts") }
+}
+
+// Returns whether the task's output is now this one, from this attempt.
+pub fn State.publish(edit self, place: Place, output: Output, now: Moment) -> Bool {
+  is_first = @task(place.key).publication is none
+  has_published = @edit_task(place.key, task => task.publish(place.at, output, now))
+  if is_first {
+    task = @task(place.key)
+    @history.record(task.kind, task.attempts[place.at].run_time(), now)
+  }
+
+  has_published
 }
 
 // The latest time that any attempt was heard from.
