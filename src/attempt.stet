@@ -6,6 +6,10 @@ const pace_window = 10
 
 pub data Worker { name: Name, machine: Name }
 
+// An original is started when its task has no attempt running, so a retry is one too. A duplicate
+// is started beside a running original.
+pub type Role = original | duplicate
+
 pub type Status =
   | running    // As far as we know, its worker is still at it.
   | published  // Its output is the task's.
@@ -22,14 +26,22 @@ pub data Progress {
 pub data Attempt {
   id: AttemptId,
   worker: Worker,
+  role: Role,
   status: Status = :running,
   started_at: Moment,
   heard_at: Moment,  // Its latest sign of life, which is its end once it isn't running.
   progress: Progress,
 }
 
-pub fn Attempt.new(id: AttemptId, worker: Worker, now: Moment) -> Attempt {
-  Attempt { id, worker, started_at: now, heard_at: now, progress: Progress { reached_at: now } }
+pub fn Attempt.new(id: AttemptId, worker: Worker, role: Role, now: Moment) -> Attempt {
+  Attempt {
+    id,
+    worker,
+    role,
+    started_at: now,
+    heard_at: now,
+    progress: Progress { reached_at: now },
+  }
 }
 
 pub fn Attempt.is_running(self) -> Bool { @status is :running }

@@ -1,6 +1,7 @@
 // Takes reports as (second, percent), and returns the second at which it's expected to finish.
 fn finish_after(reports: [(Int, Percent)]) -> Int {
-  var attempt = Attempt(AttemptId("a1"), Worker { name: "w1", machine: "m1" }, Moment.epoch())
+  worker = Worker { name: "w1", machine: "m1" }
+  var attempt = Attempt(AttemptId("a1"), worker, :original, Moment.epoch())
   for (second, percent) in reports { attempt.hear(percent, Moment.epoch() + 1s * second) }
 
   attempt.expected_finish().seconds()

@@ -2,6 +2,7 @@
 import ./attempt { Worker }
 import ./names { AttemptId, Name }
 import ./state { State, TaskKey }
+import ./stragglers { Straggler }
 
 // How far down the queue a worker looks. A machine that has just failed this many tasks gets no
 // more for a while.
@@ -14,8 +15,14 @@ pub fn assign(edit state: State, worker: Worker, id: AttemptId, now: Moment) -> 
     state.edit_task(place.key, task => task.lose(place.at))
   }
 
-  key = try first_waiting(state, worker.machine, now)
-  state.edit_task(key, task => task.start_original(id, worker, now))
+  if state.has_waiting_task() {
+    key = try first_waiting(state, worker.machine, now)
+    state.edit_task(key, task => task.start_original(id, worker, now))
+    return key
+  }
+
+  key = try worst_straggler(edit state, worker.machine, now)
+  state.edit_task(key, task => task.start_duplicate(id, worker, now))
   key
 }
 
@@ -25,4 +32,29 @@ fn first_waiting(state: State, machine: Name, now: Moment) -> TaskKey? {
   }
 
   none
+}
+
+// Returns the worst straggler that this machine may duplicate. Those that no machine may are
+// dropped until the next patrol, so that each idle worker doesn't go through them again.
+fn worst_straggler(edit state: State, machine: Name, now: Moment) -> TaskKey? {
+  var rank = -1
+  loop {
+    (next_rank, straggler) = try state.stragglers.all().after(rank).limit(1).to_list().first()
+    rank = next_rank
+    if not deserves_duplicate(state, straggler, now) {
+      state.stragglers.remove(rank)
+    } else if not state.task(straggler.key).has_run_on(machine) {
+      return straggler.key
+    }
+  }
+}
+
+// The attempt may have ended or caught up since the patrol, so it's judged again.
+fn deserves_duplicate(state: State, straggler: Straggler, now: Moment) -> Bool {
+  (build_name, _) = straggler.key
+  build = state.builds.get(build_name) else panic("every task's build is stored")
+  task = state.task(straggler.key)
+  state.duplicates_of(build_name) < build.budget
+    and task.can_be_duplicated()
+    and stragglers.is_straggling(task.attempts[straggler.at], straggler.typical, now)
 }

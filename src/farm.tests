@@ -33,6 +33,7 @@ pub fn Farm.send(edit self, line: Str) -> Text {
 pub fn Farm.wait(edit self, seconds: Int) {
   @now += 1s * seconds
   patrol.lose_silent(edit @state, @now - 30s)
+  patrol.rank_stragglers(edit @state, @now)
 }
 
 // Returns a farm with one build, named app, whose tasks are all of the kind cc.
@@ -58,5 +59,6 @@ pub fn farm_running(percents: [Int], budget: Int = 1) -> Farm {
     expect farm.send("PROGRESS a{i + 1} {percent}") == "CONTINUE"
   }
 
+  farm.wait(0)
   farm
 }

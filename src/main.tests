@@ -143,3 +143,19 @@ test "a worker isn't presumed dead because the disk was failing" {
     expect send("after", "PROGRESS {id} 50") == "CONTINUE"
   })
 }
+
+test "idle workers that ask at once start no more duplicates than the budget allows" {
+  with_server(() => {
+    open_build(["t0", "t1", "t2", "t3", "t4"])
+    ids = List.filled_by(5, i => start_attempt("m{i}", "t{i}"))
+    wait(10s)
+    for i, percent in [50, 10, 50, 5, 50] {
+      expect send("m{i}", "PROGRESS {ids[i]} {percent}") == "CONTINUE"
+    }
+
+    wait(1s)
+    replies = simulate(only: [], () => tasks.map_index(3, i => send("s{i}", "NEXT s{i} s{i}")))
+    expect replies.count(reply => reply.ends_with(" app t3")) == 1
+    expect replies.count(reply => reply == "WAIT") == 2
+  })
+}

@@ -3,6 +3,7 @@ import tasks
 import server/rules
 import ./clock { SteadyClock }
 import ./state { database, State }
+import ./stragglers
 
 const interval = 500ms
 
@@ -15,6 +16,7 @@ pub fn run(clock: SteadyClock, timeout: Duration) {
       tx.allow_when_full()
       now = clock.now()
       if now - listening_since >= timeout { lose_silent(edit state, now - timeout) }
+      rank_stragglers(edit state, now)
     }) catch e {
       if tasks.is_canceled() { return }
       Log.line("can't save a change: {e}")
@@ -32,4 +34,10 @@ pub fn lose_silent(edit state: State, cutoff: Moment) {
       }
     }
   }
+}
+
+pub fn rank_stragglers(edit state: State, now: Moment) {
+  found = stragglers.find(state.busy_tasks(), state.history, now)
+  state.stragglers.clear()
+  for rank, straggler in found { state.stragglers.insert(rank, straggler) }
 }

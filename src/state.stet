@@ -4,6 +4,7 @@ import server/store
 import ./history { History }
 import ./names { AttemptId, Budget, Name, Output }
 import ./rejection { Rejection }
+import ./stragglers { Straggler }
 import ./task { Task }
 
 const max_builds = 10_000
@@ -16,16 +17,18 @@ pub data Build { budget: Budget }
 pub type TaskKey = (Name, Name)
 
 pub data TaskIndexes {
-  waiting: store.Index<Int>,  // by position
-  running: store.Index<Int>,  // by position, if any attempt is running
+  waiting: store.Index<Int>,      // by position
+  running: store.Index<Int>,      // by position, if any attempt is running
+  duplicated: store.Index<Name>,  // by build, if a duplicate is running
   attempt: store.Index<AttemptId>,
   worker: store.Index<Name>,  // by the workers that are running it
 }
 
 pub TaskIndexes is store.Indexes<TaskKey, Task> {
-  fn add_keys(edit self, _key: TaskKey, task: Task) {
+  fn add_keys(edit self, key: TaskKey, task: Task) {
     if task.stage() is :waiting { @waiting.add(task.position) }
     if task.attempts.any(attempt => attempt.is_running()) { @running.add(task.position) }
+    if task.is_running(:duplicate) { @duplicated.add(key.0) }
     for attempt in task.attempts {
       @attempt.add_unique(attempt.id)
       if attempt.is_running() { @worker.add_unique(attempt.worker.name) }
@@ -37,6 +40,9 @@ pub type State {
   pub readonly builds: store.Table<Name, Build> = store.Table(),
   pub readonly tasks: store.Table<TaskKey, Task, store.InMemory, TaskIndexes> = store.Table(),
   pub readonly history: History = History.new(),
+
+  // What the latest patrol found, by rank. An idle worker reads this and not every running task.
+  pub stragglers: store.Table<Int, Straggler, store.Unsaved> = store.Table(),
   tasks_added: Int = 0,
 }
 
@@ -54,7 +60,24 @@ pub State is saved_state.Stored {
     })
 
     tx.guard_rule("a task's output is never replaced", outputs_stay)
+
+    within_budget = after.tasks.all_changes(before.tasks, (key, old_task, new_task) => {
+      not gains_duplicate(old_task, new_task)
+        or (after.builds.get(key.0) is some(build) and after.duplicates_of(key.0) <= build.budget)
+    })
+
+    tx.guard_rule("duplicates stay within their budget", within_budget)
+
+    nothing_waits = after.tasks.all_changes(before.tasks, (_, old_task, new_task) => {
+      not gains_duplicate(old_task, new_task) or not after.has_waiting_task()
+    })
+
+    tx.guard_rule("no duplicate starts while a task is waiting", nothing_waits)
   }
+}
+
+fn gains_duplicate(old_task: Task?, new_task: Task?) -> Bool {
+  new_task?.is_running(:duplicate) == true and old_task?.is_running(:duplicate) != true
 }
 
 // ## Builds
@@ -69,6 +92,8 @@ pub fn State.open_build(edit self, name: Name, budget: Budget) {
   if @builds.size() >= max_builds { fail Rejection.full }
   @builds.insert(name, Build { budget })
 }
+
+pub fn State.duplicates_of(self, build: Name) -> Int { @tasks.count_by(it => it.duplicated, build) }
 
 // ## Tasks
 
@@ -98,6 +123,10 @@ pub fn State.edit_task<T: Owned>(edit self, key: TaskKey, make_edit: fn(edit Tas
   answer = make_edit(edit task)
   @tasks.put(key, task)
   answer
+}
+
+pub fn State.has_waiting_task(self) -> Bool {
+  not @tasks.all_by(it => it.waiting).limit(1).keys().is_empty()
 }
 
 // Returns the tasks that have a running attempt, including those that another has published.

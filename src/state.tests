@@ -1,5 +1,6 @@
 // These tests break each rule in `State.rules` on purpose, which the commands never do.
-import ./farm { farm_with }
+import ./attempt { Worker }
+import ./farm { farm_running, farm_with }
 
 fn is_allowed(before: State, make_edit: fn(edit State)) -> Bool {
   var after = copy before, tx = saved_state.fake_tx("", Moment.epoch())
@@ -16,4 +17,24 @@ test "a published task can't be started over or removed" {
   expect is_allowed(farm.state, state => state.tasks.remove(("app", "y")))
   expect not is_allowed(farm.state, state => state.tasks.remove(("app", "x")))
   expect not is_allowed(farm.state, state => state.tasks.put(("app", "x"), Task("cc", 0)))
+}
+
+fn duplicate(edit state: State, name: Name) {
+  worker = Worker { name, machine: "spare" }
+  state.edit_task(
+    ("app", name),
+    task => task.start_duplicate(AttemptId(name), worker, Moment.epoch()),
+  )
+}
+
+test "a duplicate can't start beyond the budget, or while a task is waiting" {
+  var farm = farm_running([5, 5])
+  expect is_allowed(farm.state, state => duplicate(edit state, "t1"))
+  expect not is_allowed(farm.state, state => {
+    duplicate(edit state, "t1")
+    duplicate(edit state, "t2")
+  })
+
+  expect farm.send("TASK app late cc") == "OK"
+  expect not is_allowed(farm.state, state => duplicate(edit state, "t1"))
 }

@@ -1,10 +1,11 @@
 // One task and its attempts. Other modules can't write its fields.
 import server/store
-import ./attempt { Attempt, Worker }
+import ./attempt { Attempt, Role, Worker }
 import ./names { AttemptId, Name, Output, Percent }
 
 // A task that breaks every worker that runs it is given up after this many tries.
 const max_tries = 5
+const max_duplicates = 3
 
 // A machine whose attempt came to nothing leaves the retry to other machines for this long.
 // Otherwise a broken one, which fails at once and so is the first to ask, would use up every try.
@@ -37,6 +38,22 @@ pub type Task {
     (attempt.status is :published) == (@publication?.by == at)
   }
 
+  // **Machines.** A duplicate is never on a machine that an earlier attempt was on, and nothing but
+  // a duplicate starts while an earlier attempt is running.
+  // allow(slow-guard): a task has no more than max_tries + max_duplicates attempts
+  claim every later in 0..@attempts.size {
+    every earlier in 0..later {
+      if @attempts[later].role is :duplicate {
+        @attempts[later].worker.machine != @attempts[earlier].worker.machine
+      } else {
+        not @attempts[earlier].is_running()
+      }
+    }
+  }
+
+  // A task has at most one duplicate running, so counting such tasks counts duplicates.
+  claim @attempts.count(attempt => attempt.is_running() and attempt.role is :duplicate) <= 1
+
 pub Task is store.Row
 
 pub fn Task.new(kind: Name, position: Int) -> Task { Task { kind, position } }
@@ -44,7 +61,24 @@ pub fn Task.new(kind: Name, position: Int) -> Task { Task { kind, position } }
 pub fn Task.stage(self) -> Stage {
   if @publication is not none { return :published }
   if @attempts.any(attempt => attempt.is_running()) { return :running }
-  if @attempts.size < max_tries { :waiting } else { :failed }
+  if @count_of(:original) < max_tries { :waiting } else { :failed }
+}
+
+fn Task.count_of(self, role: Role) -> Size { @attempts.count(attempt => attempt.role == role) }
+
+pub fn Task.is_running(self, role: Role) -> Bool {
+  @attempts.any(attempt => attempt.is_running() and attempt.role == role)
+}
+
+pub fn Task.has_run_on(self, machine: Name) -> Bool {
+  @attempts.any(attempt => attempt.worker.machine == machine)
+}
+
+pub fn Task.can_be_duplicated(self) -> Bool {
+  @publication is none
+    and @is_running(:original)
+    and not @is_running(:duplicate)
+    and @count_of(:duplicate) < max_duplicates
 }
 
 pub fn Task.avoids(self, machine: Name, now: Moment) -> Bool {
@@ -58,7 +92,13 @@ pub fn Task.running_attempts(self) -> List<Attempt> {
 pub fn Task.start_original(edit self, id: AttemptId, worker: Worker, now: Moment) {
   require @stage() is :waiting
 
-  @attempts.push(Attempt(id, worker, now))
+  @attempts.push(Attempt(id, worker, :original, now))
+}
+
+pub fn Task.start_duplicate(edit self, id: AttemptId, worker: Worker, now: Moment) {
+  require @can_be_duplicated() and not @has_run_on(worker.machine)
+
+  @attempts.push(Attempt(id, worker, :duplicate, now))
 }
 
 // Takes a report from an attempt. Returns why it should stop, or none if it should carry on.

@@ -1,0 +1,81 @@
+import ./farm { farm_running }
+
+test "idle workers get the worst stragglers first, and one duplicate of each" {
+  var farm = farm_running([50, 10, 50, 5, 50], budget: 9)
+  expect farm.send("NEXT s1 spare") == "RUN a6 app t4"
+  expect farm.send("NEXT s2 spare") == "RUN a7 app t2"
+  farm.wait(1)
+  expect farm.send("NEXT s3 other") == "WAIT"
+  expect farm.send("STATUS app t4").starts_with("OK running 2 ")
+}
+
+test "whichever of the two asks first publishes, and the other is told to stop" {
+  (winner, loser) = each(("a2", "a3"), ("a3", "a2"))
+  var farm = farm_running([50, 5])
+  expect farm.send("NEXT s1 spare") == "RUN a3 app t2"
+  expect farm.send("PUBLISH {winner} one") == "PUBLISHED"
+  expect farm.send(each("PROGRESS {loser} 60", "PUBLISH {loser} two")) == "STOP beaten"
+  expect farm.send("STATUS app t2").starts_with("OK published one ")
+}
+
+test "a duplicate isn't given to the original's machine" {
+  var farm = farm_running([50, 5])
+  expect farm.send("NEXT s1 m2") == "WAIT"
+  expect farm.send("NEXT s2 spare") == "RUN a3 app t2"
+}
+
+test "a duplicate holds its part of the budget until it's told to stop" {
+  var farm = farm_running([50, 10, 50, 5, 50])
+  expect farm.send("NEXT s1 spare") == "RUN a6 app t4"
+  expect farm.send("PUBLISH a4 out") == "PUBLISHED"
+  farm.wait(0)
+  expect farm.send("NEXT s2 spare") == "WAIT"
+  expect farm.send("PROGRESS a6 1") == "STOP beaten"
+  farm.wait(0)
+  expect farm.send("NEXT s2 spare") == "RUN a7 app t2"
+}
+
+test "a build with no budget gets no duplicates, and doesn't hold up another build's" {
+  var farm = farm_running([50, 50, 5], budget: 0)
+  for line in ["BUILD lib 1", "TASK lib x cc"] { expect farm.send(line) == "OK" }
+
+  expect farm.send("NEXT w4 m4") == "RUN a4 lib x"
+  farm.wait(10)
+  expect farm.send("NEXT s1 spare") == "WAIT"
+  expect farm.send("PROGRESS a4 20") == "CONTINUE"
+  farm.wait(0)
+  expect farm.send("NEXT s1 spare") == "RUN a5 lib x"
+}
+
+test "a waiting task of any build comes before a duplicate" {
+  var farm = farm_running([50, 5])
+  for line in ["BUILD lib 0", "TASK lib x link"] { expect farm.send(line) == "OK" }
+
+  expect farm.send("NEXT s1 spare") == "RUN a3 lib x"
+  expect farm.send("NEXT s2 spare") == "RUN a4 app t2"
+}
+
+test "a straggler that has caught up or finished since the patrol isn't duplicated" {
+  var farm = farm_running([50, 5])
+  expect farm.send(each("PROGRESS a2 90", "PUBLISH a2 out")) is "CONTINUE" | "PUBLISHED"
+  expect farm.send("NEXT s1 spare") == "WAIT"
+}
+
+test "a task gets three duplicates at most" {
+  var farm = farm_running([50, 5])
+  for n in 3..=5 {
+    expect farm.send("NEXT s{n} spare{n}") == "RUN a{n} app t2"
+    expect farm.send("FAIL a{n}") == "OK"
+  }
+
+  expect farm.send("NEXT s6 spare6") == "WAIT"
+}
+
+test "a task isn't retried while its duplicate carries on" {
+  var farm = farm_running([50, 5])
+  expect farm.send("NEXT s1 spare") == "RUN a3 app t2"
+  expect farm.send("FAIL a2") == "OK"
+  expect farm.send("NEXT s2 other") == "WAIT"
+  expect farm.send("FAIL a3") == "OK"
+  expect farm.send("NEXT s2 other") == "RUN a4 app t2"
+}
