@@ -33,7 +33,7 @@ pub fn run(edit state: State, command: Command, now: Moment, new_id: fn() -> Att
     }
     :give_up(id) => {
       place = state.find_attempt(id) else return stop(:unknown)
-      state.edit_task(place.key, task => task.give_up(place.at, now))
+      state.give_up(place, now)
       "OK"
     }
   }

@@ -11,9 +11,7 @@ const max_lookahead = 100
 // Starts an attempt with this id and returns its task, or returns none if the worker should wait.
 pub fn assign(edit state: State, worker: Worker, id: AttemptId, now: Moment) -> TaskKey? {
   // A worker that asks is idle. If it had an attempt, it has restarted or missed our reply.
-  if state.find_running_on(worker.name) is some(place) {
-    state.edit_task(place.key, task => task.lose(place.at))
-  }
+  if state.find_running_on(worker.name) is some(place) { state.lose(place, now) }
 
   if state.has_waiting_task() {
     key = try first_waiting(state, worker.machine, now)
@@ -21,6 +19,7 @@ pub fn assign(edit state: State, worker: Worker, id: AttemptId, now: Moment) -> 
     return key
   }
 
+  if not state.health.is_healthy(worker.machine) { return none }
   key = try worst_straggler(edit state, worker.machine, now)
   state.edit_task(key, task => task.start_duplicate(id, worker, now))
   key
@@ -43,18 +42,18 @@ fn worst_straggler(edit state: State, machine: Name, now: Moment) -> TaskKey? {
     rank = next_rank
     if not deserves_duplicate(state, straggler, now) {
       state.stragglers.remove(rank)
-    } else if not state.task(straggler.key).has_run_on(machine) {
-      return straggler.key
+    } else if not state.task(straggler.place.key).has_run_on(machine) {
+      return straggler.place.key
     }
   }
 }
 
 // The attempt may have ended or caught up since the patrol, so it's judged again.
 fn deserves_duplicate(state: State, straggler: Straggler, now: Moment) -> Bool {
-  (build_name, _) = straggler.key
+  (build_name, _) = straggler.place.key
   build = state.builds.get(build_name) else panic("every task's build is stored")
-  task = state.task(straggler.key)
+  task = state.task(straggler.place.key)
   state.duplicates_of(build_name) < build.budget
     and task.can_be_duplicated()
-    and stragglers.is_straggling(task.attempts[straggler.at], straggler.typical, now)
+    and stragglers.is_straggling(task.attempts[straggler.place.at], straggler.typical, now)
 }

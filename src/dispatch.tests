@@ -18,8 +18,9 @@ test "whichever of the two asks first publishes, and the other is told to stop" 
   expect farm.send("STATUS app t2").starts_with("OK published one ")
 }
 
-test "a duplicate isn't given to the original's machine" {
+test "a duplicate isn't given to the original's machine, even if that passes for healthy" {
   var farm = farm_running([50, 5])
+  farm.state.health.forget_old_trouble(farm.now + 1h)
   expect farm.send("NEXT s1 m2") == "WAIT"
   expect farm.send("NEXT s2 spare") == "RUN a3 app t2"
 }
@@ -78,4 +79,32 @@ test "a task isn't retried while its duplicate carries on" {
   expect farm.send("NEXT s2 other") == "WAIT"
   expect farm.send("FAIL a3") == "OK"
   expect farm.send("NEXT s2 other") == "RUN a4 app t2"
+}
+
+test "a machine that's running a straggler gets new tasks, but no duplicates" {
+  var farm = farm_running([50, 10, 50, 5, 50], budget: 9)
+  expect farm.send("NEXT s1 m2") == "WAIT"
+  expect farm.send("NEXT s2 m1") == "RUN a6 app t4"
+  expect farm.send("TASK app late cc") == "OK"
+  expect farm.send("NEXT s1 m2") == "RUN a7 app late"
+}
+
+test "a machine whose attempt failed or was lost gets no duplicates for two minutes" {
+  var farm = farm_running([50, 5, 50])
+  if each(true, false) {
+    expect farm.send("FAIL a3") == "OK"
+  } else {
+    expect farm.send("NEXT w3 m3") == "WAIT"
+  }
+
+  expect farm.send("NEXT w4 m4") == "RUN a4 app t3"
+  for id in ["a1", "a4"] { expect farm.send("PUBLISH {id} out") == "PUBLISHED" }
+
+  for _ in 0..6 {
+    expect farm.send("NEXT w3 m3") == "WAIT"
+    farm.wait(20)
+    expect farm.send("PROGRESS a2 5") == "CONTINUE"
+  }
+
+  expect farm.send("NEXT w3 m3") == "RUN a5 app t2"
 }

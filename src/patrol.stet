@@ -2,7 +2,7 @@
 import tasks
 import server/rules
 import ./clock { SteadyClock }
-import ./state { database, State }
+import ./state { database, Place, State }
 import ./stragglers
 
 const interval = 500ms
@@ -15,8 +15,8 @@ pub fn run(clock: SteadyClock, timeout: Duration) {
     database.change(rules.no_caller(), (state, tx) => {
       tx.allow_when_full()
       now = clock.now()
-      if now - listening_since >= timeout { lose_silent(edit state, now - timeout) }
-      rank_stragglers(edit state, now)
+      if now - listening_since >= timeout { lose_silent(edit state, timeout, now) }
+      survey(edit state, now)
     }) catch e {
       if tasks.is_canceled() { return }
       Log.line("can't save a change: {e}")
@@ -25,19 +25,25 @@ pub fn run(clock: SteadyClock, timeout: Duration) {
   }
 }
 
-// Presumes dead each running attempt that hasn't been heard from after `cutoff`.
-pub fn lose_silent(edit state: State, cutoff: Moment) {
+// Presumes dead each running attempt that hasn't been heard from for `timeout`.
+pub fn lose_silent(edit state: State, timeout: Duration, now: Moment) {
   for (key, busy) in state.busy_tasks() {
     for at, attempt in busy.attempts {
-      if attempt.is_running() and attempt.heard_at <= cutoff {
-        state.edit_task(key, task => task.lose(at))
+      if attempt.is_running() and now - attempt.heard_at >= timeout {
+        state.lose(Place { key, at }, now)
       }
     }
   }
 }
 
-pub fn rank_stragglers(edit state: State, now: Moment) {
+// Ranks the stragglers, and brings each machine's health up to date.
+pub fn survey(edit state: State, now: Moment) {
   found = stragglers.find(state.busy_tasks(), state.history, now)
   state.stragglers.clear()
-  for rank, straggler in found { state.stragglers.insert(rank, straggler) }
+  for rank, straggler in found {
+    state.stragglers.insert(rank, straggler)
+    state.health.note_trouble(state.attempt(straggler.place).worker.machine, now)
+  }
+
+  state.health.forget_old_trouble(now)
 }

@@ -1,6 +1,8 @@
 // The stored data, and the rules that every change to it has to follow.
 import server/saved_state
 import server/store
+import ./attempt { Attempt }
+import ./health { Health }
 import ./history { History }
 import ./names { AttemptId, Budget, Name, Output }
 import ./rejection { Rejection }
@@ -40,6 +42,7 @@ pub type State {
   pub readonly builds: store.Table<Name, Build> = store.Table(),
   pub readonly tasks: store.Table<TaskKey, Task, store.InMemory, TaskIndexes> = store.Table(),
   pub readonly history: History = History.new(),
+  pub health: Health = Health.new(),
 
   // What the latest patrol found, by rank. An idle worker reads this and not every running task.
   pub stragglers: store.Table<Int, Straggler, store.Unsaved> = store.Table(),
@@ -147,6 +150,22 @@ pub fn State.find_running_on(self, worker: Name) -> Place? {
   (key, task) = try @tasks.find(it => it.worker, worker)
   at = task.attempts.find_where(attempt => attempt.is_running() and attempt.worker.name == worker)
   Place { key, at: at else panic("the index has only the workers of running attempts") }
+}
+
+pub fn State.attempt(self, place: Place) -> Attempt { @task(place.key).attempts[place.at] }
+
+// Presumes a running attempt's worker dead.
+pub fn State.lose(edit self, place: Place, now: Moment) {
+  @edit_task(place.key, task => task.lose(place.at))
+  @health.note_trouble(@attempt(place).worker.machine, now)
+}
+
+// Ends an attempt whose worker can't finish it. One that has already ended stays as it is.
+pub fn State.give_up(edit self, place: Place, now: Moment) {
+  attempt = @attempt(place)
+  if not attempt.is_running() { return }
+  @edit_task(place.key, task => task.give_up(place.at, now))
+  @health.note_trouble(attempt.worker.machine, now)
 }
 
 // Returns whether the task's output is now this one, from this attempt.

@@ -2,7 +2,7 @@
 import ./attempt { Attempt }
 import ./history { History }
 import ./names { Name }
-import ./state { TaskKey }
+import ./state { Place, TaskKey }
 import ./task { Task }
 
 // With fewer finished tasks of a kind than this, the running ones' estimates count too.
@@ -11,7 +11,7 @@ const min_finished = 3
 const min_run_time = 1s
 
 // `typical` is how long a task of its kind takes.
-pub data Straggler { key: TaskKey, at: Size, typical: Duration }
+pub data Straggler { place: Place, typical: Duration }
 
 // An attempt is straggling if it has half as long again still to go as a fresh one would take. Its
 // first moments don't count, since they say little about its pace.
@@ -34,7 +34,9 @@ pub fn find(busy: [(TaskKey, Task)], history: History, now: Moment) -> List<Stra
     typical = typical_times.get(task.kind) else continue
     for at, attempt in task.attempts {
       if is_straggling(attempt, typical, now) {
-        found.push((attempt.expected_finish() - now, Straggler { key, at, typical }))
+        found.push(
+          (attempt.expected_finish() - now, Straggler { place: Place { key, at }, typical })
+        )
       }
     }
   }

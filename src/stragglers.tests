@@ -1,7 +1,8 @@
 import ./farm { Farm, farm_running }
 
 fn stragglers_of(farm: Farm) -> List<Text> {
-  find(farm.state.busy_tasks(), farm.state.history, farm.now).map(straggler => straggler.key.1)
+  find(farm.state.busy_tasks(), farm.state.history, farm.now)
+    .map(straggler => straggler.place.key.1)
 }
 
 test "before any task has finished, the running ones are compared, and the worst comes first" {

@@ -126,11 +126,11 @@ pub fn Task.lose(edit self, at: Size) {
   @attempts[at].status = :lost
 }
 
-// Ends an attempt whose worker can't finish it. One that has already ended stays as it is.
+// Ends a running attempt whose worker can't finish it.
 pub fn Task.give_up(edit self, at: Size, now: Moment) {
-  require at < @attempts.size
+  require at < @attempts.size and @attempts[at].is_running()
 
-  if @attempts[at].is_running() { @attempts[at].end(:failed, now) }
+  @attempts[at].end(:failed, now)
 }
 
 // Records an attempt's output, unless the task has one. Returns whether the task's output is now
