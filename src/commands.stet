@@ -1,9 +1,11 @@
 // The commands that write. Each one edits a draft of the State, which is discarded if the command
 // is rejected.
+import ./attempt { Worker }
 import ./dispatch
 import ./names { AttemptId }
-import ./protocol { Command }
-import ./state { State }
+import ./protocol { Command, News }
+import ./rejection { Rejection }
+import ./state { Place, State }
 import ./task { StopReason }
 
 // Returns the reply. `new_id` is only called by a command that may start an attempt.
@@ -17,22 +19,33 @@ pub fn run(edit state: State, command: Command, now: Moment, new_id: fn() -> Att
       state.add_task(key, kind)
       "OK"
     }
-    :next(worker) => {
-      id = new_id()
-      (build, task) = dispatch.assign(edit state, worker, id, now) else return "WAIT"
-      "RUN {id} {build} {task}"
-    }
-    :progress(id, percent) => {
+    :next(worker) => next(edit state, worker, new_id(), now)
+    :tell(id, news) => {
       place = state.find_attempt(id) else return stop(:unknown)
-      verdict = state.edit_task(place.key, task => task.hear(place.at, percent, now))
+      reply = take_news(edit state, place, news, now)
+      state.hear_worker(state.attempt(place).worker.name, now)
+      reply
+    }
+  }
+}
+
+fn next(edit state: State, worker: Worker, id: AttemptId, now: Moment) -> Text {
+  if not state.roster.has_room_for(worker.name) { fail Rejection.full }
+  assigned = dispatch.assign(edit state, worker, id, now)
+  state.hear_worker(worker.name, now)
+  if assigned is some((build, task)) { "RUN {id} {build} {task}" } else { "WAIT" }
+}
+
+fn take_news(edit state: State, place: Place, news: News, now: Moment) -> Text {
+  match news {
+    :progress(percent) => {
+      is_worker_needed = state.unstarted_count() > state.roster.idle_count()
+      verdict =
+        state.edit_task(place.key, task => task.hear(place.at, percent, is_worker_needed, now))
       if verdict is some(reason) { stop(reason) } else { "CONTINUE" }
     }
-    :publish(id, output) => {
-      place = state.find_attempt(id) else return stop(:unknown)
-      if state.publish(place, output, now) { "PUBLISHED" } else { stop(:beaten) }
-    }
-    :give_up(id) => {
-      place = state.find_attempt(id) else return stop(:unknown)
+    :finished(output) => if state.publish(place, output, now) { "PUBLISHED" } else { stop(:beaten) }
+    :failed => {
       state.give_up(place, now)
       "OK"
     }

@@ -1,4 +1,5 @@
 import ./farm { farm_with }
+import ./names { Name }
 
 test "a rejected request is told why" {
   var farm = farm_with(["x"])
@@ -126,4 +127,14 @@ test "an attempt can't take back its output by failing" {
   expect farm.send("PUBLISH a1 one") == "PUBLISHED"
   expect farm.send("FAIL a1") == "OK"
   expect farm.send("STATUS app x") == "OK published one m1"
+}
+
+test "a new worker is refused while there are too many" {
+  var farm = farm_with([])
+  for n in 0..10_000 { farm.state.hear_worker(Name("w{n}"), farm.now) }
+
+  expect farm.send("NEXT new m1") == "ERR full"
+  expect farm.send("NEXT w1 m1") == "WAIT"
+  farm.wait(30)
+  expect farm.send("NEXT new m1") == "WAIT"
 }

@@ -108,3 +108,36 @@ test "a machine whose attempt failed or was lost gets no duplicates for two minu
 
   expect farm.send("NEXT w3 m3") == "RUN a5 app t2"
 }
+
+test "as many duplicates give way as a late task needs" {
+  var farm = farm_running([50, 10, 50, 5, 50], budget: 9)
+  expect farm.send("NEXT s1 spare") == "RUN a6 app t4"
+  expect farm.send("NEXT s2 spare") == "RUN a7 app t2"
+  expect farm.send("TASK app late cc") == "OK"
+
+  expect farm.send("PROGRESS a4 6") == "CONTINUE"
+  expect farm.send("PROGRESS a6 1") == "STOP needed"
+  expect farm.send("PROGRESS a7 1") == "CONTINUE"
+  expect farm.send("NEXT s1 spare") == "RUN a8 app late"
+}
+
+test "a duplicate doesn't give way if a worker is idle, until that one goes silent" {
+  var farm = farm_running([50, 5])
+  expect farm.send("NEXT s1 spare") == "RUN a3 app t2"
+  expect farm.send("PUBLISH a1 out") == "PUBLISHED"
+  expect farm.send("TASK app late cc") == "OK"
+  farm.wait(29)
+  for id in ["a2", "a3"] { expect farm.send("PROGRESS {id} 6") == "CONTINUE" }
+
+  farm.wait(1)
+  expect farm.send("PROGRESS a3 7") == "STOP needed"
+}
+
+test "a duplicate doesn't give way once it's its task's only attempt" {
+  var farm = farm_running([50, 5])
+  expect farm.send("NEXT s1 spare") == "RUN a3 app t2"
+  expect farm.send("FAIL a2") == "OK"
+  for name in ["x", "y"] { expect farm.send("TASK app {name} cc") == "OK" }
+
+  expect farm.send("PROGRESS a3 1") == "CONTINUE"
+}

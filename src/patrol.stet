@@ -25,7 +25,7 @@ pub fn run(clock: SteadyClock, timeout: Duration) {
   }
 }
 
-// Presumes dead each running attempt that hasn't been heard from for `timeout`.
+// Presumes dead each worker that hasn't been heard from for `timeout`.
 pub fn lose_silent(edit state: State, timeout: Duration, now: Moment) {
   for (key, busy) in state.busy_tasks() {
     for at, attempt in busy.attempts {
@@ -34,6 +34,8 @@ pub fn lose_silent(edit state: State, timeout: Duration, now: Moment) {
       }
     }
   }
+
+  state.roster.forget_silent(now - timeout)
 }
 
 // Ranks the stragglers, and brings each machine's health up to date.

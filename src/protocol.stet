@@ -12,9 +12,10 @@ pub type Command =
   | open_build(build: Name, budget: Budget)
   | add_task(key: TaskKey, kind: Name)
   | next(Worker)
-  | progress(id: AttemptId, percent: Percent)
-  | publish(id: AttemptId, output: Output)
-  | give_up(AttemptId)
+  | tell(id: AttemptId, news: News)
+
+// What a worker has to say about its attempt.
+pub type News = progress(Percent) | finished(Output) | failed
 
 pub fn parse(line: [u8]) -> Request {
   text = line.utf8() else fail Rejection.unknown
@@ -24,9 +25,9 @@ pub fn parse(line: [u8]) -> Request {
     ["STATUS", build, task] => :query(:status(parse_key(build, task)))
     ["NEXT", name, machine] =>
       :command(:next(Worker { name: parse_name(name), machine: parse_name(machine) }))
-    ["PROGRESS", id, percent] => :command(:progress(parse_id(id), parse_percent(percent)))
-    ["PUBLISH", id, output] => :command(:publish(parse_id(id), parse_output(output)))
-    ["FAIL", id] => :command(:give_up(parse_id(id)))
+    ["PROGRESS", id, percent] => :command(:tell(parse_id(id), :progress(parse_percent(percent))))
+    ["PUBLISH", id, output] => :command(:tell(parse_id(id), :finished(parse_output(output))))
+    ["FAIL", id] => :command(:tell(parse_id(id), :failed))
     [word, ..] if is_command(word) => fail Rejection.args
     else => fail Rejection.unknown
   }

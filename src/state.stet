@@ -6,6 +6,7 @@ import ./health { Health }
 import ./history { History }
 import ./names { AttemptId, Budget, Name, Output }
 import ./rejection { Rejection }
+import ./roster { Roster }
 import ./stragglers { Straggler }
 import ./task { Task }
 
@@ -18,8 +19,11 @@ pub data Build { budget: Budget }
 // The names of the build and of the task.
 pub type TaskKey = (Name, Name)
 
+const only_key = 0  // for an index that's only used for counting
+
 pub data TaskIndexes {
   waiting: store.Index<Int>,      // by position
+  unstarted: store.Index<Int>,    // under `only_key`, if it has had no attempt
   running: store.Index<Int>,      // by position, if any attempt is running
   duplicated: store.Index<Name>,  // by build, if a duplicate is running
   attempt: store.Index<AttemptId>,
@@ -30,6 +34,7 @@ pub TaskIndexes is store.Indexes<TaskKey, Task> {
   fn add_keys(edit self, key: TaskKey, task: Task) {
     if task.stage() is :waiting { @waiting.add(task.position) }
     if task.attempts.any(attempt => attempt.is_running()) { @running.add(task.position) }
+    if task.attempts.is_empty() { @unstarted.add(only_key) }
     if task.is_running(:duplicate) { @duplicated.add(key.0) }
     for attempt in task.attempts {
       @attempt.add_unique(attempt.id)
@@ -42,6 +47,7 @@ pub type State {
   pub readonly builds: store.Table<Name, Build> = store.Table(),
   pub readonly tasks: store.Table<TaskKey, Task, store.InMemory, TaskIndexes> = store.Table(),
   pub readonly history: History = History.new(),
+  pub roster: Roster = Roster.new(),
   pub health: Health = Health.new(),
 
   // What the latest patrol found, by rank. An idle worker reads this and not every running task.
@@ -132,6 +138,8 @@ pub fn State.has_waiting_task(self) -> Bool {
   not @tasks.all_by(it => it.waiting).limit(1).keys().is_empty()
 }
 
+pub fn State.unstarted_count(self) -> Int { @tasks.count_by(it => it.unstarted, only_key) }
+
 // Returns the tasks that have a running attempt, including those that another has published.
 pub fn State.busy_tasks(self) -> List<(TaskKey, Task)> { @tasks.all_by(it => it.running).to_list() }
 
@@ -178,6 +186,11 @@ pub fn State.publish(edit self, place: Place, output: Output, now: Moment) -> Bo
   }
 
   has_published
+}
+
+// Notes that a worker has called, after its request has been carried out.
+pub fn State.hear_worker(edit self, worker: Name, now: Moment) {
+  @roster.hear(worker, is_idle: @tasks.count_by(it => it.worker, worker) == 0, now: now)
 }
 
 // The latest time that any attempt was heard from.

@@ -15,6 +15,7 @@ pub type Stage = waiting | running | published | failed
 
 pub type StopReason =
   | beaten   // Another attempt has published.
+  | needed   // It's a duplicate, and a task that hasn't started needs its worker.
   | ended    // This one has ended, or its worker was presumed dead.
   | unknown  // There's no such attempt.
 
@@ -102,12 +103,27 @@ pub fn Task.start_duplicate(edit self, id: AttemptId, worker: Worker, now: Momen
 }
 
 // Takes a report from an attempt. Returns why it should stop, or none if it should carry on.
-pub fn Task.hear(edit self, at: Size, percent: Percent, now: Moment) -> StopReason? {
+// `is_worker_needed` says that more tasks have yet to start than there are idle workers.
+pub fn Task.hear(
+  edit self,
+  at: Size,
+  percent: Percent,
+  is_worker_needed: Bool,
+  now: Moment,
+) -> StopReason? {
   require at < @attempts.size
 
   // **The others are told to stop,** and an attempt only counts as running if it isn't.
   claim if @publication is some(first) and first.by != at { result == :beaten }
   claim (result is none) == @attempts[at].is_running()
+
+  // **Giving way.** A duplicate gives up a worker that's needed, unless its original has ended.
+  claim if is_worker_needed and @attempts[at].role is :duplicate and @is_running(:original) {
+    result is not none
+  }
+
+  // A task's only running attempt is never told to stop before there's an output.
+  claim if @publication is none and old @attempts[at].is_running() { @stage() is :running }
 
   if @publication is some(first) and first.by != at {
     if @attempts[at].is_running() { @attempts[at].end(:stopped, now) }
@@ -115,6 +131,11 @@ pub fn Task.hear(edit self, at: Size, percent: Percent, now: Moment) -> StopReas
   }
 
   if not @attempts[at].is_running() { return :ended }
+  if is_worker_needed and @attempts[at].role is :duplicate and @is_running(:original) {
+    @attempts[at].end(:stopped, now)
+    return :needed
+  }
+
   @attempts[at].hear(percent, now)
   none
 }
