@@ -6,7 +6,7 @@ import ./state { TaskKey }
 
 pub type Request = query(Query) | command(Command)
 
-pub type Query = status(TaskKey)
+pub type Query = status(TaskKey) | report(build: Name)
 
 pub type Command =
   | open_build(build: Name, budget: Budget)
@@ -23,6 +23,7 @@ pub fn parse(line: [u8]) -> Request {
     ["BUILD", build, budget] => :command(:open_build(parse_name(build), parse_budget(budget)))
     ["TASK", build, task, kind] => :command(:add_task(parse_key(build, task), parse_name(kind)))
     ["STATUS", build, task] => :query(:status(parse_key(build, task)))
+    ["REPORT", build] => :query(:report(parse_name(build)))
     ["NEXT", name, machine] =>
       :command(:next(Worker { name: parse_name(name), machine: parse_name(machine) }))
     ["PROGRESS", id, percent] => :command(:tell(parse_id(id), :progress(parse_percent(percent))))
@@ -34,7 +35,7 @@ pub fn parse(line: [u8]) -> Request {
 }
 
 fn is_command(word: Str) -> Bool {
-  word is "BUILD" | "TASK" | "STATUS" | "NEXT" | "PROGRESS" | "PUBLISH" | "FAIL"
+  word is "BUILD" | "TASK" | "STATUS" | "REPORT" | "NEXT" | "PROGRESS" | "PUBLISH" | "FAIL"
 }
 
 fn parse_name(word: Str) -> Name { Name.of(word) else fail Rejection.bad }

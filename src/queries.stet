@@ -1,6 +1,7 @@
 // The commands that only read.
 import ./protocol { Query }
 import ./rejection { Rejection }
+import ./report
 import ./state { State }
 import ./task { Task }
 
@@ -8,6 +9,10 @@ import ./task { Task }
 pub fn run(state: State, query: Query, now: Moment) -> Text {
   match query {
     :status(key) => status(state.tasks.get(key) else fail Rejection.missing, now)
+    :report(build) => {
+      if not state.builds.has(build) { fail Rejection.missing }
+      "OK {report.describe(state, build)}"
+    }
   }
 }
 

@@ -19,8 +19,11 @@ pub type StopReason =
   | ended    // This one has ended, or its worker was presumed dead.
   | unknown  // There's no such attempt.
 
-// `by` is the attempt's place in the task's list.
-pub data Publication { by: Size, output: Output }
+pub data Publication {
+  by: Size,  // The attempt's place in the task's list.
+  output: Output,
+  time_saved: Duration,  // If a duplicate won, how much longer the original was expected to take.
+}
 
 pub type Task {
   pub readonly kind: Name,     // Tasks of one kind are expected to take about as long.
@@ -170,6 +173,13 @@ pub fn Task.publish(edit self, at: Size, output: Output, now: Moment) -> Bool {
   }
 
   @attempts[at].end(:published, now)
-  @publication = Publication { by: at, output }
+  time_saved = if @attempts[at].role is :duplicate { @original_time_left(now) } else { 0s }
+  @publication = Publication { by: at, output, time_saved }
   true
+}
+
+// This is 0 if no original is running, or it's overdue, since there's then no estimate to go by.
+fn Task.original_time_left(self, now: Moment) -> Duration {
+  original = @attempts.first_where(attempt => attempt.is_running() and attempt.role is :original)
+  if original is some(attempt) { max(attempt.expected_finish() - now, 0s) } else { 0s }
 }
