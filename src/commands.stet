@@ -15,6 +15,10 @@ pub fn run(edit state: State, command: Command, now: Moment, new_id: fn() -> Att
       state.open_build(build, budget)
       "OK"
     }
+    :drop_build(build) => {
+      state.drop_build(build)
+      "OK"
+    }
     :add_task(key, kind) => {
       state.add_task(key, kind)
       "OK"

@@ -1,4 +1,4 @@
-import ./farm { farm_with }
+import ./farm { farm_running, farm_with }
 import ./names { Name }
 
 test "a rejected request is told why" {
@@ -137,4 +137,26 @@ test "a new worker is refused while there are too many" {
   expect farm.send("NEXT w1 m1") == "WAIT"
   farm.wait(30)
   expect farm.send("NEXT new m1") == "WAIT"
+}
+
+test "a dropped build's attempts are stopped, and can't publish into a new build of that name" {
+  var farm = farm_running([50, 5])
+  for line in ["BUILD apple 0", "DROP app"] { expect farm.send(line) == "OK" }
+
+  expect farm.send("NEXT s1 spare") == "WAIT"
+  expect farm.send("DROP app") == "ERR missing"
+  expect farm.send("PROGRESS a1 60") == "STOP unknown"
+
+  for line in ["BUILD app 3", "TASK app t2 cc"] { expect farm.send(line) == "OK" }
+
+  expect farm.send("PUBLISH a2 stale") == "STOP unknown"
+  expect farm.send("STATUS app t2") == "OK waiting"
+}
+
+test "dropping a build leaves the others alone" {
+  var farm = farm_with(["x"])
+  for line in ["BUILD ap 0", "TASK ap y cc", "DROP ap"] { expect farm.send(line) == "OK" }
+
+  expect farm.send("NEXT w1 m1") == "RUN a1 app x"
+  expect farm.send("NEXT w2 m2") == "WAIT"
 }

@@ -10,12 +10,16 @@ pub type Query = status(TaskKey) | report(build: Name)
 
 pub type Command =
   | open_build(build: Name, budget: Budget)
+  | drop_build(build: Name)
   | add_task(key: TaskKey, kind: Name)
   | next(Worker)
   | tell(id: AttemptId, news: News)
 
 // What a worker has to say about its attempt.
 pub type News = progress(Percent) | finished(Output) | failed
+
+// When memory or the disk is short, new work is refused first, so that what's there can finish.
+pub fn Command.adds_work(self) -> Bool { self is :open_build(_, _) | :add_task(_, _) }
 
 pub fn parse(line: [u8]) -> Request {
   text = line.utf8() else fail Rejection.unknown
@@ -24,6 +28,7 @@ pub fn parse(line: [u8]) -> Request {
     ["TASK", build, task, kind] => :command(:add_task(parse_key(build, task), parse_name(kind)))
     ["STATUS", build, task] => :query(:status(parse_key(build, task)))
     ["REPORT", build] => :query(:report(parse_name(build)))
+    ["DROP", build] => :command(:drop_build(parse_name(build)))
     ["NEXT", name, machine] =>
       :command(:next(Worker { name: parse_name(name), machine: parse_name(machine) }))
     ["PROGRESS", id, percent] => :command(:tell(parse_id(id), :progress(parse_percent(percent))))
@@ -35,7 +40,7 @@ pub fn parse(line: [u8]) -> Request {
 }
 
 fn is_command(word: Str) -> Bool {
-  word is "BUILD" | "TASK" | "STATUS" | "REPORT" | "NEXT" | "PROGRESS" | "PUBLISH" | "FAIL"
+  word is "BUILD" | "TASK" | "STATUS" | "REPORT" | "DROP" | "NEXT" | "PROGRESS" | "PUBLISH" | "FAIL"
 }
 
 fn parse_name(word: Str) -> Name { Name.of(word) else fail Rejection.bad }

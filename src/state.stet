@@ -64,11 +64,13 @@ pub fn State.new() -> State { State {} }
 pub State is saved_state.Stored {
   // This runs after every change, and nothing is saved if a rule is broken.
   fn rules(before: State, after: State, edit tx: saved_state.Tx) {
-    outputs_stay = after.tasks.all_changes(before.tasks, (_, old_task, new_task) => {
-      old_task?.publication is none or new_task?.publication == old_task?.publication
+    outputs_stay = after.tasks.all_changes(before.tasks, (key, old_task, new_task) => {
+      old_task?.publication is none
+        or new_task?.publication == old_task?.publication
+        or (new_task is none and not after.builds.has(key.0))
     })
 
-    tx.guard_rule("a task's output is never replaced", outputs_stay)
+    tx.guard_rule("a task's output stays until its build is dropped", outputs_stay)
 
     within_budget = after.tasks.all_changes(before.tasks, (key, old_task, new_task) => {
       not gains_duplicate(old_task, new_task)
@@ -100,6 +102,14 @@ pub fn State.open_build(edit self, name: Name, budget: Budget) {
 
   if @builds.size() >= max_builds { fail Rejection.full }
   @builds.insert(name, Build { budget })
+}
+
+// Forgets a build and its tasks. Its attempts become unknown, so they're told to stop.
+pub fn State.drop_build(edit self, name: Name) {
+  if not @builds.has(name) { fail Rejection.missing }
+  @builds.remove(name)
+  _ = @tasks.remove_range(:under(name))
+  @stragglers.clear()  // Some may have been this build's. The next patrol finds the others again.
 }
 
 pub fn State.duplicates_of(self, build: Name) -> Int { @tasks.count_by(it => it.duplicated, build) }

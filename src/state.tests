@@ -9,7 +9,7 @@ fn is_allowed(before: State, make_edit: fn(edit State)) -> Bool {
   tx.broken_rule is none
 }
 
-test "a published task can't be started over or removed" {
+test "a published task can't be started over or removed, except with its build" {
   var farm = farm_with(["x", "y"])
   expect farm.send("NEXT w1 m1") == "RUN a1 app x"
   expect farm.send("PUBLISH a1 one") == "PUBLISHED"
@@ -17,6 +17,7 @@ test "a published task can't be started over or removed" {
   expect is_allowed(farm.state, state => state.tasks.remove(("app", "y")))
   expect not is_allowed(farm.state, state => state.tasks.remove(("app", "x")))
   expect not is_allowed(farm.state, state => state.tasks.put(("app", "x"), Task("cc", 0)))
+  expect is_allowed(farm.state, state => state.drop_build("app") catch _ { panic("it exists") })
 }
 
 fn duplicate(edit state: State, name: Name) {

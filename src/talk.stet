@@ -51,6 +51,7 @@ fn respond(line: [u8], clock: SteadyClock) -> Text {
   match protocol.parse(line) {
     :query(query) => queries.run(database.state(), query, clock.now())
     :command(command) => database.change(rules.no_caller(), (state, tx) => {
+      if not command.adds_work() { tx.allow_when_full() }
       commands.run(edit state, command, clock.now(), () => AttemptId(tx.new_id()))
     })
   }
