@@ -27,8 +27,14 @@ pub fn run(clock: SteadyClock, timeout: Duration) {
 
 // Presumes dead each worker that hasn't been heard from for `timeout`.
 pub fn lose_silent(edit state: State, timeout: Duration, now: Moment) {
+  claim state.only_ends_attempts_of(old state)
+
   for (key, busy) in state.busy_tasks() {
+    invariant state.only_ends_attempts_of(old state)
+
     for at, attempt in busy.attempts {
+      invariant state.only_ends_attempts_of(old state)
+
       if attempt.is_running() and now - attempt.heard_at >= timeout {
         state.lose(Place { key, at }, now)
       }
@@ -40,6 +46,8 @@ pub fn lose_silent(edit state: State, timeout: Duration, now: Moment) {
 
 // Ranks the stragglers, and brings each machine's health up to date.
 pub fn survey(edit state: State, now: Moment) {
+  claim identical(state.tasks, old state.tasks)
+
   found = stragglers.find(state.busy_tasks(), state.history, now)
   state.stragglers.clear()
   for rank, straggler in found {

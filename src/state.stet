@@ -23,6 +23,7 @@ const only_key = 0  // for an index that's only used for counting
 
 pub data TaskIndexes {
   waiting: store.Index<Int>,      // by position
+  backlog: store.Index<Int>,      // under `only_key`, if it's waiting
   unstarted: store.Index<Int>,    // under `only_key`, if it has had no attempt
   running: store.Index<Int>,      // by position, if any attempt is running
   duplicated: store.Index<Name>,  // by build, if a duplicate is running
@@ -32,7 +33,17 @@ pub data TaskIndexes {
 
 pub TaskIndexes is store.Indexes<TaskKey, Task> {
   fn add_keys(edit self, key: TaskKey, task: Task) {
-    if task.stage() is :waiting { @waiting.add(task.position) }
+    claim @backlog.has(only_key) == ((old @backlog).has(only_key) or task.stage() is :waiting)
+    claim every build: Name {
+      @duplicated.has(build)
+        == ((old @duplicated).has(build) or (task.is_running(:duplicate) and build == key.0))
+    }
+
+    if task.stage() is :waiting {
+      @waiting.add(task.position)
+      @backlog.add(only_key)
+    }
+
     if task.attempts.any(attempt => attempt.is_running()) { @running.add(task.position) }
     if task.attempts.is_empty() { @unstarted.add(only_key) }
     if task.is_running(:duplicate) { @duplicated.add(key.0) }
@@ -70,25 +81,37 @@ pub State is saved_state.Stored {
         or (new_task is none and not after.builds.has(key.0))
     })
 
-    tx.guard_rule("a task's output stays until its build is dropped", outputs_stay)
+    kept_outputs_stay =
+      tx.keeps_rule("a task's output stays until its build is dropped", outputs_stay)
+    proved require kept_outputs_stay
 
     within_budget = after.tasks.all_changes(before.tasks, (key, old_task, new_task) => {
       not gains_duplicate(old_task, new_task)
         or (after.builds.get(key.0) is some(build) and after.duplicates_of(key.0) <= build.budget)
     })
 
-    tx.guard_rule("duplicates stay within their budget", within_budget)
+    kept_within_budget = tx.keeps_rule("duplicates stay within their budget", within_budget)
+    proved require kept_within_budget
 
     nothing_waits = after.tasks.all_changes(before.tasks, (_, old_task, new_task) => {
       not gains_duplicate(old_task, new_task) or not after.has_waiting_task()
     })
 
-    tx.guard_rule("no duplicate starts while a task is waiting", nothing_waits)
+    kept_nothing_waits = tx.keeps_rule("no duplicate starts while a task is waiting", nothing_waits)
+    proved require kept_nothing_waits
   }
 }
 
 fn gains_duplicate(old_task: Task?, new_task: Task?) -> Bool {
   new_task?.is_running(:duplicate) == true and old_task?.is_running(:duplicate) != true
+}
+
+// Says that no task's output has changed since `before`, and no duplicate has started.
+pub spec fn State.only_ends_attempts_of(self, before: State) -> Bool {
+  every key: TaskKey {
+    @tasks.row(key)?.publication == before.tasks.row(key)?.publication
+      and not gains_duplicate(before.tasks.row(key), @tasks.row(key))
+  }
 }
 
 // ## Builds
@@ -145,7 +168,9 @@ pub fn State.edit_task<T: Owned>(edit self, key: TaskKey, make_edit: fn(edit Tas
 }
 
 pub fn State.has_waiting_task(self) -> Bool {
-  not @tasks.all_by(it => it.waiting).limit(1).keys().is_empty()
+  claim result == any key: TaskKey { @tasks.row(key) is some(task) and task.stage() is :waiting }
+
+  @tasks.count_by(it => it.backlog, only_key) > 0
 }
 
 pub fn State.unstarted_count(self) -> Int { @tasks.count_by(it => it.unstarted, only_key) }

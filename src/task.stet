@@ -63,6 +63,9 @@ pub Task is store.Row
 pub fn Task.new(kind: Name, position: Int) -> Task { Task { kind, position } }
 
 pub fn Task.stage(self) -> Stage {
+  // A task that hasn't started is waiting, so the rules about waiting tasks cover it.
+  claim if @attempts.is_empty() { result is :waiting }
+
   if @publication is not none { return :published }
   if @attempts.any(attempt => attempt.is_running()) { return :running }
   if @count_of(:original) < max_tries { :waiting } else { :failed }
@@ -172,8 +175,8 @@ pub fn Task.publish(edit self, at: Size, output: Output, now: Moment) -> Bool {
     return first.by == at and first.output == output
   }
 
-  @attempts[at].end(:published, now)
   time_saved = if @attempts[at].role is :duplicate { @original_time_left(now) } else { 0s }
+  @attempts[at].end(:published, now)
   @publication = Publication { by: at, output, time_saved }
   true
 }
