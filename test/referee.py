@@ -1,0 +1,40 @@
+"""Starts the built server and talks to it, for the scripts beside this file."""
+import os
+import socket
+import subprocess
+
+PORT = int(os.environ["PORT"])
+
+
+class Server:
+    """Runs the server on the given data folder for the length of a `with` block."""
+
+    def __init__(self, data, *options):
+        self.command = [os.environ["PROGRAM"], "--listen", f"127.0.0.1:{PORT}", "--data", data]
+        self.command += options
+
+    def __enter__(self):
+        self.process = subprocess.Popen(self.command, stdout=subprocess.PIPE, text=True)
+        assert self.process.stdout.readline().startswith("listening"), "it didn't start"
+        return self.process
+
+    def __exit__(self, *_):
+        self.process.kill()
+        self.process.wait()
+
+
+class Client:
+    def __init__(self):
+        self.socket = socket.create_connection(("127.0.0.1", PORT), timeout=60)
+        self.replies = self.socket.makefile("r")
+
+    def send_all(self, lines):
+        replies = []
+        for start in range(0, len(lines), 100):
+            batch = lines[start:start + 100]
+            self.socket.sendall("".join(line + "\n" for line in batch).encode())
+            replies += [self.replies.readline().rstrip("\n") for _ in batch]
+        return replies
+
+    def send(self, line):
+        return self.send_all([line])[0]
