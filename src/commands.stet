@@ -8,7 +8,7 @@ import ./rejection { Rejection }
 import ./state { Place, State }
 import ./task { StopReason }
 
-// Returns the reply. `new_id` is only called by a command that may start an attempt.
+// Returns the reply.
 pub fn run(edit state: State, command: Command, now: Moment, new_id: fn() -> AttemptId) -> Text {
   match command {
     :open_build(build, budget) => {
@@ -23,7 +23,7 @@ pub fn run(edit state: State, command: Command, now: Moment, new_id: fn() -> Att
       state.add_task(key, kind)
       "OK"
     }
-    :next(worker) => next(edit state, worker, new_id(), now)
+    :next(worker) => next(edit state, worker, now, new_id)
     :tell(id, news) => {
       place = state.find_attempt(id) else return stop(:unknown)
       reply = take_news(edit state, place, news, now)
@@ -33,11 +33,11 @@ pub fn run(edit state: State, command: Command, now: Moment, new_id: fn() -> Att
   }
 }
 
-fn next(edit state: State, worker: Worker, id: AttemptId, now: Moment) -> Text {
+fn next(edit state: State, worker: Worker, now: Moment, new_id: fn() -> AttemptId) -> Text {
   if not state.roster.has_room_for(worker.name) { fail Rejection.full }
-  assigned = dispatch.assign(edit state, worker, id, now)
+  assigned = dispatch.assign(edit state, worker, now, new_id)
   state.hear_worker(worker.name, now)
-  if assigned is some((build, task)) { "RUN {id} {build} {task}" } else { "WAIT" }
+  if assigned is some((id, (build, task))) { "RUN {id} {build} {task}" } else { "WAIT" }
 }
 
 fn take_news(edit state: State, place: Place, news: News, now: Moment) -> Text {

@@ -8,21 +8,31 @@ import ./stragglers { Straggler }
 // more for a while.
 const max_lookahead = 100
 
-// Starts an attempt with this id and returns its task, or returns none if the worker should wait.
-pub fn assign(edit state: State, worker: Worker, id: AttemptId, now: Moment) -> TaskKey? {
+// Starts an attempt and returns its id and task, or returns none if the worker should wait. Making
+// an id costs a write to the disk, so `new_id` is only called when one is needed.
+pub fn assign(
+  edit state: State,
+  worker: Worker,
+  now: Moment,
+  new_id: fn() -> AttemptId,
+) -> (AttemptId, TaskKey)? {
   // A worker that asks is idle. If it had an attempt, it has restarted or missed our reply.
   if state.find_running_on(worker.name) is some(place) { state.lose(place, now) }
 
   if state.has_waiting_task() {
     key = try first_waiting(state, worker.machine, now)
+    id = new_id()
+
+    // allow(slow-guard): a task has only a few attempts
     state.edit_task(key, task => task.start_original(id, worker, now))
-    return key
+    return (id, key)
   }
 
   if not state.health.is_healthy(worker.machine) { return none }
   key = try worst_straggler(edit state, worker.machine, now)
+  id = new_id()
   state.edit_task(key, task => task.start_duplicate(id, worker, now))
-  key
+  (id, key)
 }
 
 fn first_waiting(state: State, machine: Name, now: Moment) -> TaskKey? {

@@ -103,7 +103,7 @@ pub fn Task.start_original(edit self, id: AttemptId, worker: Worker, now: Moment
 }
 
 pub fn Task.start_duplicate(edit self, id: AttemptId, worker: Worker, now: Moment) {
-  require @can_be_duplicated() and not @has_run_on(worker.machine)
+  proved require @can_be_duplicated() and not @has_run_on(worker.machine)
 
   @attempts.push(Attempt(id, worker, :duplicate, now))
 }
