@@ -130,6 +130,18 @@ test "a worker isn't presumed dead because the server was down" {
   })
 }
 
+test "a worker isn't presumed dead because the server was stalled" {
+  with_server(() => {
+    open_build(["x"])
+    id = start_attempt("m1", "x")
+    set_disk_fault(:slow(40s))
+    expect send("driver", "BUILD lib 1") == ""
+    set_disk_fault(:ok)
+    wait(35s)
+    expect send("after", "PROGRESS {id} 50") == "CONTINUE"
+  })
+}
+
 test "a worker isn't presumed dead because the disk was failing" {
   with_server(() => {
     open_build(["x"])

@@ -9,18 +9,22 @@ const interval = 500ms
 
 // Runs until it's canceled. A worker that's silent for `timeout` is presumed dead.
 pub fn run(clock: SteadyClock, timeout: Duration) {
-  // Workers can't report while the server or its disk is down, so that isn't counted as silence.
-  var listening_since = clock.now()
+  // Workers can't report while the server is down, stalled or unable to save, so their silence is
+  // only counted from the end of that.
+  var listening_since = clock.now(), last_patrol = clock.now()
   while tasks.sleep(interval) is :woke {
-    database.change(rules.no_caller(), (state, tx) => {
+    (last_patrol, listening_since) = database.change(rules.no_caller(), (state, tx) => {
       tx.allow_when_full()
       now = clock.now()
-      if now - listening_since >= timeout { lose_silent(edit state, timeout, now) }
+      was_stalled = now - last_patrol > interval + timeout / 4
+      since = if was_stalled { now } else { listening_since }
+      if now - since >= timeout { lose_silent(edit state, timeout, now) }
       survey(edit state, now)
+      (now, since)
     }) catch e {
       if tasks.is_canceled() { return }
       Log.line("can't save a change: {e}")
-      listening_since = clock.now()
+      (clock.now(), clock.now())
     }
   }
 }
