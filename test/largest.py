@@ -1,13 +1,11 @@
 #!/usr/bin/env python3
-"""Fills the server to its limits, with the longest names, and prints how long each part takes."""
-import os
+"""Runs the largest build on the most workers, with the longest names, and times each part."""
 import sys
 import tempfile
 import time
 from concurrent.futures import ThreadPoolExecutor
 
 sys.dont_write_bytecode = True
-sys.path.insert(0, os.path.join(os.path.dirname(__file__), "..", "test"))
 from referee import Client, Server
 
 TASKS, WORKERS, CONNECTIONS = 100_000, 10_000, 50
