@@ -74,6 +74,9 @@ pub fn Task.stage(self) -> Stage {
 fn Task.count_of(self, role: Role) -> Size { @attempts.count(attempt => attempt.role == role) }
 
 pub fn Task.is_running(self, role: Role) -> Bool {
+  // The store's rules count duplicates by this.
+  claim result == any attempt in @attempts { attempt.status is :running and attempt.role == role }
+
   @attempts.any(attempt => attempt.is_running() and attempt.role == role)
 }
 
