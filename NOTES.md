@@ -4,6 +4,7 @@
 - **What is the budget?** It's taken to be how many duplicates of a build may run at once, and each build sets its own.
 - **May a presumed-dead worker publish?** Yes, if it's the first to ask, since its work is as good as anyone's.
 - **Does a running duplicate "take a worker" from a task that's added later?** It's taken to, so it's stopped at its next report unless an idle worker is there for that task.
+- **When is a report final?** A build isn't sealed, so it's `done` whenever the tasks added so far are. It can still change if a task is added, or if an ended attempt publishes a task that was given up.
 - **Who may call?** The spec has no accounts, so anyone who can reach the port may do everything.
 
 ## Rules that must always hold
@@ -14,3 +15,21 @@
 5. A duplicate never takes a worker from a task that hasn't started.
 6. Only a straggler is duplicated, the worst one first, and only on an idle, healthy worker.
 7. The report counts each attempt's time once, as useful or as wasted.
+
+## Other rules
+- Waiting tasks go out in the order that they were added, across all builds, and a retry keeps its place.
+- A task is given up after five tries. Duplicates don't count as tries, and a task gets three at most, one at a time.
+- A duplicate whose original has ended carries on alone. It still counts against the budget, and doesn't give way or get a duplicate of its own.
+- A beaten duplicate counts against the budget until it's told to stop or presumed dead. A presumed-dead one doesn't count.
+- A machine isn't given a retry of a task within 30 seconds of being heard from on it. If that rules out the first 100 waiting tasks, it waits.
+- A worker that sends `NEXT` during an attempt has lost that attempt, as if it had gone silent.
+- Any attempt may be the first to publish, even one that was told to stop or said that it had failed.
+- `BUILD` and `TASK` can be repeated with the same settings, and `PUBLISH` with the same output. A repeated `DROP` gets `ERR missing`.
+- A percentage that's no higher than an attempt's best only shows that its worker is alive.
+- An attempt isn't a straggler until it has run for a second and for a quarter of the typical time, or if there's nothing of its kind to compare it with.
+- Stragglers and health are surveyed twice a second, so a duplicate may start that much late.
+- After the server has been down, stalled or unable to save, every worker gets a whole timeout before it's presumed dead. A restart forgets which machines were unhealthy.
+- Setting the machine's date doesn't affect a running server.
+- A presumed-dead attempt's effort is counted until it was last heard from, unless it returns and publishes.
+- A duplicate that wins after its original has ended is counted as saving nothing. `saved_ms` knows nothing of tasks that depend on others.
+- The times of the 100,000 most recently published kinds are remembered, even after their builds are dropped.
