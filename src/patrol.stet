@@ -37,8 +37,6 @@ pub fn lose_silent(edit state: State, timeout: Duration, now: Moment) {
     invariant state.only_ends_attempts_of(old state)
 
     for at, attempt in busy.attempts {
-      invariant state.only_ends_attempts_of(old state)
-
       if attempt.is_running() and now - attempt.heard_at >= timeout {
         state.lose(Place { key, at }, now)
       }
