@@ -1,0 +1,83 @@
+// Workers that keep a steady pace and report each second, on a farm that's patrolled as they do.
+import ./farm { Farm, farm_with }
+
+// An attempt as its worker sees it. It takes `seconds` in all.
+pub data Job {
+  id: Text,
+  task: Text,
+  worker: Text,
+  machine: Text,
+  started: Int,
+  seconds: Int,
+  is_running: Bool = true,
+}
+
+pub data Crew { farm: Farm, second: Int = 0, jobs: List<Job> = [] }
+
+// Its build has published three tasks in two seconds each.
+pub fn Crew.new(budget: Int = 2) -> Crew {
+  var crew = Crew { farm: farm_with([], budget) }
+  ids = List.filled_by(3, n => crew.start("first{n}", "early{n}", seconds: 2))
+  crew.work(2)
+  for id in ids { expect crew.publish(id) == "PUBLISHED" }
+
+  crew
+}
+
+// A worker asks for work, and whatever it's given will take `seconds`. Returns the task, or WAIT.
+pub fn Crew.ask(edit self, machine: Str, seconds: Int = 2, worker: Str = "1") -> Text {
+  name = "{machine}-{worker}"
+  for edit job in @jobs {
+    if job.worker == name { job.is_running = false }
+  }
+
+  reply = @farm.send("NEXT {name} {machine}")
+  ["RUN", id, "app", task] = reply.words().list()[..] else return reply
+  @jobs.push(Job { id, task, worker: name, machine, started: @second, seconds })
+  task
+}
+
+// Adds a task and starts it on this machine. Returns the attempt's id.
+pub fn Crew.start(edit self, task: Str, machine: Str, seconds: Int) -> Text {
+  expect @farm.send("TASK app {task} cc") == "OK"
+  @take_on(task, machine, seconds)
+}
+
+// A worker on this machine asks for work, and has to be given `task`. Returns the attempt's id.
+pub fn Crew.take_on(edit self, task: Str, machine: Str, seconds: Int) -> Text {
+  expect @ask(machine, seconds) == task
+  @jobs[@jobs.size - 1].id
+}
+
+pub fn Crew.publish(edit self, id: Str) -> Text { @send_last(id, "PUBLISH {id} out") }
+
+pub fn Crew.give_up(edit self, id: Str) { expect @send_last(id, "FAIL {id}") == "OK" }
+
+// Sends a request that ends this attempt, and returns the reply.
+pub fn Crew.send_last(edit self, id: Str, request: Str) -> Text {
+  for edit job in @jobs {
+    if job.id == id { job.is_running = false }
+  }
+
+  @farm.send(request)
+}
+
+// Lets time pass. Each running attempt reports every second, until it's told to stop.
+pub fn Crew.work(edit self, seconds: Int) {
+  for _ in 0..seconds {
+    @second += 1
+    @farm.now += 1s
+    for edit job in @jobs {
+      if not job.is_running { continue }
+      percent = (100 * (@second - job.started)).ceil_div(job.seconds)
+      job.is_running = @farm.send("PROGRESS {job.id} {percent}") == "CONTINUE"
+    }
+
+    @farm.wait(0)
+  }
+}
+
+// The running attempts that have reached 100%.
+pub fn Crew.finished_jobs(self) -> List<Job> {
+  @jobs.filter(job => job.is_running and @second == job.started + job.seconds)
+}
