@@ -15,6 +15,8 @@
 5. A duplicate never takes a worker from a task that hasn't started.
 6. Only a straggler is duplicated, the worst one first, and only on an idle, healthy worker.
 7. The report counts each attempt's time once, as useful or as wasted.
+8. An unhealthy machine gets no duplicate.
+9. A long task that nothing beat doesn't keep a machine from getting duplicates afterwards.
 
 ## Other rules
 - Waiting tasks go out in the order that they were added, across all builds, and a retry keeps its place.
@@ -27,7 +29,9 @@
 - `BUILD` and `TASK` can be repeated with the same settings, and `PUBLISH` with the same output. A repeated `DROP` gets `ERR missing`.
 - A percentage that's no higher than an attempt's best only shows that its worker is alive.
 - An attempt isn't a straggler until it has run for a second and for a quarter of the typical time, or if there's nothing of its kind to compare it with.
-- Stragglers and health are surveyed twice a second, so a duplicate may start that much late.
+- Stragglers and health are surveyed twice a second, so a duplicate may start that much late, and a machine's health may be that much out of date.
+- An attempt whose task has been published is no longer a straggler, even if it has yet to be told to stop.
+- A duplicate that had ended, but returns and is the first to publish, counts against its original's machine as any other does. It never counts against the machine of a later retry, and repeating `PUBLISH` doesn't start the two minutes again.
 - After the server has been down, stalled or unable to save, every worker gets a whole timeout before it's presumed dead. A restart forgets which machines were unhealthy.
 - Setting the machine's date doesn't affect a running server.
 - A presumed-dead attempt's effort is counted until it was last heard from, unless it returns and publishes.

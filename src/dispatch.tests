@@ -20,7 +20,8 @@ test "whichever of the two asks first publishes, and the other is told to stop" 
 
 test "a duplicate isn't given to the original's machine, even if that passes for healthy" {
   var farm = farm_running([50, 5])
-  farm.state.health.forget_old_trouble(farm.now + 1h)
+  farm.state.health.set_straggling([])
+  expect farm.state.health.is_healthy("m2")
   expect farm.send("NEXT s1 m2") == "WAIT"
   expect farm.send("NEXT s2 spare") == "RUN a3 app t2"
 }

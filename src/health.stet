@@ -1,18 +1,30 @@
-// Which machines are fit to run a duplicate. This isn't saved, since a restart's first patrol finds
-// the slow ones again.
+// Which machines are fit to run a duplicate. This isn't saved, so a restart forgets it.
 import server/store
 import ./names { Name }
 
 const recovery_time = 2m
 
-// The last time that each machine ran a straggler, or had an attempt fail or go silent.
-pub type Health { trouble_at: store.Table<Name, Moment, store.Unsaved> = store.Table() }
+pub type Health {
+  // The machines that were running a straggler at the latest patrol. One slow attempt can't tell a
+  // long task from a slow machine, so this leaves no mark.
+  straggling: store.Table<Name, (), store.Unsaved> = store.Table(),
+
+  // The last time that each machine had an attempt fail, get lost or be beaten by its duplicate.
+  trouble_at: store.Table<Name, Moment, store.Unsaved> = store.Table(),
+}
 
 pub Health is store.Tables
 
 pub fn Health.new() -> Health { Health {} }
 
-pub fn Health.is_healthy(self, machine: Name) -> Bool { not @trouble_at.has(machine) }
+pub fn Health.is_healthy(self, machine: Name) -> Bool {
+  not @straggling.has(machine) and not @trouble_at.has(machine)
+}
+
+pub fn Health.set_straggling(edit self, machines: [Name]) {
+  @straggling.clear()
+  for machine in machines { @straggling.put(machine, ()) }
+}
 
 pub fn Health.note_trouble(edit self, machine: Name, now: Moment) { @trouble_at.put(machine, now) }
 

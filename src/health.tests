@@ -82,6 +82,54 @@ test "a machine whose original was beaten still gets new tasks" {
   expect crew.ask("slug") == "late"
 }
 
+test "a duplicate that returns and publishes marks its own original's machine, but not a retry's" {
+  var crew = Crew()
+  original = crew.start("small", "slug", seconds: 100)
+  crew.work(2)
+  duplicate = crew.take_on("small", "bee", seconds: 2)
+  crew.give_up(duplicate)
+  is_retried = each(false, true)
+  if is_retried {
+    crew.give_up(original)
+    _ = crew.take_on("small", "ant", seconds: 100)
+  }
+
+  crew.work(2)
+  expect crew.publish(duplicate) == "PUBLISHED"
+  _ = crew.start("other", "snail", seconds: 100)
+  crew.work(2)
+  expect crew.ask("slug") == "WAIT"
+  expect crew.ask("ant") == "other"
+}
+
+test "a duplicate that repeats its request to publish doesn't start the two minutes again" {
+  var crew = Crew()
+  _ = crew.start("small", "slug", seconds: 100)
+  crew.work(2)
+  duplicate = crew.take_on("small", "ant", seconds: 2)
+  expect crew.publish(duplicate) == "PUBLISHED"
+  crew.farm.wait(20)  // The original hasn't reported, so it hasn't been told to stop.
+  expect crew.publish(duplicate) == "PUBLISHED"
+  crew.work(1)
+
+  _ = crew.start("other", "snail", seconds: stuck)
+  crew.work(98)
+  expect crew.ask("slug") == "WAIT"
+  crew.work(1)
+  expect crew.ask("slug") == "other"
+}
+
+test "a machine that's running a straggler stays unhealthy once that has its duplicate" {
+  var crew = Crew(budget: 9)
+  for n, seconds in [100, 50, 20] { _ = crew.start("t{n}", "m{n}", seconds) }
+
+  crew.work(2)
+  expect crew.ask("ant") == "t0"
+  expect crew.ask("bee") == "t1"
+  expect crew.ask("m0", worker: "2") == "WAIT"
+  expect crew.ask("wasp") == "t2"
+}
+
 // Runs 100 tasks on six machines of four workers, and returns how many seconds that took. A task
 // takes 3 seconds, or 9 if it's one of the ten long ones, and eight times that on machine m0.
 fn time_mixed_build(budget: Int) -> Int {

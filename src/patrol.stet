@@ -52,10 +52,9 @@ pub fn survey(edit state: State, now: Moment) {
 
   found = stragglers.find(state.busy_tasks(), state.history, now)
   state.stragglers.clear()
-  for rank, straggler in found {
-    state.stragglers.insert(rank, straggler)
-    state.health.note_trouble(state.attempt(straggler.place).worker.machine, now)
-  }
+  for rank, straggler in found { state.stragglers.insert(rank, straggler) }
 
+  machines = found.map(straggler => state.attempt(straggler.place).worker.machine)
+  state.health.set_straggling(machines)
   state.health.forget_old_trouble(now)
 }

@@ -218,6 +218,9 @@ pub fn State.publish(edit self, place: Place, output: Output, now: Moment) -> Bo
   if is_first {
     task = @task(place.key)
     @history.record(task.kind, task.attempts[place.at].run_time(), now)
+    if task.running_original_of(place.at) is some(beaten) {
+      @health.note_trouble(beaten.worker.machine, now)
+    }
   }
 
   has_published

@@ -99,6 +99,14 @@ pub fn Task.running_attempts(self) -> List<Attempt> {
   @attempts.filter(attempt => attempt.is_running())
 }
 
+// If this attempt is a duplicate, returns the original that it was started beside, so long as
+// that's still running. A retry that started later isn't that original.
+pub fn Task.running_original_of(self, at: Size) -> Attempt? {
+  require at < @attempts.size
+
+  @attempts[..at].first_where(attempt => attempt.is_running() and attempt.role is :original)
+}
+
 pub fn Task.start_original(edit self, id: AttemptId, worker: Worker, now: Moment) {
   require @stage() is :waiting
 
