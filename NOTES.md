@@ -1,11 +1,7 @@
 # Notes
 
 ## Open questions about the spec
-- **What is the budget?** It's taken to be how many duplicates of a build may run at once, and each build sets its own.
-- **May a presumed-dead worker publish?** Yes, if it's the first to ask, since its work is as good as anyone's.
-- **Does a running duplicate "take a worker" from a task that's added later?** It's taken to, so it's stopped at its next report unless an idle worker is there for that task.
-- **When is a report final?** A build isn't sealed, so it's `done` whenever the tasks added so far are. It can still change if a task is added, or if an ended attempt publishes a task that was given up.
-- **Who may call?** The spec has no accounts, so anyone who can reach the port may do everything.
+None.
 
 ## Rules that must always hold
 1. At most one attempt's output is ever recorded for a task, even if a presumed-dead worker returns or the server crashes.
@@ -19,13 +15,16 @@
 9. A long task that nothing beat doesn't keep a machine from getting duplicates afterwards.
 
 ## Other rules
+- A running duplicate is stopped at its next report if a task is added later and no idle worker is there for it.
+- A build isn't sealed, so it's `done` whenever the tasks added so far are. Its report can still change if a task is added, or if an ended attempt publishes a task that was given up.
+- Anyone who can reach the port may do everything.
 - Waiting tasks go out in the order that they were added, across all builds, and a retry keeps its place.
 - A task is given up after five tries. Duplicates don't count as tries, and a task gets three at most, one at a time.
 - A duplicate whose original has ended carries on alone. It still counts against the budget, and doesn't give way or get a duplicate of its own.
 - A beaten duplicate counts against the budget until it's told to stop or presumed dead. A presumed-dead one doesn't count.
 - A machine isn't given a retry of a task within 30 seconds of being heard from on it. If that rules out the first 100 waiting tasks, it waits.
 - A worker that sends `NEXT` during an attempt has lost that attempt, as if it had gone silent.
-- Any attempt may be the first to publish, even one that was told to stop or said that it had failed.
+- Any attempt may be the first to publish, even one that was presumed dead, was told to stop or said that it had failed.
 - `BUILD` and `TASK` can be repeated with the same settings, and `PUBLISH` with the same output. A repeated `DROP` gets `ERR missing`.
 - A percentage that's no higher than an attempt's best only shows that its worker is alive.
 - An attempt isn't a straggler until it has run for a second and for a quarter of the typical time, or if there's nothing of its kind to compare it with.
