@@ -99,6 +99,11 @@ pub State is saved_state.Stored {
 
     kept_nothing_waits = tx.keeps_rule("no duplicate starts while a task is waiting", nothing_waits)
     proved require kept_nothing_waits
+
+    // An unhealthy machine gets no duplicate. This is only proved, so it costs a change nothing.
+    if not tx.skips_proof {
+      proved require after.starts_duplicates_only_on_healthy(before)
+    }
   }
 }
 
@@ -106,11 +111,26 @@ fn gains_duplicate(old_task: Task?, new_task: Task?) -> Bool {
   new_task?.is_running(:duplicate) == true and old_task?.is_running(:duplicate) != true
 }
 
-// Says that no task's output has changed since `before`, and no duplicate has started.
+spec fn State.starts_duplicates_only_on_healthy(self, before: State) -> Bool {
+  every key: TaskKey {
+    if @tasks.row(key) is some(task) {
+      every at, attempt in task.attempts {
+        if at >= before.attempt_count(key) and attempt.role is :duplicate {
+          @health.is_healthy(attempt.worker.machine)
+        }
+      }
+    }
+  }
+}
+
+spec fn State.attempt_count(self, key: TaskKey) -> Int { @tasks.row(key)?.attempts.size else 0 }
+
+// Says that no task's output has changed since `before`, and no attempt has started.
 pub spec fn State.only_ends_attempts_of(self, before: State) -> Bool {
   every key: TaskKey {
     @tasks.row(key)?.publication == before.tasks.row(key)?.publication
       and not gains_duplicate(before.tasks.row(key), @tasks.row(key))
+      and @attempt_count(key) == before.attempt_count(key)
   }
 }
 
@@ -213,6 +233,13 @@ pub fn State.give_up(edit self, place: Place, now: Moment) {
 
 // Returns whether the task's output is now this one, from this attempt.
 pub fn State.publish(edit self, place: Place, output: Output, now: Moment) -> Bool {
+  // Unless a duplicate has just won, this counts against no machine, however long the task took.
+  claim if (old @tasks).row(place.key) is some(task) and place.at < task.attempts.size {
+    if task.attempts[place.at].role is :original or task.publication is not none {
+      identical(@health, old @health)
+    }
+  }
+
   is_first = @task(place.key).publication is none
   has_published = @edit_task(place.key, task => task.publish(place.at, output, now))
   if is_first {

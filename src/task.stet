@@ -103,6 +103,7 @@ pub fn Task.running_attempts(self) -> List<Attempt> {
 // that's still running. A retry that started later isn't that original.
 pub fn Task.running_original_of(self, at: Size) -> Attempt? {
   require at < @attempts.size
+  claim if @attempts[at].role is :original { result is none }
 
   @attempts[..at].first_where(attempt => attempt.is_running() and attempt.role is :original)
 }
