@@ -34,5 +34,5 @@ None.
 - After the server has been down, stalled or unable to save, every worker gets a whole timeout before it's presumed dead. A restart forgets which machines were unhealthy.
 - Setting the machine's date doesn't affect a running server.
 - A presumed-dead attempt's effort is counted until it was last heard from, unless it returns and publishes.
-- A duplicate that wins after its original has ended is counted as saving nothing. `saved_ms` knows nothing of tasks that depend on others.
+- A duplicate that wins after its original has ended is counted as saving nothing, unless a retry is running, whose estimate is then used. `saved_ms` knows nothing of tasks that depend on others.
 - The times of the 100,000 most recently published kinds are remembered, even after their builds are dropped.
