@@ -4,8 +4,10 @@ import sys
 import tempfile
 import time
 from concurrent.futures import ThreadPoolExecutor
+from pathlib import Path
 
 sys.dont_write_bytecode = True
+sys.path.insert(0, str(Path(__file__).parent.parent / "test"))
 from referee import Client, Server
 
 TASKS, WORKERS, CONNECTIONS = 100_000, 10_000, 50
