@@ -16,6 +16,7 @@ None.
 
 ## Other rules
 - A running duplicate is stopped at its next report if a task is added later and no idle worker is there for it.
+- A worker is idle if it has called within the timeout and has no attempt running. One whose build was dropped under it isn't, until it sends `NEXT` or names an attempt that's still known.
 - A build isn't sealed, so it's `done` whenever the tasks added so far are. Its report can still change if a task is added, or if an ended attempt publishes a task that was given up.
 - Anyone who can reach the port may do everything.
 - Waiting tasks go out in the order that they were added, across all builds, and a retry keeps its place.
