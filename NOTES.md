@@ -29,7 +29,8 @@ None.
 - `BUILD` and `TASK` can be repeated with the same settings, and `PUBLISH` with the same output. A repeated `DROP` gets `ERR missing`.
 - A percentage that's no higher than an attempt's best only shows that its worker is alive.
 - An attempt isn't a straggler until it has run for a second and for a quarter of the typical time, or if there's nothing of its kind to compare it with.
-- Stragglers and health are surveyed twice a second, so a duplicate may start that much late, and a machine's health may be that much out of date.
+- Of stragglers that are expected to finish together, the one whose task was added first is the worst.
+- Stragglers and health are surveyed twice a second, so a duplicate may start that much late, and the stragglers' order and a machine's health may be that much out of date. After a `DROP`, or when a duplicate's end makes room for a straggler that was passed over, all duplicates wait for the next survey.
 - An attempt whose task has been published is no longer a straggler, even if it has yet to be told to stop.
 - A duplicate that had ended, but returns and is the first to publish, counts against its original's machine as any other does. It never counts against the machine of a later retry, and repeating `PUBLISH` doesn't start the two minutes again.
 - After the server has been down, stalled or unable to save, every worker gets a whole timeout before it's presumed dead. A restart forgets which machines were unhealthy.

@@ -4,6 +4,7 @@ import ./farm { Farm, farm_with }
 // An attempt as its worker sees it. It takes `seconds` in all.
 pub data Job {
   id: Text,
+  build: Text,
   task: Text,
   worker: Text,
   machine: Text,
@@ -32,8 +33,8 @@ pub fn Crew.ask(edit self, machine: Str, seconds: Int = 2, worker: Str = "1") ->
   }
 
   reply = @farm.send("NEXT {name} {machine}")
-  ["RUN", id, "app", task] = reply.words().list()[..] else return reply
-  @jobs.push(Job { id, task, worker: name, machine, started: @second, seconds })
+  ["RUN", id, build, task] = reply.words().list()[..] else return reply
+  @jobs.push(Job { id, build, task, worker: name, machine, started: @second, seconds })
   task
 }
 

@@ -48,10 +48,10 @@ fn first_waiting(state: State, machine: Name, now: Moment) -> TaskKey? {
 fn worst_straggler(edit state: State, machine: Name, now: Moment) -> TaskKey? {
   var rank = -1
   loop {
-    (next_rank, straggler) = try state.stragglers.all().after(rank).limit(1).to_list().first()
+    (next_rank, straggler) = try state.ranking.next_after(rank)
     rank = next_rank
     if not deserves_duplicate(state, straggler, now) {
-      state.stragglers.remove(rank)
+      state.ranking.pass_over(rank, build: straggler.place.key.0)
     } else if not state.task(straggler.place.key).has_run_on(machine) {
       return straggler.place.key
     }
@@ -60,10 +60,9 @@ fn worst_straggler(edit state: State, machine: Name, now: Moment) -> TaskKey? {
 
 // The attempt may have ended or caught up since the patrol, so it's judged again.
 fn deserves_duplicate(state: State, straggler: Straggler, now: Moment) -> Bool {
-  (build_name, _) = straggler.place.key
-  build = state.builds.get(build_name) else panic("every task's build is stored")
+  (build, _) = straggler.place.key
   task = state.task(straggler.place.key)
-  state.duplicates_of(build_name) < build.budget
+  state.has_budget_left(build)
     and task.can_be_duplicated()
     and stragglers.is_straggling(task.attempts[straggler.place.at], straggler.typical, now)
 }

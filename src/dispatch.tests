@@ -49,6 +49,34 @@ test "a build with no budget gets no duplicates, and doesn't hold up another bui
   expect farm.send("NEXT s1 spare") == "RUN a5 lib x"
 }
 
+test "a straggler whose duplicate fails still comes before a lesser one" {
+  var farm = farm_running([5, 10, 20, 50, 50, 50, 50], budget: 2)
+  expect farm.send("NEXT s1 spare1") == "RUN a8 app t1"
+  expect farm.send("NEXT s2 spare2") == "RUN a9 app t2"
+  expect farm.send("FAIL a8") == "OK"
+  expect farm.send("NEXT s3 spare3") == "WAIT"
+  farm.wait(0)
+  expect farm.send("NEXT s3 spare3") == "RUN a10 app t1"
+}
+
+test "a straggler that was passed over for lack of budget is the first to get what's freed" {
+  var farm = farm_running([2, 5, 20, 50, 50, 50, 50, 50])
+  for line in ["BUILD lib 1", "TASK lib x cc"] { expect farm.send(line) == "OK" }
+
+  expect farm.send("NEXT w9 m9") == "RUN a9 lib x"
+  expect farm.send("NEXT s1 spare") == "RUN a10 app t1"
+  farm.wait(5)
+  expect farm.send("PROGRESS a9 5") == "CONTINUE"
+  farm.wait(0)
+
+  // The order is t1, t2, x, t3.
+  expect farm.send("NEXT s2 spare") == "RUN a11 lib x"
+  expect farm.send("PUBLISH a10 out") == "PUBLISHED"
+  expect farm.send("NEXT s1 spare") == "WAIT"
+  farm.wait(0)
+  expect farm.send("NEXT s1 spare") == "RUN a12 app t2"
+}
+
 test "a waiting task of any build comes before a duplicate" {
   var farm = farm_running([50, 5])
   for line in ["BUILD lib 0", "TASK lib x link"] { expect farm.send(line) == "OK" }

@@ -51,8 +51,7 @@ pub fn survey(edit state: State, now: Moment) {
   claim identical(state.tasks, old state.tasks)
 
   found = stragglers.find(state.busy_tasks(), state.history, now)
-  state.stragglers.clear()
-  for rank, straggler in found { state.stragglers.insert(rank, straggler) }
+  state.ranking.set(found)
 
   machines = found.map(straggler => state.attempt(straggler.place).worker.machine)
   state.health.set_straggling(machines)

@@ -5,9 +5,9 @@ import ./attempt { Attempt }
 import ./health { Health }
 import ./history { History }
 import ./names { AttemptId, Budget, Name, Output }
+import ./ranking { Ranking }
 import ./rejection { Rejection }
 import ./roster { Roster }
-import ./stragglers { Straggler }
 import ./task { Task }
 
 const max_builds = 10_000
@@ -60,9 +60,7 @@ pub type State {
   pub readonly history: History = History.new(),
   pub roster: Roster = Roster.new(),
   pub health: Health = Health.new(),
-
-  // What the latest patrol found, by rank. An idle worker reads this and not every running task.
-  pub stragglers: store.Table<Int, Straggler, store.Unsaved> = store.Table(),
+  pub ranking: Ranking = Ranking.new(),
   tasks_added: Int = 0,
 }
 
@@ -152,10 +150,15 @@ pub fn State.drop_build(edit self, name: Name) {
   if not @builds.has(name) { fail Rejection.missing }
   @builds.remove(name)
   _ = @tasks.remove_range(:under(name))
-  @stragglers.clear()  // Some may have been this build's. The next patrol finds the others again.
+  @ranking.clear()  // It may name this build's tasks. The next patrol finds the others again.
 }
 
 pub fn State.duplicates_of(self, build: Name) -> Int { @tasks.count_by(it => it.duplicated, build) }
+
+pub fn State.has_budget_left(self, name: Name) -> Bool {
+  build = @builds.get(name) else panic("every task's build is stored")
+  @duplicates_of(name) < build.budget
+}
 
 // ## Tasks
 
@@ -182,7 +185,13 @@ pub fn State.task(self, key: TaskKey) -> Task {
 
 pub fn State.edit_task<T: Owned>(edit self, key: TaskKey, make_edit: fn(edit Task) -> T) -> T {
   var task = @task(key)
+  had_duplicate = task.is_running(:duplicate)
   answer = make_edit(edit task)
+  if had_duplicate and not task.is_running(:duplicate) {
+    // This task, or another that was waiting for the budget, may now get a duplicate.
+    if task.can_be_duplicated() or not @has_budget_left(key.0) { @ranking.reconsider(key.0) }
+  }
+
   @tasks.put(key, task)
   answer
 }
