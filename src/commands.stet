@@ -5,11 +5,16 @@ import ./dispatch
 import ./names { AttemptId }
 import ./protocol { Command, News }
 import ./rejection { Rejection }
-import ./state { Place, State }
+import ./state { Place, State, stays_within_budgets }
 import ./task { StopReason }
 
 // Returns the reply.
 pub fn run(edit state: State, command: Command, now: Moment, new_id: fn() -> AttemptId) -> Text {
+  claim if succeeds { state.may_follow(old state) }
+  claim if succeeds and (old state).is_within_budgets() { state.is_within_budgets() } by {
+    stays_within_budgets(old state, state)
+  }
+
   match command {
     :open_build(build, budget) => {
       state.open_build(build, budget)
@@ -41,6 +46,8 @@ fn next(edit state: State, worker: Worker, now: Moment, new_id: fn() -> AttemptI
 }
 
 fn take_news(edit state: State, place: Place, news: News, now: Moment) -> Text {
+  claim state.starts_nothing_since(old state)
+
   match news {
     :progress(percent) => {
       is_worker_needed = state.unstarted_count() > state.roster.idle_count()

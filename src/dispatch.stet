@@ -1,7 +1,7 @@
 // Decides what a worker that asks for work should do.
 import ./attempt { Worker }
 import ./names { AttemptId, Name }
-import ./state { State, TaskKey }
+import ./state { gains_one_duplicate_at_most, State, TaskKey }
 import ./stragglers { Straggler }
 
 // How far down the queue a worker looks. A machine that has just failed this many tasks gets no
@@ -16,6 +16,8 @@ pub fn assign(
   now: Moment,
   new_id: fn() -> AttemptId,
 ) -> (AttemptId, TaskKey)? {
+  claim state.may_follow(old state)
+
   // A worker that asks is idle. If it had an attempt, it has restarted or missed our reply.
   if state.find_running_on(worker.name) is some(place) { state.lose(place, now) }
 
@@ -31,7 +33,14 @@ pub fn assign(
   if not state.health.is_healthy(worker.machine) { return none }
   key = try worst_straggler(edit state, worker.machine, now)
   id = new_id()
+  spec before = state
+  prove before.only_ends_attempts_of(old state)
   state.edit_task(key, task => task.start_duplicate(id, worker, now))
+  prove state.tasks.differs_only_at(before.tasks, key)
+  proof gains_one_duplicate_at_most(before, state, key)
+  prove state.builds.row(key.0) is some(build)
+    and state.duplicated_tasks(key.0).size() <= build.budget
+  prove every other: TaskKey { state.tasks.row(other)?.stage() != :waiting }
   (id, key)
 }
 
@@ -46,6 +55,15 @@ fn first_waiting(state: State, machine: Name, now: Moment) -> TaskKey? {
 // Returns the worst straggler that this machine may duplicate. Those that no machine may are
 // dropped until the next patrol, so that each idle worker doesn't go through them again.
 fn worst_straggler(edit state: State, machine: Name, now: Moment) -> TaskKey? {
+  claim identical(state.tasks, old state.tasks) and identical(state.builds, old state.builds)
+  claim identical(state.health, old state.health)
+  claim if result is some(key) {
+    state.has_budget_left(key.0)
+      and state.tasks.row(key) is some(task)
+      and task.can_be_duplicated()
+      and not task.has_run_on(machine)
+  }
+
   var rank = -1
   loop {
     (next_rank, straggler) = try state.ranking.next_after(rank)

@@ -2,7 +2,7 @@
 import tasks
 import server/rules
 import ./clock { SteadyClock }
-import ./state { database, Place, State }
+import ./state { database, Place, State, stays_within_budgets }
 import ./stragglers
 
 const interval = 500ms
@@ -32,6 +32,9 @@ pub fn run(clock: SteadyClock, timeout: Duration) {
 // Presumes dead each worker that hasn't been heard from for `timeout`.
 pub fn lose_silent(edit state: State, timeout: Duration, now: Moment) {
   claim state.only_ends_attempts_of(old state)
+  claim if (old state).is_within_budgets() { state.is_within_budgets() } by {
+    stays_within_budgets(old state, state)
+  }
 
   for (key, busy) in state.busy_tasks() {
     invariant state.only_ends_attempts_of(old state)
@@ -48,7 +51,7 @@ pub fn lose_silent(edit state: State, timeout: Duration, now: Moment) {
 
 // Ranks the stragglers, and brings each machine's health up to date.
 pub fn survey(edit state: State, now: Moment) {
-  claim identical(state.tasks, old state.tasks)
+  claim identical(state.tasks, old state.tasks) and identical(state.builds, old state.builds)
 
   found = stragglers.find(state.busy_tasks(), state.history, now)
   state.ranking.set(found)

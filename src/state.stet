@@ -1,4 +1,6 @@
 // The stored data, and the rules that every change to it has to follow.
+part proofs/budgets
+
 import server/saved_state
 import server/store
 import ./attempt { Attempt }
@@ -8,7 +10,7 @@ import ./names { AttemptId, Budget, Name, Output }
 import ./ranking { Ranking }
 import ./rejection { Rejection }
 import ./roster { Roster }
-import ./task { Task }
+import ./task { Publication, Task }
 
 const max_builds = 10_000
 const max_tasks_per_build = 100_000
@@ -91,6 +93,28 @@ pub State is saved_state.Stored {
     kept_within_budget = tx.keeps_rule("duplicates stay within their budget", within_budget)
     proved require kept_within_budget
 
+    budgets_cover = after.builds.all_changes(before.builds, (name, old_build, new_build) => {
+      if old_build is not none and new_build is some(build) {
+        after.duplicates_of(name) <= build.budget
+      } else {
+        true
+      }
+    })
+
+    kept_budgets_cover = tx.keeps_rule("no budget is lowered below what's running", budgets_cover)
+    proved require kept_budgets_cover
+
+    tasks_have_builds = after.tasks.all_changes(
+      before.tasks,
+      (key, old_task, _) => old_task is not none or after.builds.has(key.0),
+    )
+      and after.builds.all_changes(before.builds, (name, _, new_build) => {
+        new_build is not none or after.tasks.count_under(name) == 0
+      })
+
+    kept_tasks_have_builds = tx.keeps_rule("every task has its build", tasks_have_builds)
+    proved require kept_tasks_have_builds
+
     nothing_waits = after.tasks.all_changes(before.tasks, (_, old_task, new_task) => {
       not gains_duplicate(old_task, new_task) or not after.has_waiting_task()
     })
@@ -98,8 +122,9 @@ pub State is saved_state.Stored {
     kept_nothing_waits = tx.keeps_rule("no duplicate starts while a task is waiting", nothing_waits)
     proved require kept_nothing_waits
 
-    // An unhealthy machine gets no duplicate. This is only proved, so it costs a change nothing.
+    // These are only proved, so they cost a change nothing.
     if not tx.skips_proof {
+      proved require if before.is_within_budgets() { after.is_within_budgets() }
       proved require after.starts_duplicates_only_on_healthy(before)
     }
   }
@@ -108,6 +133,49 @@ pub State is saved_state.Stored {
 fn gains_duplicate(old_task: Task?, new_task: Task?) -> Bool {
   new_task?.is_running(:duplicate) == true and old_task?.is_running(:duplicate) != true
 }
+
+// No build has more duplicates running than its budget, and none runs without a build.
+pub spec fn State.is_within_budgets(self) -> Bool {
+  every name: Name { @duplicated_tasks(name).size() <= @budget_of(name) }
+}
+
+spec fn State.budget_of(self, name: Name) -> Int { @builds.row(name)?.budget else 0 }
+
+// The tasks of this build that have a duplicate running. No task has two.
+pub spec fn State.duplicated_tasks(self, build: Name) -> SpecMap<TaskKey, Task> {
+  @tasks.contents().filter((key, task) => key.0 == build and task.is_running(:duplicate))
+}
+
+// What each command claims of its change. The rules are proved from this, which splits their proofs
+// into small ones.
+pub spec fn State.may_follow(self, before: State) -> Bool {
+  @starts_duplicates_only_on_healthy(before)
+    and every key: TaskKey {
+      before.publication(key) is none
+        or @publication(key) == before.publication(key)
+        or (@tasks.row(key) is none and @builds.row(key.0) is none)
+    }
+    and every key: TaskKey {
+      if gains_duplicate(before.tasks.row(key), @tasks.row(key)) {
+        @builds.row(key.0) is some(build)
+          and @duplicated_tasks(key.0).size() <= build.budget
+          and every other: TaskKey { @tasks.row(other)?.stage() != :waiting }
+      }
+    }
+    and every key: TaskKey {
+      if before.tasks.row(key) is none and @tasks.row(key) is not none {
+        @builds.row(key.0) is not none
+      }
+    }
+    and every name: Name {
+      before.builds.row(name) is none
+        or @builds.row(name) == before.builds.row(name)
+        or (@builds.row(name) is none
+          and every key: TaskKey { key.0 != name or @tasks.row(key) is none })
+    }
+}
+
+pub proof fn new_state_is_within_budgets() { claim State.new().is_within_budgets() }
 
 spec fn State.starts_duplicates_only_on_healthy(self, before: State) -> Bool {
   every key: TaskKey {
@@ -123,19 +191,31 @@ spec fn State.starts_duplicates_only_on_healthy(self, before: State) -> Bool {
 
 spec fn State.attempt_count(self, key: TaskKey) -> Int { @tasks.row(key)?.attempts.size else 0 }
 
-// Says that no task's output has changed since `before`, and no attempt has started.
-pub spec fn State.only_ends_attempts_of(self, before: State) -> Bool {
-  every key: TaskKey {
-    @tasks.row(key)?.publication == before.tasks.row(key)?.publication
+// Says that the builds and tasks are those of `before`, that its outputs stay, and that no attempt
+// has started.
+pub spec fn State.starts_nothing_since(self, before: State) -> Bool {
+  identical(@builds, before.builds) and every key: TaskKey {
+    (@tasks.row(key) is none) == (before.tasks.row(key) is none)
+      and (before.publication(key) is none or @publication(key) == before.publication(key))
       and not gains_duplicate(before.tasks.row(key), @tasks.row(key))
       and @attempt_count(key) == before.attempt_count(key)
   }
 }
 
+// Says the same, and that no output has been recorded either.
+pub spec fn State.only_ends_attempts_of(self, before: State) -> Bool {
+  @starts_nothing_since(before)
+    and every key: TaskKey { @publication(key) == before.publication(key) }
+}
+
+pub spec fn State.publication(self, key: TaskKey) -> Publication? { @tasks.row(key)?.publication }
+
 // ## Builds
 
 // Opening a build again with the same budget does nothing, so the request is safe to repeat.
 pub fn State.open_build(edit self, name: Name, budget: Budget) {
+  claim if succeeds { @may_follow(old self) }
+
   if @builds.get(name) is some(build) {
     if build.budget != budget { fail Rejection.exists }
     return
@@ -147,13 +227,24 @@ pub fn State.open_build(edit self, name: Name, budget: Budget) {
 
 // Forgets a build and its tasks. Its attempts become unknown, so they're told to stop.
 pub fn State.drop_build(edit self, name: Name) {
+  claim if succeeds { @may_follow(old self) }
+
   if not @builds.has(name) { fail Rejection.missing }
   @builds.remove(name)
   _ = @tasks.remove_range(:under(name))
   @ranking.clear()  // It may name this build's tasks. The next patrol finds the others again.
 }
 
-pub fn State.duplicates_of(self, build: Name) -> Int { @tasks.count_by(it => it.duplicated, build) }
+pub fn State.duplicates_of(self, build: Name) -> Int {
+  claim result == min(@duplicated_tasks(build).size(), 1 << 50)
+
+  count = @tasks.count_by(it => it.duplicated, build)
+  spec indexed = @tasks.rows_with(it => it.duplicated, build)
+  prove every key: TaskKey { indexed.has(key) == @duplicated_tasks(build).has(key) }
+  proof subset_is_no_larger(indexed, @duplicated_tasks(build))
+  proof subset_is_no_larger(@duplicated_tasks(build), indexed)
+  count
+}
 
 pub fn State.has_budget_left(self, name: Name) -> Bool {
   build = @builds.get(name) else panic("every task's build is stored")
@@ -164,6 +255,8 @@ pub fn State.has_budget_left(self, name: Name) -> Bool {
 
 // Adding a task again with the same kind does nothing, so the request is safe to repeat.
 pub fn State.add_task(edit self, key: TaskKey, kind: Name) {
+  claim if succeeds { @may_follow(old self) }
+
   (build, _) = key
   if not @builds.has(build) { fail Rejection.missing }
   if @tasks.get(key) is some(task) {
@@ -228,12 +321,16 @@ pub fn State.attempt(self, place: Place) -> Attempt { @task(place.key).attempts[
 
 // Presumes a running attempt's worker dead.
 pub fn State.lose(edit self, place: Place, now: Moment) {
+  claim @only_ends_attempts_of(old self)
+
   @edit_task(place.key, task => task.lose(place.at))
   @health.note_trouble(@attempt(place).worker.machine, now)
 }
 
 // Ends an attempt whose worker can't finish it. One that has already ended stays as it is.
 pub fn State.give_up(edit self, place: Place, now: Moment) {
+  claim @only_ends_attempts_of(old self)
+
   attempt = @attempt(place)
   if not attempt.is_running() { return }
   @edit_task(place.key, task => task.give_up(place.at, now))
@@ -242,6 +339,8 @@ pub fn State.give_up(edit self, place: Place, now: Moment) {
 
 // Returns whether the task's output is now this one, from this attempt.
 pub fn State.publish(edit self, place: Place, output: Output, now: Moment) -> Bool {
+  claim @starts_nothing_since(old self)
+
   // Unless a duplicate has just won, this counts against no machine, however long the task took.
   claim if (old @tasks).row(place.key) is some(task) and place.at < task.attempts.size {
     if task.attempts[place.at].role is :original or task.publication is not none {

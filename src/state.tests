@@ -39,3 +39,18 @@ test "a duplicate can't start beyond the budget, or while a task is waiting" {
   expect farm.send("TASK app late cc") == "OK"
   expect not is_allowed(farm.state, state => duplicate(edit state, "t1"))
 }
+
+test "a budget can't be lowered below what's running" {
+  var farm = farm_running([5, 5], budget: 3)
+  for name in ["t1", "t2"] { duplicate(edit farm.state, Name(name)) }
+
+  expect is_allowed(farm.state, state => state.builds.put("app", Build { budget: 2 }))
+  expect not is_allowed(farm.state, state => state.builds.put("app", Build { budget: 1 }))
+}
+
+test "a task can't be left without its build, or added without one" {
+  farm = farm_with(["x"])
+  expect not is_allowed(farm.state, state => state.builds.remove("app"))
+  expect not is_allowed(farm.state, state => state.tasks.put(("ap", "y"), Task("cc", 1)))
+  expect is_allowed(farm.state, state => state.tasks.put(("app", "y"), Task("cc", 1)))
+}
