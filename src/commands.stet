@@ -5,14 +5,42 @@ import ./dispatch
 import ./names { AttemptId }
 import ./protocol { Command, News }
 import ./rejection { Rejection }
-import ./state { Place, State, stays_within_budgets }
-import ./task { StopReason }
+import ./state { Place, State, stays_within_budgets, TaskKey }
+import ./task { StopReason, Task }
 
 // Returns the reply.
 pub fn run(edit state: State, command: Command, now: Moment, new_id: fn() -> AttemptId) -> Text {
   claim if succeeds { state.may_follow(old state) }
   claim if succeeds and (old state).is_within_budgets() { state.is_within_budgets() } by {
     stays_within_budgets(old state, state)
+  }
+
+  // An attempt is only told that it has published if the output that it sent is the recorded one.
+  claim if succeeds and result == "PUBLISHED" {
+    command is :tell(id, :finished(output))
+      and any key: TaskKey { state.has_recorded(key, id, output) }
+  }
+
+  // An output is only recorded for an attempt that has just sent it, and is told so.
+  claim every key: TaskKey {
+    if succeeds and (old state).publication(key) is none and state.publication(key) is not none {
+      result == "PUBLISHED"
+        and command is :tell(id, :finished(output))
+        and state.has_recorded(key, id, output)
+    }
+  }
+
+  // An attempt's news is never rejected, and gets the reply that's due to that attempt.
+  claim if command is :tell(id, news) {
+    succeeds and every key: TaskKey {
+      if (old state).tasks.row(key) is some(task) and task.place_of(id) is some(at) {
+        is_due(result, news, task, at)
+      }
+    }
+  }
+
+  claim if command is :tell(id, _) and not (old state).knows(id) {
+    succeeds and result == "STOP unknown" and identical(state, old state)
   }
 
   match command {
@@ -38,6 +66,19 @@ pub fn run(edit state: State, command: Command, now: Moment, new_id: fn() -> Att
   }
 }
 
+// Whether this is the right reply to news from the task's attempt `at`.
+spec fn is_due(reply: Str, news: News, task: Task, at: Int) -> Bool {
+  match (news, task.publication) {
+    (:finished(_), none) => reply == "PUBLISHED"
+    (:finished(output), some(first)) if first.by == at and first.output == output =>
+      reply == "PUBLISHED"
+    (:finished(_), some(_)) => reply == "STOP beaten"
+    (:progress(_), some(first)) if first.by != at => reply == "STOP beaten"
+    (:progress(_), _) => reply != "PUBLISHED"
+    (:failed, _) => reply == "OK"
+  }
+}
+
 fn next(edit state: State, worker: Worker, now: Moment, new_id: fn() -> AttemptId) -> Text {
   if not state.roster.has_room_for(worker.name) { fail Rejection.full }
   assigned = dispatch.assign(edit state, worker, now, new_id)
@@ -47,6 +88,19 @@ fn next(edit state: State, worker: Worker, now: Moment, new_id: fn() -> AttemptI
 
 fn take_news(edit state: State, place: Place, news: News, now: Moment) -> Text {
   claim state.starts_nothing_since(old state)
+  claim every key: TaskKey {
+    key == place.key or state.publication(key) == (old state).publication(key)
+  }
+
+  claim if (old state).tasks.row(place.key) is some(task)
+      and task.attempts.get(place.at) is some(attempt) {
+    is_due(result, news, task, place.at)
+      and if result == "PUBLISHED" {
+        news is :finished(output) and state.has_recorded(place.key, attempt.id, output)
+      } else {
+        state.publication(place.key) == task.publication
+      }
+  }
 
   match news {
     :progress(percent) => {

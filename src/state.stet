@@ -41,6 +41,10 @@ pub TaskIndexes is store.Indexes<TaskKey, Task> {
         == ((old @duplicated).has(build) or (task.is_running(:duplicate) and build == key.0))
     }
 
+    claim every id: AttemptId {
+      @attempt.has(id) == ((old @attempt).has(id) or task.attempts.any(attempt => attempt.id == id))
+    }
+
     if task.stage() is :waiting {
       @waiting.add(task.position)
       @backlog.add(only_key)
@@ -210,6 +214,20 @@ pub spec fn State.only_ends_attempts_of(self, before: State) -> Bool {
 
 pub spec fn State.publication(self, key: TaskKey) -> Publication? { @tasks.row(key)?.publication }
 
+// Says that the task's output is this one, from this attempt.
+pub spec fn State.has_recorded(self, key: TaskKey, id: AttemptId, output: Output) -> Bool {
+  @tasks.row(key) is some(task)
+    and task.publication is some(publication)
+    and publication.output == output
+    and task.attempts.get(publication.by)?.id == id
+}
+
+pub spec fn State.knows(self, id: AttemptId) -> Bool {
+  any key: TaskKey {
+    @tasks.row(key) is some(task) and task.place_of(id) is not none
+  }
+}
+
 // ## Builds
 
 // Opening a build again with the same budget does nothing, so the request is safe to repeat.
@@ -306,6 +324,14 @@ pub fn State.busy_tasks(self) -> List<(TaskKey, Task)> { @tasks.all_by(it => it.
 pub data Place { key: TaskKey, at: Size }
 
 pub fn State.find_attempt(self, id: AttemptId) -> Place? {
+  claim if result is some(place) {
+    @tasks.row(place.key) is some(task) and task.place_of(id) == place.at
+  }
+
+  claim every other: TaskKey {
+    if @tasks.row(other) is some(task) and task.place_of(id) is not none { result?.key == other }
+  }
+
   (key, task) = try @tasks.find(it => it.attempt, id)
   at = task.attempts.find_where(attempt => attempt.id == id)
   Place { key, at: at else panic("the index has only the ids of a task's attempts") }
@@ -339,7 +365,17 @@ pub fn State.give_up(edit self, place: Place, now: Moment) {
 
 // Returns whether the task's output is now this one, from this attempt.
 pub fn State.publish(edit self, place: Place, output: Output, now: Moment) -> Bool {
-  claim @starts_nothing_since(old self)
+  claim @starts_nothing_since(old self) and @tasks.differs_only_at(old @tasks, place.key)
+  claim if (old @tasks).row(place.key) is some(task)
+      and task.attempts.get(place.at) is some(attempt) {
+    result
+        == (if task.publication is some(first) {
+          first.by == place.at and first.output == output
+        } else {
+          true
+        })
+      and if result { @has_recorded(place.key, attempt.id, output) }
+  }
 
   // Unless a duplicate has just won, this counts against no machine, however long the task took.
   claim if (old @tasks).row(place.key) is some(task) and place.at < task.attempts.size {

@@ -80,6 +80,10 @@ pub fn Task.is_running(self, role: Role) -> Bool {
   @attempts.any(attempt => attempt.is_running() and attempt.role == role)
 }
 
+pub spec fn Task.place_of(self, id: AttemptId) -> Int? {
+  @attempts.find_where(attempt => attempt.id == id)
+}
+
 pub fn Task.has_run_on(self, machine: Name) -> Bool {
   @attempts.any(attempt => attempt.worker.machine == machine)
 }
