@@ -34,7 +34,7 @@ pub fn run(edit state: State, command: Command, now: Moment, new_id: fn() -> Att
   claim if command is :tell(id, news) {
     succeeds and every key: TaskKey {
       if (old state).tasks.row(key) is some(task) and task.place_of(id) is some(at) {
-        is_due(result, news, task, at)
+        is_due(result, news, task, at, (old state).is_short_of_workers())
       }
     }
   }
@@ -67,19 +67,28 @@ pub fn run(edit state: State, command: Command, now: Moment, new_id: fn() -> Att
 }
 
 // Whether this is the right reply to news from the task's attempt `at`.
-spec fn is_due(reply: Str, news: News, task: Task, at: Int) -> Bool {
+spec fn is_due(reply: Str, news: News, task: Task, at: Int, is_short_of_workers: Bool) -> Bool {
+  opaque
+  attempt = task.attempts.get(at) else return false
+  is_backup = attempt.role is :duplicate and task.is_running(:original)
   match (news, task.publication) {
     (:finished(_), none) => reply == "PUBLISHED"
     (:finished(output), some(first)) if first.by == at and first.output == output =>
       reply == "PUBLISHED"
     (:finished(_), some(_)) => reply == "STOP beaten"
     (:progress(_), some(first)) if first.by != at => reply == "STOP beaten"
-    (:progress(_), _) => reply != "PUBLISHED"
+    (:progress(_), _) if attempt.status is not :running => reply == "STOP ended"
+    (:progress(_), _) if is_backup and is_short_of_workers => reply == "STOP needed"
+    (:progress(_), _) => reply == "CONTINUE"
     (:failed, _) => reply == "OK"
   }
 }
 
 fn next(edit state: State, worker: Worker, now: Moment, new_id: fn() -> AttemptId) -> Text {
+  claim if succeeds {
+    state.may_follow(old state) and state.records_nothing_since(old state) and result != "PUBLISHED"
+  }
+
   if not state.roster.has_room_for(worker.name) { fail Rejection.full }
   assigned = dispatch.assign(edit state, worker, now, new_id)
   state.hear_worker(worker.name, now)
@@ -94,7 +103,7 @@ fn take_news(edit state: State, place: Place, news: News, now: Moment) -> Text {
 
   claim if (old state).tasks.row(place.key) is some(task)
       and task.attempts.get(place.at) is some(attempt) {
-    is_due(result, news, task, place.at)
+    is_due(result, news, task, place.at, (old state).is_short_of_workers())
       and if result == "PUBLISHED" {
         news is :finished(output) and state.has_recorded(place.key, attempt.id, output)
       } else {

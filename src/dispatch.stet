@@ -17,6 +17,7 @@ pub fn assign(
   new_id: fn() -> AttemptId,
 ) -> (AttemptId, TaskKey)? {
   claim state.may_follow(old state)
+  claim state.records_nothing_since(old state)
 
   // A worker that asks is idle. If it had an attempt, it has restarted or missed our reply.
   if state.find_running_on(worker.name) is some(place) { state.lose(place, now) }

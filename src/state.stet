@@ -36,6 +36,7 @@ pub data TaskIndexes {
 pub TaskIndexes is store.Indexes<TaskKey, Task> {
   fn add_keys(edit self, key: TaskKey, task: Task) {
     claim @backlog.has(only_key) == ((old @backlog).has(only_key) or task.stage() is :waiting)
+    claim @unstarted.has(only_key) == ((old @unstarted).has(only_key) or task.attempts.is_empty())
     claim every build: Name {
       @duplicated.has(build)
         == ((old @duplicated).has(build) or (task.is_running(:duplicate) and build == key.0))
@@ -212,6 +213,12 @@ pub spec fn State.only_ends_attempts_of(self, before: State) -> Bool {
     and every key: TaskKey { @publication(key) == before.publication(key) }
 }
 
+pub spec fn State.records_nothing_since(self, before: State) -> Bool {
+  every key: TaskKey {
+    if before.publication(key) is none { @publication(key) is none }
+  }
+}
+
 pub spec fn State.publication(self, key: TaskKey) -> Publication? { @tasks.row(key)?.publication }
 
 // Says that the task's output is this one, from this attempt.
@@ -232,7 +239,7 @@ pub spec fn State.knows(self, id: AttemptId) -> Bool {
 
 // Opening a build again with the same budget does nothing, so the request is safe to repeat.
 pub fn State.open_build(edit self, name: Name, budget: Budget) {
-  claim if succeeds { @may_follow(old self) }
+  claim if succeeds { @may_follow(old self) and @records_nothing_since(old self) }
 
   if @builds.get(name) is some(build) {
     if build.budget != budget { fail Rejection.exists }
@@ -245,7 +252,7 @@ pub fn State.open_build(edit self, name: Name, budget: Budget) {
 
 // Forgets a build and its tasks. Its attempts become unknown, so they're told to stop.
 pub fn State.drop_build(edit self, name: Name) {
-  claim if succeeds { @may_follow(old self) }
+  claim if succeeds { @may_follow(old self) and @records_nothing_since(old self) }
 
   if not @builds.has(name) { fail Rejection.missing }
   @builds.remove(name)
@@ -257,10 +264,7 @@ pub fn State.duplicates_of(self, build: Name) -> Int {
   claim result == min(@duplicated_tasks(build).size(), 1 << 50)
 
   count = @tasks.count_by(it => it.duplicated, build)
-  spec indexed = @tasks.rows_with(it => it.duplicated, build)
-  prove every key: TaskKey { indexed.has(key) == @duplicated_tasks(build).has(key) }
-  proof subset_is_no_larger(indexed, @duplicated_tasks(build))
-  proof subset_is_no_larger(@duplicated_tasks(build), indexed)
+  proof same_keys_same_size(@tasks.rows_with(it => it.duplicated, build), @duplicated_tasks(build))
   count
 }
 
@@ -273,7 +277,7 @@ pub fn State.has_budget_left(self, name: Name) -> Bool {
 
 // Adding a task again with the same kind does nothing, so the request is safe to repeat.
 pub fn State.add_task(edit self, key: TaskKey, kind: Name) {
-  claim if succeeds { @may_follow(old self) }
+  claim if succeeds { @may_follow(old self) and @records_nothing_since(old self) }
 
   (build, _) = key
   if not @builds.has(build) { fail Rejection.missing }
@@ -313,7 +317,22 @@ pub fn State.has_waiting_task(self) -> Bool {
   @tasks.count_by(it => it.backlog, only_key) > 0
 }
 
-pub fn State.unstarted_count(self) -> Int { @tasks.count_by(it => it.unstarted, only_key) }
+pub fn State.unstarted_count(self) -> Int {
+  claim result == min(@unstarted_tasks().size(), 1 << 50)
+
+  count = @tasks.count_by(it => it.unstarted, only_key)
+  proof same_keys_same_size(@tasks.rows_with(it => it.unstarted, only_key), @unstarted_tasks())
+  count
+}
+
+pub spec fn State.unstarted_tasks(self) -> SpecMap<TaskKey, Task> {
+  @tasks.contents().filter((_, task) => task.attempts.is_empty())
+}
+
+// Says that more tasks have yet to start than there are idle workers. The store counts up to 2^50.
+pub spec fn State.is_short_of_workers(self) -> Bool {
+  min(@unstarted_tasks().size(), 1 << 50) > @roster.idle_count()
+}
 
 // Returns the tasks that have a running attempt, including those that another has published.
 pub fn State.busy_tasks(self) -> List<(TaskKey, Task)> { @tasks.all_by(it => it.running).to_list() }
@@ -399,6 +418,8 @@ pub fn State.publish(edit self, place: Place, output: Output, now: Moment) -> Bo
 
 // Notes that a worker has called, after its request has been carried out.
 pub fn State.hear_worker(edit self, worker: Name, now: Moment) {
+  claim identical(self, State { ..old self, roster: @roster })
+
   @roster.hear(worker, is_idle: @tasks.count_by(it => it.worker, worker) == 0, now: now)
 }
 

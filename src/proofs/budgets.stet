@@ -1,4 +1,4 @@
-// Lemmas for the proof that every build stays within its budget.
+// Lemmas about counts of tasks, mostly for the proof that every build stays within its budget.
 part of state
 
 pub proof fn stays_within_budgets(before: State, after: State) {
@@ -26,6 +26,14 @@ pub proof fn gains_one_duplicate_at_most(before: State, after: State, key: TaskK
   claim after.duplicated_tasks(key.0).size() <= before.duplicated_tasks(key.0).size() + 1
 
   subset_is_no_larger(after.duplicated_tasks(key.0).without(key), before.duplicated_tasks(key.0))
+}
+
+proof fn same_keys_same_size(a: SpecMap<TaskKey, Task>, b: SpecMap<TaskKey, Task>) {
+  require every key: TaskKey { a.has(key) == b.has(key) }
+  claim a.size() == b.size()
+
+  subset_is_no_larger(a, b)
+  subset_is_no_larger(b, a)
 }
 
 proof fn subset_is_no_larger(few: SpecMap<TaskKey, Task>, many: SpecMap<TaskKey, Task>) {
