@@ -1,7 +1,7 @@
 // Adds up what a build's duplicates saved, and what effort came to nothing.
 import ./attempt { Attempt }
 import ./names { Name }
-import ./state { State }
+import ./state { State, TaskKey }
 import ./task { Task }
 
 type Report {
@@ -12,10 +12,11 @@ type Report {
   duplicates: Int = 0,
   duplicates_won: Int = 0,
 
-  // Each attempt that has ended counts in just one of these.
-  useful: Duration = 0s,
-  wasted_originals: Duration = 0s,
-  wasted_duplicates: Duration = 0s,
+  // Each attempt that has ended counts in just one of these. They're in microseconds, since a sum
+  // of Durations is clamped, and so needn't be exact.
+  useful: Int = 0,
+  wasted_originals: Int = 0,
+  wasted_duplicates: Int = 0,
 
   task_time_saved: Duration = 0s,
   first_start: Moment? = none,
@@ -24,17 +25,64 @@ type Report {
 }
 
 // Returns the build's status, and then its figures as name=value.
-pub fn describe(state: State, build: Name) -> Text {
-  var report = Report {}
-  for row in state.tasks.all().under(build) { report.add_task(row.value()) }
+pub fn describe(state: State, build: Name) -> Text { add_up(state, build).line() }
 
-  report.line()
+fn add_up(state: State, build: Name) -> Report {
+  // Each of the build's attempts that has ended counts once: as useful if its output is the
+  // recorded one, and otherwise as wasted.
+  claim result.useful == total(state.tasks_of(build), winner_time)
+  claim result.effort() == total(state.tasks_of(build), ended_time)
+
+  var report = Report {}
+  spec var left = state.tasks_of(build)
+  for row in state.tasks.all().under(build) {
+    invariant every key: TaskKey { identical(left.get(key), _rest.rows_left().get(key)) }
+    invariant report.useful + total(left, winner_time) == total(state.tasks_of(build), winner_time)
+    invariant report.effort() + total(left, ended_time) == total(state.tasks_of(build), ended_time)
+
+    report.add_task(row.value())
+    spec left = left.without(row.key())
+  }
+
+  report
 }
 
+spec fn total(tasks: SpecMap<TaskKey, Task>, time: fn(Task) -> Int) -> Int {
+  tasks.entry_list().sum(entry => time(entry.value))
+}
+
+spec fn time_of(attempt: Attempt) -> Int { attempt.heard_at.micros() - attempt.started_at.micros() }
+
+spec fn winner_time(task: Task) -> Int {
+  if task.publication is some(first) and task.attempts.get(first.by) is some(winner) {
+    time_of(winner)
+  } else {
+    0
+  }
+}
+
+spec fn ended_time(task: Task) -> Int { time_of_ended(task.attempts) }
+
+spec fn time_of_ended(attempts: [Attempt]) -> Int {
+  attempts.sum(attempt => if attempt.status is :running { 0 } else { time_of(attempt) })
+}
+
+spec fn Report.effort(self) -> Int { @useful + @wasted_originals + @wasted_duplicates }
+
 fn Report.add_task(edit self, task: Task) {
+  claim @useful == old @useful + winner_time(task)
+  claim @effort() == (old self).effort() + ended_time(task)
+
   @tasks += 1
   if task.stage() is :failed { @failed += 1 }
-  for attempt in task.attempts { @add_attempt(attempt) }
+  for at, attempt in task.attempts {
+    invariant @useful
+      == old @useful
+        + (if task.publication is some(first) and first.by < at { winner_time(task) } else { 0 })
+    invariant @effort() == (old self).effort() + time_of_ended(task.attempts[..at])
+
+    @add_attempt(attempt)
+  }
 
   publication = task.publication else return
   winner = task.attempts[publication.by]
@@ -51,10 +99,10 @@ fn Report.add_attempt(edit self, attempt: Attempt) {
   if attempt.role is :duplicate { @duplicates += 1 }
   match attempt.status {
     :running => @running_attempts += 1
-    :published => @useful += attempt.run_time()
+    :published => @useful += attempt.run_time().micros()
     :stopped | :failed | :lost => match attempt.role {
-      :original => @wasted_originals += attempt.run_time()
-      :duplicate => @wasted_duplicates += attempt.run_time()
+      :original => @wasted_originals += attempt.run_time().micros()
+      :duplicate => @wasted_duplicates += attempt.run_time().micros()
     }
   }
 }
@@ -79,9 +127,9 @@ fn Report.line(self) -> Text {
     "elapsed_ms={@elapsed().ms()}",
     "saved_ms={(@last_output_without_duplicates - @last_output).ms()}",
     "task_saved_ms={@task_time_saved.ms()}",
-    "useful_ms={@useful.ms()}",
-    "wasted_ms={(@wasted_originals + @wasted_duplicates).ms()}",
-    "wasted_by_duplicates_ms={@wasted_duplicates.ms()}",
+    "useful_ms={@useful / 1_000}",
+    "wasted_ms={(@wasted_originals + @wasted_duplicates) / 1_000}",
+    "wasted_by_duplicates_ms={@wasted_duplicates / 1_000}",
   ]
   "{@status()} {figures.join(" ")}"
 }

@@ -229,6 +229,10 @@ pub spec fn State.has_recorded(self, key: TaskKey, id: AttemptId, output: Output
     and task.attempts.get(publication.by)?.id == id
 }
 
+pub spec fn State.tasks_of(self, build: Name) -> SpecMap<TaskKey, Task> {
+  @tasks.contents().filter((key, _) => key.0 == build)
+}
+
 pub spec fn State.knows(self, id: AttemptId) -> Bool {
   any key: TaskKey {
     @tasks.row(key) is some(task) and task.place_of(id) is not none
