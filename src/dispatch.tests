@@ -77,6 +77,18 @@ test "a straggler that was passed over for lack of budget is the first to get wh
   expect farm.send("NEXT s1 spare") == "RUN a12 app t2"
 }
 
+test "a duplicate's end delays no other, unless it makes room for one that was passed over" {
+  var farm = farm_running([5, 10, 20, 50, 50, 50, 50], budget: 3)
+  expect farm.send("NEXT s1 spare1") == "RUN a8 app t1"
+  expect farm.send("NEXT s2 spare2") == "RUN a9 app t2"
+  expect farm.send("PUBLISH a8 out") == "PUBLISHED"
+  expect farm.send("NEXT s1 spare1") == "RUN a10 app t3"
+
+  farm.wait(0)
+  expect farm.send("FAIL a9") == "OK"
+  expect farm.send("NEXT s3 spare3") == "RUN a11 app t2"
+}
+
 test "a waiting task of any build comes before a duplicate" {
   var farm = farm_running([50, 5])
   for line in ["BUILD lib 0", "TASK lib x link"] { expect farm.send(line) == "OK" }

@@ -156,18 +156,46 @@ test "a worker isn't presumed dead because the disk was failing" {
   })
 }
 
+// Runs five tasks with a budget of 1, until t3 is the worse of two stragglers.
+fn run_with_stragglers() {
+  open_build(["t0", "t1", "t2", "t3", "t4"])
+  ids = List.filled_by(5, i => start_attempt("m{i}", "t{i}"))
+  wait(10s)
+  for i, percent in [50, 10, 50, 5, 50] {
+    expect send("m{i}", "PROGRESS {ids[i]} {percent}") == "CONTINUE"
+  }
+
+  wait(1s)
+}
+
 test "idle workers that ask at once start no more duplicates than the budget allows" {
   with_server(() => {
-    open_build(["t0", "t1", "t2", "t3", "t4"])
-    ids = List.filled_by(5, i => start_attempt("m{i}", "t{i}"))
-    wait(10s)
-    for i, percent in [50, 10, 50, 5, 50] {
-      expect send("m{i}", "PROGRESS {ids[i]} {percent}") == "CONTINUE"
-    }
-
-    wait(1s)
+    run_with_stragglers()
     replies = simulate(only: [], () => tasks.map_index(3, i => send("s{i}", "NEXT s{i} s{i}")))
     expect replies.count(reply => reply.ends_with(" app t3")) == 1
     expect replies.count(reply => reply == "WAIT") == 2
+  })
+}
+
+test "after a power failure, a duplicate still holds its part of the budget, and still gives way" {
+  with_server(() => {
+    run_with_stragglers()
+    duplicate = start_attempt("s1", "t3")
+    power_loss()
+    start([])
+    wait(1s)
+    expect send("after", "NEXT s2 s2") == "WAIT"
+
+    // The first late task has that idle worker.
+    expect send("after", "TASK app x cc") == "OK"
+    expect send("after", "PROGRESS {duplicate} 10") == "CONTINUE"
+    expect send("after", "TASK app y cc") == "OK"
+    expect send("after", "PROGRESS {duplicate} 11") == "STOP needed"
+
+    // Once they've both started, the budget is free for another duplicate.
+    _ = start_attempt("s3", "x")
+    _ = start_attempt("s4", "y")
+    wait(1s)
+    _ = start_attempt("s5", "t3")
   })
 }
