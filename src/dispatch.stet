@@ -37,11 +37,17 @@ pub fn assign(
   spec before = state
   prove before.only_ends_attempts_of(old state)
   state.edit_task(key, task => task.start_duplicate(id, worker, now))
-  prove state.tasks.differs_only_at(before.tasks, key)
-  proof gains_one_duplicate_at_most(before, state, key)
-  prove state.builds.row(key.0) is some(build)
-    and state.duplicated_tasks(key.0).size() <= build.budget
-  prove every other: TaskKey { state.tasks.row(other)?.stage() != :waiting }
+
+  // This is the only new duplicate, so it fits in the budget that was left, and still no task
+  // waits.
+  proof {
+    prove state.tasks.differs_only_at(before.tasks, key)
+    gains_one_duplicate_at_most(before, state, key)
+    prove state.builds.row(key.0) is some(build)
+      and state.duplicated_tasks(key.0).size() <= build.budget
+    prove every other: TaskKey { state.tasks.row(other)?.stage() != :waiting }
+  }
+
   (id, key)
 }
 

@@ -75,14 +75,7 @@ fn Report.add_task(edit self, task: Task) {
 
   @tasks += 1
   if task.stage() is :failed { @failed += 1 }
-  for at, attempt in task.attempts {
-    invariant @useful
-      == old @useful
-        + (if task.publication is some(first) and first.by < at { winner_time(task) } else { 0 })
-    invariant @effort() == (old self).effort() + time_of_ended(task.attempts[..at])
-
-    @add_attempt(attempt)
-  }
+  for attempt in task.attempts { @add_attempt(attempt) }
 
   publication = task.publication else return
   winner = task.attempts[publication.by]

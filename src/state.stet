@@ -267,9 +267,7 @@ pub fn State.drop_build(edit self, name: Name) {
 pub fn State.duplicates_of(self, build: Name) -> Int {
   claim result == min(@duplicated_tasks(build).size(), 1 << 50)
 
-  count = @tasks.count_by(it => it.duplicated, build)
-  proof same_keys_same_size(@tasks.rows_with(it => it.duplicated, build), @duplicated_tasks(build))
-  count
+  @tasks.count_by(it => it.duplicated, build)
 }
 
 pub fn State.has_budget_left(self, name: Name) -> Bool {
@@ -324,9 +322,7 @@ pub fn State.has_waiting_task(self) -> Bool {
 pub fn State.unstarted_count(self) -> Int {
   claim result == min(@unstarted_tasks().size(), 1 << 50)
 
-  count = @tasks.count_by(it => it.unstarted, only_key)
-  proof same_keys_same_size(@tasks.rows_with(it => it.unstarted, only_key), @unstarted_tasks())
-  count
+  @tasks.count_by(it => it.unstarted, only_key)
 }
 
 pub spec fn State.unstarted_tasks(self) -> SpecMap<TaskKey, Task> {

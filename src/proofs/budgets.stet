@@ -28,14 +28,6 @@ pub proof fn gains_one_duplicate_at_most(before: State, after: State, key: TaskK
   subset_is_no_larger(after.duplicated_tasks(key.0).without(key), before.duplicated_tasks(key.0))
 }
 
-proof fn same_keys_same_size(a: SpecMap<TaskKey, Task>, b: SpecMap<TaskKey, Task>) {
-  require every key: TaskKey { a.has(key) == b.has(key) }
-  claim a.size() == b.size()
-
-  subset_is_no_larger(a, b)
-  subset_is_no_larger(b, a)
-}
-
 proof fn subset_is_no_larger(few: SpecMap<TaskKey, Task>, many: SpecMap<TaskKey, Task>) {
   claim if every key: TaskKey {
     if few.has(key) { many.has(key) }
