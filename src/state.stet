@@ -90,10 +90,16 @@ pub State is saved_state.Stored {
       tx.keeps_rule("a task's output stays until its build is dropped", outputs_stay)
     proved require kept_outputs_stay
 
-    within_budget = after.tasks.all_changes(before.tasks, (key, old_task, new_task) => {
-      not gains_duplicate(old_task, new_task)
-        or (after.builds.get(key.0) is some(build) and after.duplicates_of(key.0) <= build.budget)
+    // Most changes add no task or duplicate. Seeing that once saves a large drop two long walks.
+    adds_nothing = after.tasks.all_changes(before.tasks, (_, old_task, new_task) => {
+      old_task is not none and not gains_duplicate(old_task, new_task)
     })
+
+    within_budget = adds_nothing
+      or after.tasks.all_changes(before.tasks, (key, old_task, new_task) => {
+        not gains_duplicate(old_task, new_task)
+          or (after.builds.get(key.0) is some(build) and after.duplicates_of(key.0) <= build.budget)
+      })
 
     kept_within_budget = tx.keeps_rule("duplicates stay within their budget", within_budget)
     proved require kept_within_budget
@@ -109,20 +115,22 @@ pub State is saved_state.Stored {
     kept_budgets_cover = tx.keeps_rule("no budget is lowered below what's running", budgets_cover)
     proved require kept_budgets_cover
 
-    tasks_have_builds = after.tasks.all_changes(
-      before.tasks,
-      (key, old_task, _) => old_task is not none or after.builds.has(key.0),
-    )
-      and after.builds.all_changes(before.builds, (name, _, new_build) => {
-        new_build is not none or after.tasks.count_under(name) == 0
-      })
+    added_to_builds = adds_nothing or after.tasks.all_changes(before.tasks, (key, old_task, _) => {
+      old_task is not none or after.builds.has(key.0)
+    })
 
-    kept_tasks_have_builds = tx.keeps_rule("every task has its build", tasks_have_builds)
+    none_left_behind = after.builds.all_changes(before.builds, (name, _, new_build) => {
+      new_build is not none or after.tasks.count_under(name) == 0
+    })
+
+    kept_tasks_have_builds =
+      tx.keeps_rule("every task has its build", added_to_builds and none_left_behind)
     proved require kept_tasks_have_builds
 
-    nothing_waits = after.tasks.all_changes(before.tasks, (_, old_task, new_task) => {
-      not gains_duplicate(old_task, new_task) or not after.has_waiting_task()
-    })
+    nothing_waits = adds_nothing
+      or after.tasks.all_changes(before.tasks, (_, old_task, new_task) => {
+        not gains_duplicate(old_task, new_task) or not after.has_waiting_task()
+      })
 
     kept_nothing_waits = tx.keeps_rule("no duplicate starts while a task is waiting", nothing_waits)
     proved require kept_nothing_waits
