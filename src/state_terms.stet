@@ -1,0 +1,102 @@
+// The terms in which claims speak of the State. None of this is compiled.
+part of state
+
+// No build has more duplicates running than its budget, and none runs without a build.
+pub spec fn State.is_within_budgets(self) -> Bool {
+  every name: Name { @duplicated_tasks(name).size() <= @budget_of(name) }
+}
+
+spec fn State.budget_of(self, name: Name) -> Int { @builds.row(name)?.budget else 0 }
+
+// The tasks of this build that have a duplicate running. No task has two.
+pub spec fn State.duplicated_tasks(self, build: Name) -> SpecMap<TaskKey, Task> {
+  @tasks.contents().filter((key, task) => key.0 == build and task.is_running(:duplicate))
+}
+
+// What each command claims of its change. The rules are proved from this, which splits their proofs
+// into small ones.
+pub spec fn State.may_follow(self, before: State) -> Bool {
+  @starts_duplicates_only_on_healthy(before)
+    and every key: TaskKey {
+      before.publication(key) is none
+        or @publication(key) == before.publication(key)
+        or (@tasks.row(key) is none and @builds.row(key.0) is none)
+    }
+    and every key: TaskKey {
+      if gains_duplicate(before.tasks.row(key), @tasks.row(key)) {
+        @builds.row(key.0) is some(build)
+          and @duplicated_tasks(key.0).size() <= build.budget
+          and every other: TaskKey { @tasks.row(other)?.stage() != :waiting }
+      }
+    }
+    and every key: TaskKey {
+      if before.tasks.row(key) is none and @tasks.row(key) is not none {
+        @builds.row(key.0) is not none
+      }
+    }
+    and every name: Name {
+      before.builds.row(name) is none
+        or @builds.row(name) == before.builds.row(name)
+        or (@builds.row(name) is none
+          and every key: TaskKey { key.0 != name or @tasks.row(key) is none })
+    }
+}
+
+pub proof fn new_state_is_within_budgets() { claim State.new().is_within_budgets() }
+
+spec fn State.starts_duplicates_only_on_healthy(self, before: State) -> Bool {
+  every key: TaskKey {
+    if @tasks.row(key) is some(task) {
+      every at, attempt in task.attempts {
+        if at >= before.attempt_count(key) and attempt.role is :duplicate {
+          @health.is_healthy(attempt.worker.machine)
+        }
+      }
+    }
+  }
+}
+
+spec fn State.attempt_count(self, key: TaskKey) -> Int { @tasks.row(key)?.attempts.size else 0 }
+
+// Says that the builds and tasks are those of `before`, that its outputs stay, and that no attempt
+// has started.
+pub spec fn State.starts_nothing_since(self, before: State) -> Bool {
+  identical(@builds, before.builds) and every key: TaskKey {
+    (@tasks.row(key) is none) == (before.tasks.row(key) is none)
+      and (before.publication(key) is none or @publication(key) == before.publication(key))
+      and not gains_duplicate(before.tasks.row(key), @tasks.row(key))
+      and @attempt_count(key) == before.attempt_count(key)
+  }
+}
+
+// Says the same, and that no output has been recorded either.
+pub spec fn State.only_ends_attempts_of(self, before: State) -> Bool {
+  @starts_nothing_since(before)
+    and every key: TaskKey { @publication(key) == before.publication(key) }
+}
+
+pub spec fn State.records_nothing_since(self, before: State) -> Bool {
+  every key: TaskKey {
+    if before.publication(key) is none { @publication(key) is none }
+  }
+}
+
+pub spec fn State.publication(self, key: TaskKey) -> Publication? { @tasks.row(key)?.publication }
+
+// Says that the task's output is this one, from this attempt.
+pub spec fn State.has_recorded(self, key: TaskKey, id: AttemptId, output: Output) -> Bool {
+  @tasks.row(key) is some(task)
+    and task.publication is some(publication)
+    and publication.output == output
+    and task.attempts.get(publication.by)?.id == id
+}
+
+pub spec fn State.tasks_of(self, build: Name) -> SpecMap<TaskKey, Task> {
+  @tasks.contents().filter((key, _) => key.0 == build)
+}
+
+pub spec fn State.knows(self, id: AttemptId) -> Bool {
+  any key: TaskKey {
+    @tasks.row(key) is some(task) and task.place_of(id) is not none
+  }
+}
