@@ -7,7 +7,7 @@ None.
 1. At most one attempt's output is ever recorded for a task, even if a presumed-dead worker returns or the server crashes.
 2. The first attempt to ask may publish, and the others are told to stop.
 3. A duplicate never runs on the original's machine.
-4. A build never has more duplicates running than its budget.
+4. A build never has more duplicates running than its budget, and no task is ever without its build.
 5. A duplicate never takes a worker from a task that hasn't started.
 6. Only a straggler is duplicated, the worst one first, and only on an idle, healthy worker.
 7. The report counts each attempt's time once, as useful or as wasted.
