@@ -13,6 +13,7 @@ None.
 7. The report counts each attempt's time once, as useful or as wasted.
 8. An unhealthy machine gets no duplicate.
 9. A long task that nothing beat doesn't keep a machine from getting duplicates afterwards.
+10. One broken machine can't use up a task's tries while another machine is alive to try it.
 
 ## Other rules
 - A running duplicate is stopped at its next report if a task is added later and no idle worker is there for it.
@@ -23,7 +24,7 @@ None.
 - A task is given up after five tries. Duplicates don't count as tries, and a task gets three at most, one at a time.
 - A duplicate whose original has ended carries on alone. It still counts against the budget, and doesn't give way or get a duplicate of its own.
 - A beaten duplicate counts against the budget until it's told to stop or presumed dead. A presumed-dead one doesn't count.
-- A machine isn't given a retry of a task within 30 seconds of being heard from on it. If that rules out the first 100 waiting tasks, it waits.
+- A machine isn't given a retry of a task within 30 seconds of being heard from on it. Nor is it given the last try of a task that has failed or been lost on it, unless the same goes for every machine that has called within the timeout, and the server has been up that long. If that rules out the first 100 waiting tasks, it waits.
 - A worker that sends `NEXT` during an attempt has lost that attempt, as if it had gone silent.
 - Any attempt may be the first to publish, even one that was presumed dead, was told to stop or said that it had failed.
 - `BUILD` and `TASK` can be repeated with the same settings, and `PUBLISH` with the same output. A repeated `DROP` gets `ERR missing`.

@@ -60,7 +60,7 @@ pub fn run(edit state: State, command: Command, now: Moment, new_id: fn() -> Att
     :tell(id, news) => {
       place = state.find_attempt(id) else return stop(:unknown)
       reply = take_news(edit state, place, news, now)
-      state.hear_worker(state.attempt(place).worker.name, now)
+      state.hear_worker(state.attempt(place).worker, now)
       reply
     }
   }
@@ -91,7 +91,7 @@ fn next(edit state: State, worker: Worker, now: Moment, new_id: fn() -> AttemptI
 
   if not state.roster.has_room_for(worker.name) { fail Rejection.full }
   assigned = dispatch.assign(edit state, worker, now, new_id)
-  state.hear_worker(worker.name, now)
+  state.hear_worker(worker, now)
   if assigned is some((id, (build, task))) { "RUN {id} {build} {task}" } else { "WAIT" }
 }
 

@@ -131,7 +131,9 @@ test "an attempt can't take back its output by failing" {
 
 test "a new worker is refused while there are too many" {
   var farm = farm_with([])
-  for n in 0..10_000 { farm.state.hear_worker(Name("w{n}"), farm.now) }
+  for n in 0..10_000 {
+    farm.state.hear_worker(Worker { name: Name("w{n}"), machine: "m1" }, farm.now)
+  }
 
   expect farm.send("NEXT new m1") == "ERR full"
   expect farm.send("NEXT w1 m1") == "WAIT"

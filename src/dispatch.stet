@@ -3,6 +3,7 @@ import ./attempt { Worker }
 import ./names { AttemptId, Name }
 import ./state { gains_one_duplicate_at_most, State, TaskKey }
 import ./stragglers { Straggler }
+import ./task { Task }
 
 // How far down the queue a worker looks. A machine that has just failed this many tasks gets no
 // more for a while.
@@ -22,8 +23,7 @@ pub fn assign(
   // A worker that asks is idle. If it had an attempt, it has restarted or missed our reply.
   if state.find_running_on(worker.name) is some(place) { state.lose(place, now) }
 
-  if state.has_waiting_task() {
-    key = try first_waiting(state, worker.machine, now)
+  if first_waiting(state, worker.machine, now) is some(key) {
     id = new_id()
 
     // allow(slow-guard): a task has only a few attempts
@@ -31,21 +31,21 @@ pub fn assign(
     return (id, key)
   }
 
-  if not state.health.is_healthy(worker.machine) { return none }
+  if state.has_backlog() or not state.health.is_healthy(worker.machine) { return none }
   key = try worst_straggler(edit state, worker.machine, now)
   id = new_id()
   spec before = state
   prove before.only_ends_attempts_of(old state)
   state.edit_task(key, task => task.start_duplicate(id, worker, now))
 
-  // This is the only new duplicate, so it fits in the budget that was left, and still no task
-  // waits.
+  // This is the only new duplicate, so it fits in the budget that was left, and there's still
+  // no backlog.
   proof {
     prove state.tasks.differs_only_at(before.tasks, key)
     gains_one_duplicate_at_most(before, state, key)
     prove state.builds.row(key.0) is some(build)
       and state.duplicated_tasks(key.0).size() <= build.budget
-    prove every other: TaskKey { state.tasks.row(other)?.stage() != :waiting }
+    prove every other: TaskKey { state.tasks.row(other)?.is_in_backlog() != true }
   }
 
   (id, key)
@@ -53,10 +53,19 @@ pub fn assign(
 
 fn first_waiting(state: State, machine: Name, now: Moment) -> TaskKey? {
   for row in state.tasks.all_by(it => it.waiting).limit(max_lookahead) {
-    if not row.value().avoids(machine, now) { return row.key() }
+    if may_try(state, row.value(), machine, now) { return row.key() }
   }
 
   none
+}
+
+// A broken machine fails at once, and so is always the first to ask. To stop it from using up every
+// try, the last is kept for a machine that hasn't failed the task, so long as there may be one.
+fn may_try(state: State, task: Task, machine: Name, now: Moment) -> Bool {
+  if task.avoids(machine, now) { return false }
+  if not task.has_one_try_left() { return true }
+  failed_on = task.failed_on()
+  not failed_on.has(machine) or state.roster.is_all_on(failed_on)
 }
 
 // Returns the worst straggler that this machine may duplicate. Those that no machine may are

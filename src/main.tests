@@ -156,6 +156,23 @@ test "a worker isn't presumed dead because the disk was failing" {
   })
 }
 
+test "after a restart, a last try is kept until the other machines have had time to call" {
+  with_server(() => {
+    open_build(["x"])
+    for _ in 0..4 {
+      expect send("m1", "FAIL {start_attempt("m1", "x")}") == "OK"
+      wait(30s)
+    }
+
+    power_loss()
+    start([])
+    wait(25s)
+    expect send("after", "NEXT m1 m1") == "WAIT"
+    wait(6s)
+    expect send("after", "NEXT m1 m1").ends_with(" app x")
+  })
+}
+
 // Runs five tasks with a budget of 1, until t3 is the worse of two stragglers.
 fn run_with_stragglers() {
   open_build(["t0", "t1", "t2", "t3", "t4"])

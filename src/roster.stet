@@ -1,17 +1,24 @@
 // The workers that have called lately. This isn't saved, so asking for work when there's none costs
 // no write. After a restart it fills again as they call.
 import server/store
+import ./attempt { Worker }
 import ./names { Name }
 
 const max_workers = 10_000
 
-data Presence { heard_at: Moment, is_idle: Bool }
-data PresenceIndexes { heard_at: store.Index<Moment>, idle: store.Index<Int> }
+data Presence { machine: Name, heard_at: Moment, is_idle: Bool }
 
-const only_key = 0  // The `idle` index is only used for counting.
+data PresenceIndexes {
+  machine: store.Index<Name>,
+  heard_at: store.Index<Moment>,
+  idle: store.Index<Int>,
+}
+
+const only_key = 0  // for an index that's only used for counting, or a table that's a flag
 
 PresenceIndexes is store.Indexes<Name, Presence> {
   fn add_keys(edit self, _worker: Name, presence: Presence) {
+    @machine.add(presence.machine)
     @heard_at.add(presence.heard_at)
     if presence.is_idle { @idle.add(only_key) }
   }
@@ -19,6 +26,9 @@ PresenceIndexes is store.Indexes<Name, Presence> {
 
 pub type Roster {
   workers: store.Table<Name, Presence, store.Unsaved, PresenceIndexes> = store.Table(),
+
+  // This has a row once every live worker has had time to call since the server started.
+  complete: store.Table<Int, (), store.Unsaved> = store.Table(),
 }
 
 pub Roster is store.Tables
@@ -31,10 +41,18 @@ pub fn Roster.has_room_for(self, worker: Name) -> Bool {
 
 pub fn Roster.idle_count(self) -> Int { @workers.count_by(it => it.idle, only_key) }
 
-pub fn Roster.hear(edit self, worker: Name, is_idle: Bool, now: Moment) {
-  @workers.put(worker, Presence { heard_at: now, is_idle })
+// Whether every live worker is known to be on one of these machines.
+pub fn Roster.is_all_on(self, machines: Set<Name>) -> Bool {
+  counts = machines.map(machine => @workers.count_by(it => it.machine, machine))
+  @complete.has(only_key) and counts.sum() == @workers.size()
 }
 
+pub fn Roster.hear(edit self, worker: Worker, is_idle: Bool, now: Moment) {
+  @workers.put(worker.name, Presence { machine: worker.machine, heard_at: now, is_idle })
+}
+
+// The server has to have been listening ever since `since`.
 pub fn Roster.forget_silent(edit self, since: Moment) {
+  @complete.put(only_key, ())
   for worker in @workers.all_by(it => it.heard_at).through(since).keys() { @workers.remove(worker) }
 }

@@ -3,7 +3,7 @@ part state_terms, proofs/budgets
 
 import server/saved_state
 import server/store
-import ./attempt { Attempt }
+import ./attempt { Attempt, Worker }
 import ./health { Health }
 import ./history { History }
 import ./names { AttemptId, Budget, Name, Output }
@@ -25,7 +25,7 @@ const only_key = 0  // for an index that's only used for counting
 
 pub data TaskIndexes {
   waiting: store.Index<Int>,      // by position
-  backlog: store.Index<Int>,      // under `only_key`, if it's waiting
+  backlog: store.Index<Int>,      // under `only_key`, if it holds up duplicates
   unstarted: store.Index<Int>,    // under `only_key`, if it has had no attempt
   running: store.Index<Int>,      // by position, if any attempt is running
   duplicated: store.Index<Name>,  // by build, if a duplicate is running
@@ -35,7 +35,7 @@ pub data TaskIndexes {
 
 pub TaskIndexes is store.Indexes<TaskKey, Task> {
   fn add_keys(edit self, key: TaskKey, task: Task) {
-    claim @backlog.has(only_key) == ((old @backlog).has(only_key) or task.stage() is :waiting)
+    claim @backlog.has(only_key) == ((old @backlog).has(only_key) or task.is_in_backlog())
     claim @unstarted.has(only_key) == ((old @unstarted).has(only_key) or task.attempts.is_empty())
     claim every build: Name {
       @duplicated.has(build)
@@ -46,11 +46,8 @@ pub TaskIndexes is store.Indexes<TaskKey, Task> {
       @attempt.has(id) == ((old @attempt).has(id) or task.attempts.any(attempt => attempt.id == id))
     }
 
-    if task.stage() is :waiting {
-      @waiting.add(task.position)
-      @backlog.add(only_key)
-    }
-
+    if task.stage() is :waiting { @waiting.add(task.position) }
+    if task.is_in_backlog() { @backlog.add(only_key) }
     if task.attempts.any(attempt => attempt.is_running()) { @running.add(task.position) }
     if task.attempts.is_empty() { @unstarted.add(only_key) }
     if task.is_running(:duplicate) { @duplicated.add(key.0) }
@@ -129,10 +126,10 @@ pub State is saved_state.Stored {
 
     nothing_waits = adds_nothing
       or after.tasks.all_changes(before.tasks, (_, old_task, new_task) => {
-        not gains_duplicate(old_task, new_task) or not after.has_waiting_task()
+        not gains_duplicate(old_task, new_task) or not after.has_backlog()
       })
 
-    kept_nothing_waits = tx.keeps_rule("no duplicate starts while a task is waiting", nothing_waits)
+    kept_nothing_waits = tx.keeps_rule("no duplicate starts while there's a backlog", nothing_waits)
     proved require kept_nothing_waits
 
     // These are only proved, so they cost a change nothing.
@@ -221,8 +218,8 @@ pub fn State.edit_task<T: Owned>(edit self, key: TaskKey, make_edit: fn(edit Tas
   answer
 }
 
-pub fn State.has_waiting_task(self) -> Bool {
-  claim result == any key: TaskKey { @tasks.row(key) is some(task) and task.stage() is :waiting }
+pub fn State.has_backlog(self) -> Bool {
+  claim result == any key: TaskKey { @tasks.row(key) is some(task) and task.is_in_backlog() }
 
   @tasks.count_by(it => it.backlog, only_key) > 0
 }
@@ -325,10 +322,10 @@ pub fn State.publish(edit self, place: Place, output: Output, now: Moment) -> Bo
 }
 
 // Notes that a worker has called, after its request has been carried out.
-pub fn State.hear_worker(edit self, worker: Name, now: Moment) {
+pub fn State.hear_worker(edit self, worker: Worker, now: Moment) {
   claim identical(self, State { ..old self, roster: @roster })
 
-  @roster.hear(worker, is_idle: @tasks.count_by(it => it.worker, worker) == 0, now: now)
+  @roster.hear(worker, is_idle: @tasks.count_by(it => it.worker, worker.name) == 0, now: now)
 }
 
 // The latest time that any attempt was heard from.

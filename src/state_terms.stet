@@ -26,7 +26,7 @@ pub spec fn State.may_follow(self, before: State) -> Bool {
       if gains_duplicate(before.tasks.row(key), @tasks.row(key)) {
         @builds.row(key.0) is some(build)
           and @duplicated_tasks(key.0).size() <= build.budget
-          and every other: TaskKey { @tasks.row(other)?.stage() != :waiting }
+          and every other: TaskKey { @tasks.row(other)?.is_in_backlog() != true }
       }
     }
     and every key: TaskKey {

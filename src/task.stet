@@ -8,7 +8,6 @@ const max_tries = 5
 const max_duplicates = 3
 
 // A machine whose attempt came to nothing leaves the retry to other machines for this long.
-// Otherwise a broken one, which fails at once and so is the first to ask, would use up every try.
 const retry_pause = 30s
 
 pub type Stage = waiting | running | published | failed
@@ -63,7 +62,6 @@ pub Task is store.Row
 pub fn Task.new(kind: Name, position: Int) -> Task { Task { kind, position } }
 
 pub fn Task.stage(self) -> Stage {
-  // A task that hasn't started is waiting, so the rules about waiting tasks cover it.
   claim if @attempts.is_empty() { result is :waiting }
 
   if @publication is not none { return :published }
@@ -97,6 +95,23 @@ pub fn Task.can_be_duplicated(self) -> Bool {
 
 pub fn Task.avoids(self, machine: Name, now: Moment) -> Bool {
   @attempts.any(tried => tried.worker.machine == machine and now - tried.heard_at < retry_pause)
+}
+
+pub fn Task.has_one_try_left(self) -> Bool { @count_of(:original) == max_tries - 1 }
+
+// No duplicate starts while any task is in the backlog. One that waits for its last try is left
+// out, since that may be kept for the very machine that's stuck on a straggler.
+pub fn Task.is_in_backlog(self) -> Bool {
+  // A task that hasn't started is in it, so the rules about the backlog cover that task.
+  claim if @attempts.is_empty() { result }
+
+  @stage() is :waiting and not @has_one_try_left()
+}
+
+// The machines on which an attempt has failed or been lost.
+pub fn Task.failed_on(self) -> Set<Name> {
+  failures = @attempts.filter(attempt => attempt.status is :failed | :lost)
+  Set.of(failures.map(attempt => attempt.worker.machine))
 }
 
 pub fn Task.running_attempts(self) -> List<Attempt> {
