@@ -156,6 +156,22 @@ test "a worker isn't presumed dead because the disk was failing" {
   })
 }
 
+test "a worker isn't presumed dead because its reports were refused for most of the timeout" {
+  with_server(() => {
+    open_build(["x"])
+    id = start_attempt("m1", "x")
+    set_disk_fault(:full)
+    for n in 1..=5 {
+      wait(5s)
+      expect send("report{n}", "PROGRESS {id} {n}") == "ERR down"
+    }
+
+    set_disk_fault(:ok)
+    wait(8s)
+    expect send("after", "PROGRESS {id} 6") == "CONTINUE"
+  })
+}
+
 test "after a restart, a last try is kept until the other machines have had time to call" {
   with_server(() => {
     open_build(["x"])
