@@ -172,6 +172,26 @@ test "a worker isn't presumed dead because its reports were refused for most of 
   })
 }
 
+test "whatever the outage, a worker has a whole timeout from its last call, and no more" {
+  set_time_limit(120s)
+  with_server(() => {
+    open_build(["x", "y"])
+    (alive, _dead) = (start_attempt("m1", "x"), start_attempt("m2", "y"))
+    set_disk_fault(each(:full, :error))
+    for n in 0..each(1, 3, 5, 8) {
+      wait(5s)
+      request = if n % 2 == 0 { "PROGRESS {alive} {n}" } else { "PUBLISH {alive} out" }
+      expect send("report{n}", request) == "ERR down"
+    }
+
+    set_disk_fault(:ok)
+    wait(28s)
+    expect send("after", "PROGRESS {alive} 50") == "CONTINUE"
+    wait(5s)
+    expect send("after", "STATUS app y") == "OK waiting"
+  })
+}
+
 test "after a restart, a last try is kept until the other machines have had time to call" {
   with_server(() => {
     open_build(["x"])
