@@ -34,7 +34,7 @@ None.
 - Stragglers and health are surveyed twice a second, so a duplicate may start that much late, and the stragglers' order and a machine's health may be that much out of date. After a `DROP`, or when a duplicate's end makes room for a straggler that was passed over, all duplicates wait for the next survey.
 - An attempt whose task has been published is no longer a straggler, even if it has yet to be told to stop.
 - A duplicate that had ended, but returns and is the first to publish, counts against its original's machine as any other does. It never counts against the machine of a later retry, and repeating `PUBLISH` doesn't start the two minutes again.
-- After the server has been down, stalled or unable to save, every worker gets a whole timeout before it's presumed dead. A restart forgets which machines were unhealthy.
+- After the server has been down or stalled, or has answered `ERR down` to anything but `BUILD` or `TASK`, every worker gets a whole timeout before it's presumed dead. A restart forgets which machines were unhealthy.
 - Setting the machine's date doesn't affect a running server.
 - A presumed-dead attempt's effort is counted until it was last heard from, unless it returns and publishes.
 - A duplicate that wins after its original has ended is counted as saving nothing, unless a retry is running, whose estimate is then used. `saved_ms` knows nothing of tasks that depend on others.

@@ -9,6 +9,7 @@ import tasks
 import server/listener
 import server/saved_state
 import ./clock { SteadyClock }
+import ./outage { LastOutage, Outage }
 import ./patrol
 import ./state { database }
 import ./talk
@@ -43,7 +44,7 @@ fn main() {
   }
 
   data: Path = options.data?.path() else "data"
-  with saved_state.Store = database.open_in(data, saved_state.Options {}) {
+  with saved_state.Store = database.open_in(data, saved_state.Options {}), Outage = LastOutage() {
     database.upkeep().run(() => serve(options.listen, options.timeout))
   }
 }

@@ -2,6 +2,7 @@
 import tasks
 import server/rules
 import ./clock { SteadyClock }
+import ./outage { Outage }
 import ./state { database, Place, State, stays_within_budgets }
 import ./stragglers
 
@@ -13,6 +14,8 @@ pub fn run(clock: SteadyClock, timeout: Duration) {
   // only counted from the end of that.
   var listening_since = clock.now(), last_patrol = clock.now()
   while tasks.sleep(interval) is :woke {
+    // A patrol seldom writes, so it can succeed while the workers' reports are being refused.
+    listening_since = max(listening_since, Outage.latest())
     (last_patrol, listening_since) = database.change(rules.no_caller(), (state, tx) => {
       tx.allow_when_full()
       now = clock.now()

@@ -6,6 +6,7 @@ import server/rules
 import ./clock { SteadyClock }
 import ./commands
 import ./names { AttemptId }
+import ./outage { Outage }
 import ./protocol
 import ./queries
 import ./rejection { Rejection }
@@ -53,6 +54,10 @@ fn respond(line: [u8], clock: SteadyClock) -> Text {
     :command(command) => database.change(rules.no_caller(), (state, tx) => {
       if not command.adds_work() { tx.allow_when_full() }
       commands.run(edit state, command, clock.now(), () => AttemptId(tx.new_id()))
-    })
+    }) catch error.Error(failure) {
+      // New work may be refused for a long time while workers are still heard.
+      if not command.adds_work() { Outage.note(clock.now()) }
+      fail failure
+    }
   }
 }
