@@ -20,6 +20,10 @@ data Options is cli.Cli {
   timeout: Duration = 30s,  // how long a worker may be silent before it's presumed dead
 }
 
+// Dropping a build is one change, and the largest is over the store's usual limit. The limits on
+// tasks and names already bound it.
+const store_options: saved_state.Options = saved_state.Options { max_change_bytes: system.no_limit }
+
 fn serve(address: net.Address, timeout: Duration) {
   clock = SteadyClock(database.state().latest_time())
   has_listened = listener.serve(
@@ -44,7 +48,7 @@ fn main() {
   }
 
   data: Path = options.data?.path() else "data"
-  with saved_state.Store = database.open_in(data, saved_state.Options {}), Outage = LastOutage() {
+  with saved_state.Store = database.open_in(data, store_options), Outage = LastOutage() {
     database.upkeep().run(() => serve(options.listen, options.timeout))
   }
 }

@@ -1,6 +1,7 @@
 // Handles one connection. A reply is sent only once what it tells of is safely on disk.
 import error
 import net
+import tasks
 import server/listener
 import server/rules
 import ./clock { SteadyClock }
@@ -18,6 +19,7 @@ pub const options: listener.Options = listener.Options {
   idle_timeout: 5m,
   request_read_timeout: 30s,
   shutdown_timeout: 4s,
+  limits: tasks.Limits { cpu: :per_slice(1m) },  // The largest drop can come near the usual 10 s.
 }
 
 pub fn handle_connection(edit connection: listener.Connection, clock: SteadyClock) {
