@@ -20,6 +20,7 @@ pub const options: listener.Options = listener.Options {
   request_read_timeout: 30s,
   shutdown_timeout: 4s,
   limits: tasks.Limits { cpu: :per_slice(1m) },  // The largest drop can come near the usual 10 s.
+  queues_new_callers: false,  // A worker that was kept waiting could be presumed dead.
 }
 
 pub fn handle_connection(edit connection: listener.Connection, clock: SteadyClock) {
