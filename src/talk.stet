@@ -19,6 +19,7 @@ pub const options: listener.Options = listener.Options {
   idle_timeout: 5m,
   request_read_timeout: 30s,
   shutdown_timeout: 4s,
+  files_per_connection: 0,
   limits: tasks.Limits { cpu: :per_slice(1m) },  // The largest drop can come near the usual 10 s.
   queues_new_callers: false,  // A worker that was kept waiting could be presumed dead.
 }
