@@ -1,7 +1,13 @@
 # Notes
 
 ## Open questions about the spec
-None.
+Each says what the program does today, and what it could do instead.
+1. **Should a duplicate that gave way count as a try?** It does: it's one of the task's three, and its machine never gets that task again. So on two machines, one late task can leave a straggler to crawl to its end while the good machine is idle. It could be left uncounted, at the cost of more wasted effort.
+2. **Should a stuck duplicate be backed up?** It isn't, even once its original has ended. If it hangs but keeps reporting, its task never finishes. It could count as the original from then on.
+3. **Should a task that was given up get more tries?** Only a new build can run it again. Five broken machines can use up its tries, and so can five lost replies to `NEXT`, or workers that share a name by mistake. A driver could be allowed to ask for a retry.
+4. **Should the report count all of a presumed-dead worker's effort?** One that works in silence for 100 seconds, returns and is beaten adds nothing to `wasted_ms`. Counting it would let a `done` report change.
+5. **Should a duplicate that rescues a task count as saving time?** If its original has failed or been lost, it saves 0, though a retry would have had to start from nothing. The time that it had run by then could count.
+6. **Are `rack1` and `RACK1` one machine?** They're two, so workers that spell their machine differently can get a duplicate beside its original. Case could be ignored.
 
 ## Rules that must always hold
 1. At most one attempt's output is ever recorded for a task, even if a presumed-dead worker returns or the server crashes.
@@ -36,6 +42,6 @@ None.
 - A duplicate that had ended, but returns and is the first to publish, counts against its original's machine as any other does. It never counts against the machine of a later retry, and repeating `PUBLISH` doesn't start the two minutes again.
 - After the server has been down or stalled, or has answered `ERR down` to anything but `BUILD` or `TASK`, every worker gets a whole timeout before it's presumed dead. A restart forgets which machines were unhealthy.
 - Setting the machine's date doesn't affect a running server.
-- A presumed-dead attempt's effort is counted until it was last heard from, unless it returns and publishes.
+- A presumed-dead attempt's effort is counted until it was last heard from before that, unless it returns and is the first to publish.
 - A duplicate that wins after its original has ended is counted as saving nothing, unless a retry is running, whose estimate is then used. `saved_ms` knows nothing of tasks that depend on others.
 - The times of the 100,000 most recently published kinds are remembered, even after their builds are dropped.
