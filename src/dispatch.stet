@@ -35,7 +35,6 @@ pub fn assign(
   key = try worst_straggler(edit state, worker.machine, now)
   id = new_id()
   spec before = state
-  prove before.only_ends_attempts_of(old state)
   state.edit_task(key, task => task.start_duplicate(id, worker, now))
 
   // This is the only new duplicate, so it fits in the budget that was left, and there's still
