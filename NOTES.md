@@ -4,7 +4,7 @@
 Each says what the program does today, and what it could do instead.
 1. **Should a duplicate that gave way count as a try?** It does: it's one of the task's three, and its machine never gets that task again. So on two machines, one late task can leave a straggler to crawl to its end while the good machine is idle. It could be left uncounted, at the cost of more wasted effort.
 2. **Should a stuck duplicate be backed up?** It isn't, even once its original has ended. If it hangs but keeps reporting, its task never finishes. It could count as the original from then on.
-3. **Should a task that was given up get more tries?** Only a new build can run it again. Five broken machines can use up its tries, and so can five lost replies to `NEXT`, or workers that share a name by mistake. A driver could be allowed to ask for a retry.
+3. **Should a task that was given up get more tries?** It can only be run again under another name, or in a new build. Five broken machines can use up its tries, and so can five lost replies to `NEXT`, or workers that share a name by mistake. A driver could be allowed to ask for a retry.
 4. **Should the report count all of a presumed-dead worker's effort?** One that works in silence for 100 seconds, returns and is beaten adds nothing to `wasted_ms`. Counting it would let a `done` report change.
 5. **Should a duplicate that rescues a task count as saving time?** If its original has failed or been lost, it saves 0, though a retry would have had to start from nothing. The time that it had run by then could count.
 6. **Are `rack1` and `RACK1` one machine?** They're two, so workers that spell their machine differently can get a duplicate beside its original. Case could be ignored.
