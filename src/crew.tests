@@ -10,6 +10,7 @@ pub data Job {
   machine: Text,
   started: Int,
   seconds: Int,
+  hangs_at: Int = 100,  // It never gets past this percentage.
   is_running: Bool = true,
 }
 
@@ -50,6 +51,12 @@ pub fn Crew.take_on(edit self, task: Str, machine: Str, seconds: Int) -> Text {
   @jobs[@jobs.size - 1].id
 }
 
+pub fn Crew.hang(edit self, id: Str, percent: Int) {
+  for edit job in @jobs {
+    if job.id == id { job.hangs_at = percent }
+  }
+}
+
 pub fn Crew.publish(edit self, id: Str) -> Text { @send_last(id, "PUBLISH {id} out") }
 
 pub fn Crew.give_up(edit self, id: Str) { expect @send_last(id, "FAIL {id}") == "OK" }
@@ -70,7 +77,7 @@ pub fn Crew.work(edit self, seconds: Int) {
     @farm.now += 1s
     for edit job in @jobs {
       if not job.is_running { continue }
-      percent = (100 * (@second - job.started)).ceil_div(job.seconds)
+      percent = min((100 * (@second - job.started)).ceil_div(job.seconds), job.hangs_at)
       job.is_running = @farm.send("PROGRESS {job.id} {percent}") == "CONTINUE"
     }
 

@@ -252,3 +252,29 @@ test "after a power failure, a duplicate still holds its part of the budget, and
     _ = start_attempt("s5", "t3")
   })
 }
+
+test "a duplicate that has taken over is still its task's original after a restart" {
+  with_server(() => {
+    open_build(["a", "b", "c", "t"])
+    for task in ["a", "b", "c"] {
+      id = start_attempt("good", task)
+      wait(1s)
+      expect send("good", "PUBLISH {id} out") == "PUBLISHED"
+    }
+
+    original = start_attempt("slow", "t")
+    wait(1s)
+    expect send("slow", "PROGRESS {original} 1") == "CONTINUE"
+    wait(1s)
+    duplicate = start_attempt("good", "t")
+    expect send("slow", "FAIL {original}") == "OK"
+    if each(true, false) { scenarios.kill() } else { power_loss() }
+    start([])
+    for _ in 0..3 {
+      expect send("after", "PROGRESS {duplicate} 20") == "CONTINUE"
+      wait(1s)
+    }
+
+    _ = start_attempt("third", "t")
+  })
+}

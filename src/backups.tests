@@ -1,0 +1,77 @@
+// What becomes of a straggler's backups when an attempt ends without an output.
+import ./crew { Crew }
+import ./farm { farm_with }
+
+const stuck = 100_000  // An attempt that takes this many seconds keeps reporting 1%.
+
+// The attempts at task t, in the order that they start.
+const original = "a4"
+const first_duplicate = "a5"
+const second_duplicate = "a6"
+
+// The budget is 1, good has published three tasks in a second each, and t is stuck on slow.
+fn crew_with_straggler() -> Crew {
+  var crew = Crew { farm: farm_with([], budget: 1) }
+  for n in 0..3 {
+    id = crew.start("first{n}", "good", seconds: 1)
+    crew.work(1)
+    expect crew.publish(id) == "PUBLISHED"
+  }
+
+  expect crew.start("t", "slow", stuck) == original
+  crew.work(1)
+  crew
+}
+
+// The worker on good has just been given a duplicate of t, which will take `seconds`.
+fn crew_with_duplicate(seconds: Int = 1) -> Crew {
+  var crew = crew_with_straggler()
+  expect crew.take_on("t", "good", seconds) == first_duplicate
+  crew
+}
+
+fn expect_report(edit crew: Crew, status: Str, figures: Str) {
+  report = crew.farm.send("REPORT app")
+  expect report.starts_with("OK {status} ") and report.contains(" {figures} ")
+}
+
+// ## Taking over
+
+// The original has failed, its duplicate on good hangs at 20%, and third has a duplicate of that.
+fn crew_with_second_duplicate() -> Crew {
+  var crew = crew_with_duplicate()
+  crew.hang(first_duplicate, 20)
+  crew.give_up(original)
+  crew.work(2)
+  expect crew.take_on("t", "third", seconds: 5) == second_duplicate
+  crew
+}
+
+test "a duplicate that outlives its original and hangs gets a duplicate of its own" {
+  var crew = crew_with_second_duplicate()
+  expect crew.ask("good", worker: "2") == "WAIT"
+  expect crew.publish(second_duplicate) == "PUBLISHED"
+  expect crew.farm.send("PROGRESS {first_duplicate} 20") == "STOP beaten"
+  expect_report(edit crew, "done", "duplicates=2 duplicates_won=1")
+}
+
+test "a duplicate that has taken over never gives way, but its own duplicate does" {
+  var crew = crew_with_second_duplicate()
+  for name in ["x", "y"] { expect crew.farm.send("TASK app {name} cc") == "OK" }
+
+  expect crew.farm.send("PROGRESS {first_duplicate} 20") == "CONTINUE"
+  expect crew.farm.send("PROGRESS {second_duplicate} 1") == "STOP needed"
+}
+
+test "a duplicate that's beaten doesn't take over, and uses the budget until it's told to stop" {
+  var crew = crew_with_duplicate()
+  expect crew.publish(original) == "PUBLISHED"
+  next = crew.start("u", "slow", stuck)
+  crew.farm.wait(3)
+  expect crew.farm.send("PROGRESS {next} 1") == "CONTINUE"
+  crew.farm.wait(0)
+  expect crew.ask("third") == "WAIT"
+  expect crew.farm.send("PROGRESS {first_duplicate} 50") == "STOP beaten"
+  crew.farm.wait(1)
+  expect crew.ask("third") == "u"
+}
