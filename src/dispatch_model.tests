@@ -19,9 +19,10 @@ data Model {
   published: Set<Text>,
   dropped: Set<Text> = Set(),  // The ids of dropped builds' attempts.
   started_beside: Map<Text, Text> = Map(),  // The id of each duplicate's original.
+  took_over: Set<Text> = Set(),  // The ids of the duplicates that have taken over.
   marked_at: Map<Text, Int> = Map(),  // When a machine was last beaten, failed or was lost.
   stragglers: List<Job> = [],  // As of the latest survey.
-  ended_by_survey: Int = 0,  // How many duplicates had ended by then.
+  ended_by_survey: Int = 0,  // How many duplicates had ended or taken over by then.
   has_dropped: Bool = false,  // Whether a build has been dropped since.
   granted: Int = 0,  // How many checks expected a duplicate,
   contested: Int = 0,  // how many of those had stragglers of several builds to choose from,
@@ -47,7 +48,12 @@ fn Model.kind_of(self, job: Job) -> Text { @tasks[@position_of(job)].kind }
 
 fn Model.duplicates(self) -> List<Job> { @crew.jobs.filter(job => @started_beside.has(job.id)) }
 
-fn Model.ended_duplicates(self) -> Int { @duplicates().count(job => not job.is_running) }
+// Whether this duplicate counts against its build's budget.
+fn Model.uses_budget(self, duplicate: Job) -> Bool {
+  duplicate.is_running and not @took_over.has(duplicate.id)
+}
+
+fn Model.ended_duplicates(self) -> Int { @duplicates().count(job => not @uses_budget(job)) }
 
 // ## The rule
 
@@ -84,14 +90,15 @@ fn Model.stragglers_for(self, machine: Text) -> List<Job> {
     budget = @budgets.get(straggler.build) else panic("a dropped build is opened again")
     tries.any(job => job.id == straggler.id and job.is_running)
       and not @published.has(straggler.task)
-      and duplicates.count(job => job.is_running and job.build == straggler.build) < budget
+      and duplicates.count(job => @uses_budget(job) and job.build == straggler.build) < budget
       and its_duplicates.size < 3
-      and not its_duplicates.any(job => job.is_running)
+      and not its_duplicates.any(job => @uses_budget(job))
       and not tries.any(job => job.machine == machine)
   })
 }
 
-// After a duplicate ends or a build is dropped, a duplicate may have to wait for the next survey.
+// After a duplicate ends or takes over, or a build is dropped, a duplicate may have to wait for the
+// next survey.
 fn Model.may_be_late(self) -> Bool { @has_dropped or @ended_duplicates() > @ended_by_survey }
 
 // A new worker on each machine gets a duplicate just if there's one for it and it's healthy, and
@@ -177,6 +184,11 @@ fn Model.abandon(edit self, job: Job, has_restarted: Bool) {
   }
 
   if job.is_running { @marked_at[job.machine] = @crew.second }
+  for other in @crew.jobs {
+    is_beside = job.is_running and other.is_running and @started_beside.get(other.id) == job.id
+    if is_beside and not @published.has(job.task) { @took_over.add(other.id) }
+  }
+
   if job.is_running and has_restarted {
     @ask(job.machine, 50, worker: job.worker.trim_prefix("{job.machine}-"))
   } else {
@@ -290,4 +302,54 @@ test "a duplicate is of the worst straggler of any kind, in any build that has b
 
   // The runs would show little if there were seldom a choice.
   expect contested.sum() >= 2_000
+}
+
+// Here each machine has one worker, and a long task is added when the last has ended. Its attempts
+// are mostly slow too, and often abandoned, so each task goes through many.
+fn Model.take_small_step(edit self, edit rng: random.Rng) {
+  machine = machines[rng.below(machines.size)]
+  running = @crew.jobs.filter(job => job.is_running)
+  if running.is_empty() {
+    @add_task("app", "cc")
+    return @ask("own{@crew.jobs.size}", 100, worker: "1")
+  }
+
+  job = running[rng.below(running.size)]
+  match rng.below(100) {
+    0..=39 if not running.any(other => other.machine == machine) => @ask(machine, 100, worker: "1")
+    40..=44 => @abandon(job, has_restarted: rng.below(2) == 0)
+    45..=46 => @publish(job)
+    else => @work()
+  }
+
+  // Typical tasks stay short, and marks wear off.
+  if @crew.jobs.all(other => not other.is_running) {
+    for _ in 0..2 {
+      @add_task("app", "cc")
+      @ask("quick", 2, worker: "1")
+      for _ in 0..2 { @work() }
+    }
+
+    for _ in 0..120 { @work() }
+  }
+}
+
+test "whatever became of a straggler's other attempts, a machine that may back it up does" {
+  set_time_limit(120s)
+  var second_takeovers = 0
+  for seed in 0..20 {
+    var rng = random.new(seed), model = Model(budget: 1)
+    for _ in 0..300 {
+      model.take_small_step(edit rng)
+      model.patrol()
+      model.check_machines()
+    }
+
+    second_takeovers += model.started_beside.count((duplicate, original) => {
+      model.took_over.has(duplicate) and model.took_over.has(original)
+    })
+  }
+
+  // The runs would show little if a duplicate seldom took over from another.
+  expect second_takeovers >= 20
 }

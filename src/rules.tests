@@ -10,6 +10,7 @@ data Seen {
   task: SeenTask,
   worker: Int,
   is_duplicate: Bool,
+  has_taken_over: Bool = false,
   is_running: Bool = true,
   has_published: Bool = false,
   is_dropped: Bool = false,
@@ -76,9 +77,20 @@ fn Observer.add_task(edit self, build: Str) {
   @tasks.push(SeenTask { build, name: "t{number}" })
 }
 
+// Ends a running attempt that has failed or been lost. A duplicate that's beside it takes over.
+fn Observer.abandon(edit self, at: Size) {
+  @attempts[at].is_running = false
+  task = copy @attempts[at].task
+  for edit later in @attempts[at..] {
+    if later.is_running and later.task == task and not @outputs.has(task) {
+      later.has_taken_over = true
+    }
+  }
+}
+
 fn Observer.ask(edit self, worker: Int) {
-  for edit seen in @attempts {
-    if seen.worker == worker { seen.is_running = false }
+  if @attempts.find_where(seen => seen.is_running and seen.worker == worker) is some(at) {
+    @abandon(at)
   }
 
   reply = @farm.send("NEXT w{worker} m{machine_of(worker)}")
@@ -97,9 +109,12 @@ fn Observer.ask(edit self, worker: Int) {
   is_duplicate = not beside.is_empty()
   if is_duplicate {
     expect not is_any_unstarted
-    expect beside.all(seen => machine_of(seen.worker) != machine_of(worker))
+    expect beside.size == 1
+    earlier = @attempts_of(build).filter(seen => seen.task == task)
+    expect earlier.all(seen => machine_of(seen.worker) != machine_of(worker))
     budget = @budgets.get(build) else panic("the task's build is open")
-    expect @attempts_of(build).count(seen => seen.is_running and seen.is_duplicate) < budget
+    duplicates = @attempts_of(build).filter(seen => seen.is_running and seen.is_duplicate)
+    expect duplicates.count(seen => not seen.has_taken_over) < budget
   }
 
   @attempts.push(Seen { task, worker, is_duplicate, started: @second, heard: @second })
@@ -145,17 +160,17 @@ fn Observer.publish(edit self, at: Size) {
 
 fn Observer.give_up(edit self, at: Size) {
   expect @farm.send("FAIL a{at + 1}") == "OK"
-  edit seen = @attempts[at]
-  @called_at[seen.worker] = @second
-  if seen.is_running { seen.heard = @second }
-  seen.is_running = false
+  @called_at[@attempts[at].worker] = @second
+  if not @attempts[at].is_running { return }
+  @attempts[at].heard = @second
+  @abandon(at)
 }
 
 fn Observer.wait(edit self, seconds: Int) {
   @farm.wait(seconds)
   @second += seconds
-  for edit seen in @attempts {
-    if @second - seen.heard >= 30 { seen.is_running = false }
+  for at in 0..@attempts.size {
+    if @attempts[at].is_running and @second - @attempts[at].heard >= 30 { @abandon(at) }
   }
 }
 
