@@ -3,23 +3,23 @@
 ## Open questions about the spec
 Each says what the program does today, and what it could do instead.
 1. **Should a duplicate that gave way count as a try?** It does: it's one of the task's three, and its machine never gets that task again. So on two machines, one late task can leave a straggler to crawl to its end while the good machine is idle. It could be left uncounted, at the cost of more wasted effort.
-2. **Should a stuck duplicate be backed up?** It isn't, even once its original has ended. If it hangs but keeps reporting, its task never finishes. It could count as the original from then on.
-3. **Should a task that was given up get more tries?** It can only be run again under another name, or in a new build. Five broken machines can use up its tries, and so can five lost replies to `NEXT`, or workers that share a name by mistake. A driver could be allowed to ask for a retry.
-4. **Should the report count all of a presumed-dead worker's effort?** One that works in silence for 100 seconds, returns and is beaten adds nothing to `wasted_ms`. Counting it would let a `done` report change.
-5. **Should a duplicate that rescues a task count as saving time?** If its original has failed or been lost, it saves 0, though a retry would have had to start from nothing. The time that it had run by then could count.
-6. **Are `rack1` and `RACK1` one machine?** They're two, so workers that spell their machine differently can get a duplicate beside its original. Case could be ignored.
+2. **Should a task that was given up get more tries?** It can only be run again under another name, or in a new build. Five broken machines can use up its tries, and so can five lost replies to `NEXT`, or workers that share a name by mistake. A driver could be allowed to ask for a retry.
+3. **Should the report count all of a presumed-dead worker's effort?** One that works in silence for 100 seconds, returns and is beaten adds nothing to `wasted_ms`. Counting it would let a `done` report change.
+4. **Should a duplicate that rescues a task count as saving time?** If its original has failed or been lost, it saves 0, though a retry would have had to start from nothing. The time that it had run by then could count.
+5. **Are `rack1` and `RACK1` one machine?** They're two, so workers that spell their machine differently can get a duplicate beside its original. Case could be ignored.
 
 ## Rules that must always hold
 1. At most one attempt's output is ever recorded for a task, even if a presumed-dead worker returns or the server crashes.
 2. The first attempt to ask may publish, and the others are told to stop.
-3. A duplicate never runs on the original's machine.
-4. A build never has more duplicates running than its budget, and no task is ever without its build.
+3. A duplicate never runs on the machine of its task's original, of any retry, or of an attempt that took over.
+4. A build never has more duplicates running than its budget, leaving out only those that have taken over, and no task is ever without its build.
 5. A duplicate never takes a worker from a task that hasn't started.
 6. Only a straggler is duplicated, the worst one first, and only on an idle, healthy worker.
 7. The report counts each attempt's time once, as useful or as wasted.
 8. An unhealthy machine gets no duplicate.
 9. A long task that nothing beat doesn't keep a machine from getting duplicates afterwards.
 10. One broken machine can't use up a task's tries while another machine is alive to try it.
+11. An attempt takes over only when no other attempt at its task counts as running, and it stays so after a restart.
 
 ## Other rules
 - A running duplicate is stopped at its next report if a task is added later and no idle worker is there for it.
@@ -28,7 +28,6 @@ Each says what the program does today, and what it could do instead.
 - Anyone who can reach the port may do everything.
 - Waiting tasks go out in the order that they were added, across all builds, and a retry keeps its place.
 - A task is given up after five tries. Duplicates don't count as tries, and a task gets three at most, one at a time.
-- A duplicate whose original has ended carries on alone. It still counts against the budget, and doesn't give way or get a duplicate of its own.
 - A beaten duplicate counts against the budget until it's told to stop or presumed dead. A presumed-dead one doesn't count.
 - A machine isn't given a retry of a task within 30 seconds of being heard from on it. Nor is it given the last try of a task that has failed or been lost on it, unless the same goes for every machine that has called within the timeout, and the server has been up that long. If that rules out the first 100 waiting tasks, it waits.
 - A worker that sends `NEXT` during an attempt has lost that attempt, as if it had gone silent.
@@ -37,7 +36,7 @@ Each says what the program does today, and what it could do instead.
 - A percentage that's no higher than an attempt's best only shows that its worker is alive.
 - An attempt isn't a straggler until it has run for a second and for a quarter of the typical time, or if there's nothing of its kind to compare it with.
 - Of stragglers that are expected to finish together, the one whose task was added first is the worst.
-- Stragglers and health are surveyed twice a second, so a duplicate may start that much late, and the stragglers' order and a machine's health may be that much out of date. After a `DROP`, or when a duplicate's end makes room for a straggler that was passed over, all duplicates wait for the next survey.
+- Stragglers and health are surveyed twice a second, so a duplicate may start that much late, and the stragglers' order and a machine's health may be that much out of date. After a `DROP`, or when a duplicate's end or takeover makes room for a straggler that was passed over, all duplicates wait for the next survey.
 - An attempt whose task has been published is no longer a straggler, even if it has yet to be told to stop.
 - A duplicate that had ended, but returns and is the first to publish, counts against its original's machine as any other does. It never counts against the machine of a later retry, and repeating `PUBLISH` doesn't start the two minutes again.
 - After the server has been down or stalled, or has answered `ERR down` to anything but `BUILD` or `TASK`, every worker gets a whole timeout before it's presumed dead. A restart forgets which machines were unhealthy.
@@ -45,3 +44,4 @@ Each says what the program does today, and what it could do instead.
 - A presumed-dead attempt's effort is counted until it was last heard from before that, unless it returns and is the first to publish.
 - A duplicate that wins after its original has ended is counted as saving nothing, unless a retry is running, whose estimate is then used. `saved_ms` knows nothing of tasks that depend on others.
 - The times of the 100,000 most recently published kinds are remembered, even after their builds are dropped.
+- Data that was saved before duplicates could take over still opens. A duplicate that's running alone in it, for a task with no output, takes over with nothing saved for the time before. The earlier program can't open what this one saves.

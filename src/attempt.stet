@@ -7,7 +7,7 @@ const pace_window = 10
 pub data Worker { name: Name, machine: Name }
 
 // An original is started when its task has no attempt running, so a retry is one too. A duplicate
-// is started beside a running original.
+// is started beside a running original, and becomes the original if it takes over.
 pub type Role = original | duplicate
 
 pub type Status =
@@ -31,6 +31,7 @@ pub data Attempt {
   started_at: Moment,
   heard_at: Moment,  // Its latest sign of life, which is its end once it isn't running.
   progress: Progress,
+  head_start: Duration? = none,  // If it has taken over, how long it had run by then.
 }
 
 pub fn Attempt.new(id: AttemptId, worker: Worker, role: Role, now: Moment) -> Attempt {
@@ -45,6 +46,14 @@ pub fn Attempt.new(id: AttemptId, worker: Worker, role: Role, now: Moment) -> At
 }
 
 pub fn Attempt.is_running(self) -> Bool { @status is :running }
+
+// One that has taken over still counts as a duplicate in the report and in its task's limits.
+pub fn Attempt.began_as_duplicate(self) -> Bool { @role is :duplicate or @head_start is not none }
+
+pub fn Attempt.take_over(edit self, head_start: Duration) {
+  @role = :original
+  @head_start = head_start
+}
 
 pub fn Attempt.run_time(self) -> Duration { @heard_at - @started_at }
 

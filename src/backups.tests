@@ -9,9 +9,9 @@ const original = "a4"
 const first_duplicate = "a5"
 const second_duplicate = "a6"
 
-// The budget is 1, good has published three tasks in a second each, and t is stuck on slow.
-fn crew_with_straggler() -> Crew {
-  var crew = Crew { farm: farm_with([], budget: 1) }
+// Machine good has published three tasks in a second each, and t is stuck on slow.
+fn crew_with_straggler(budget: Int = 1) -> Crew {
+  var crew = Crew { farm: farm_with([], budget) }
   for n in 0..3 {
     id = crew.start("first{n}", "good", seconds: 1)
     crew.work(1)
@@ -74,4 +74,71 @@ test "a duplicate that's beaten doesn't take over, and uses the budget until it'
   expect crew.farm.send("PROGRESS {first_duplicate} 50") == "STOP beaten"
   crew.farm.wait(1)
   expect crew.ask("third") == "u"
+}
+
+test "a duplicate takes over however its original is lost, and frees the budget for another task" {
+  var crew = crew_with_straggler()
+  _ = crew.start("u", "snail", seconds: 80)
+  crew.work(1)
+  expect crew.take_on("t", "good", seconds: 50) == "a6"
+  if each(true, false) {
+    expect crew.ask("slow") == "WAIT"
+  } else {
+    crew.jobs[3].is_running = false  // The original goes silent.
+    crew.work(29)
+    expect crew.ask("third") == "WAIT"
+  }
+
+  crew.work(1)
+  expect crew.ask("third") == "u"
+}
+
+test "a duplicate doesn't take over from an original that fails after there's an output" {
+  var crew = crew_with_duplicate()
+  crew.give_up(first_duplicate)
+  crew.work(1)
+  expect crew.take_on("t", "third", seconds: 50) == second_duplicate
+  expect crew.publish(first_duplicate) == "PUBLISHED"
+  crew.give_up(original)
+  expect crew.farm.state.duplicates_of("app") == 1
+}
+
+test "a duplicate that beats one that took over marks its machine, and saves its time left" {
+  var crew = crew_with_duplicate(seconds: 50)
+  crew.give_up(original)
+  crew.work(2)
+  expect crew.take_on("t", "third", seconds: 1) == second_duplicate
+  crew.work(1)
+  expect crew.publish(second_duplicate) == "PUBLISHED"
+  expect_report(edit crew, "running", "saved_ms=47000 task_saved_ms=47000")
+
+  _ = crew.start("u", "snail", stuck)
+  crew.work(2)
+  expect crew.ask("good") == "WAIT"
+  expect crew.ask("third") == "u"
+}
+
+test "a duplicate that takes over is one of the task's three, and none of its five tries" {
+  var crew = crew_with_straggler()
+  var running = copy original
+  for n in 0..3 {
+    duplicate = crew.take_on("t", "spare{n}", stuck)
+    crew.give_up(running)
+    running = duplicate
+    crew.work(2)
+  }
+
+  expect crew.ask("good") == "WAIT"
+  crew.give_up(running)
+  for n in 2..=5 { crew.give_up(crew.take_on("t", "m{n}", stuck)) }
+
+  expect crew.farm.send("STATUS app t") == "OK failed"
+  expect_report(edit crew, "failed", "duplicates=3 duplicates_won=0")
+}
+
+test "a duplicate that's stuck while its original still runs gets no backup" {
+  var crew = crew_with_straggler(budget: 9)
+  _ = crew.take_on("t", "good", stuck)
+  crew.work(10)
+  expect crew.ask("third") == "WAIT"
 }

@@ -70,7 +70,6 @@ pub fn run(edit state: State, command: Command, now: Moment, new_id: fn() -> Att
 spec fn is_due(reply: Str, news: News, task: Task, at: Int, is_short_of_workers: Bool) -> Bool {
   opaque
   attempt = task.attempts.get(at) else return false
-  is_backup = attempt.role is :duplicate and task.is_running(:original)
   match (news, task.publication) {
     (:finished(_), none) => reply == "PUBLISHED"
     (:finished(output), some(first)) if first.by == at and first.output == output =>
@@ -78,7 +77,8 @@ spec fn is_due(reply: Str, news: News, task: Task, at: Int, is_short_of_workers:
     (:finished(_), some(_)) => reply == "STOP beaten"
     (:progress(_), some(first)) if first.by != at => reply == "STOP beaten"
     (:progress(_), _) if attempt.status is not :running => reply == "STOP ended"
-    (:progress(_), _) if is_backup and is_short_of_workers => reply == "STOP needed"
+    (:progress(_), _) if attempt.role is :duplicate and is_short_of_workers =>
+      reply == "STOP needed"
     (:progress(_), _) => reply == "CONTINUE"
     (:failed, _) => reply == "OK"
   }

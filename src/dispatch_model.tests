@@ -195,8 +195,9 @@ fn Model.abandon(edit self, job: Job, has_restarted: Bool) {
     @crew.give_up(job.id)
   }
 
-  // Any retry is started at once, since no duplicate starts while a task is waiting.
-  for machine in machines {
+  // Any retry is started at once, since no duplicate starts while a task is waiting. It takes a new
+  // machine if all the others have just tried the task.
+  for machine in machines + ["own{@crew.jobs.size}"] {
     if @crew.farm.send("STATUS {job.build} {job.task}") == "OK waiting" {
       @ask_as_newcomer(machine, 50)
     }

@@ -270,11 +270,9 @@ test "a duplicate that has taken over is still its task's original after a resta
     expect send("slow", "FAIL {original}") == "OK"
     if each(true, false) { scenarios.kill() } else { power_loss() }
     start([])
-    for _ in 0..3 {
+    expect scenarios.becomes_true(5s, () => {
       expect send("after", "PROGRESS {duplicate} 20") == "CONTINUE"
-      wait(1s)
-    }
-
-    _ = start_attempt("third", "t")
+      send("third", "NEXT third third").ends_with(" app t")
+    })
   })
 }

@@ -80,7 +80,7 @@ fn Report.add_task(edit self, task: Task) {
   publication = task.publication else return
   winner = task.attempts[publication.by]
   @published += 1
-  if winner.role is :duplicate { @duplicates_won += 1 }
+  if winner.began_as_duplicate() { @duplicates_won += 1 }
   @task_time_saved += publication.time_saved
   @last_output = max(@last_output, winner.heard_at)
   @last_output_without_duplicates =
@@ -89,13 +89,14 @@ fn Report.add_task(edit self, task: Task) {
 
 fn Report.add_attempt(edit self, attempt: Attempt) {
   @first_start = min(@first_start else attempt.started_at, attempt.started_at)
-  if attempt.role is :duplicate { @duplicates += 1 }
+  if attempt.began_as_duplicate() { @duplicates += 1 }
   match attempt.status {
     :running => @running_attempts += 1
     :published => @useful += attempt.run_time().micros()
-    :stopped | :failed | :lost => match attempt.role {
-      :original => @wasted_originals += attempt.run_time().micros()
-      :duplicate => @wasted_duplicates += attempt.run_time().micros()
+    :stopped | :failed | :lost => if attempt.began_as_duplicate() {
+      @wasted_duplicates += attempt.run_time().micros()
+    } else {
+      @wasted_originals += attempt.run_time().micros()
     }
   }
 }

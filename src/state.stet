@@ -273,7 +273,7 @@ pub fn State.attempt(self, place: Place) -> Attempt { @task(place.key).attempts[
 pub fn State.lose(edit self, place: Place, now: Moment) {
   claim @only_ends_attempts_of(old self)
 
-  @edit_task(place.key, task => task.lose(place.at))
+  @edit_task(place.key, task => task.lose(place.at, now))
   @health.note_trouble(@attempt(place).worker.machine, now)
 }
 

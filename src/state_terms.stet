@@ -48,7 +48,7 @@ spec fn State.starts_duplicates_only_on_healthy(self, before: State) -> Bool {
   every key: TaskKey {
     if @tasks.row(key) is some(task) {
       every at, attempt in task.attempts {
-        if at >= before.attempt_count(key) and attempt.role is :duplicate {
+        if at >= before.attempt_count(key) and attempt.began_as_duplicate() {
           @health.is_healthy(attempt.worker.machine)
         }
       }

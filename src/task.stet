@@ -1,4 +1,6 @@
 // One task and its attempts. Other modules can't write its fields.
+part task_upgrade
+
 import server/store
 import ./attempt { Attempt, Role, Worker }
 import ./names { AttemptId, Name, Output, Percent }
@@ -41,23 +43,47 @@ pub type Task {
     (attempt.status is :published) == (@publication?.by == at)
   }
 
-  // **Machines.** A duplicate is never on a machine that an earlier attempt was on, and nothing but
-  // a duplicate starts while an earlier attempt is running.
+  // **Machines.** A duplicate is never on a machine that an earlier attempt was on, and an original
+  // never starts or takes over while an earlier attempt is running.
   // allow(slow-guard): a task has no more than max_tries + max_duplicates attempts
   claim every later in 0..@attempts.size {
-    every earlier in 0..later {
-      if @attempts[later].role is :duplicate {
-        @attempts[later].worker.machine != @attempts[earlier].worker.machine
-      } else {
-        not @attempts[earlier].is_running()
-      }
-    }
+    every earlier in 0..later { can_come_after(@attempts[later], @attempts[earlier]) }
   }
 
   // A task has at most one duplicate running, so counting such tasks counts duplicates.
   claim @attempts.count(attempt => attempt.is_running() and attempt.role is :duplicate) <= 1
 
-pub Task is store.Row
+  // **No duplicate is left alone** before there's an output, so a task that's running always has an
+  // original, which can be backed up.
+  claim if @publication is none and @attempts.any(attempt => attempt.is_running()) {
+    @attempts.any(attempt => attempt.is_running() and attempt.role is :original)
+  }
+
+  // **Taking over** is for good. It happens only before there's an output, and only when no other
+  // attempt is running.
+  claim every method {
+    every at, was in old @attempts {
+      @attempts.get(at) is some(attempt)
+        and if attempt.role == was.role {
+          attempt.head_start == was.head_start
+        } else {
+          attempt.role is :original
+            and attempt.head_start is not none
+            and @publication is none
+            and every other in 0..@attempts.size { @attempts[other].is_running() == (other == at) }
+        }
+    }
+  }
+
+fn can_come_after(later: Attempt, earlier: Attempt) -> Bool {
+  not (later.began_as_duplicate() and later.worker.machine == earlier.worker.machine)
+    and not (later.role is :original and earlier.is_running())
+}
+
+pub Task is store.Row {
+  version = 2
+  fn upgrade(take old: TaskV1) -> Task { old.upgraded() }
+}
 
 pub fn Task.new(kind: Name, position: Int) -> Task { Task { kind, position } }
 
@@ -66,10 +92,10 @@ pub fn Task.stage(self) -> Stage {
 
   if @publication is not none { return :published }
   if @attempts.any(attempt => attempt.is_running()) { return :running }
-  if @count_of(:original) < max_tries { :waiting } else { :failed }
+  if @try_count() < max_tries { :waiting } else { :failed }
 }
 
-fn Task.count_of(self, role: Role) -> Size { @attempts.count(attempt => attempt.role == role) }
+fn Task.try_count(self) -> Size { @attempts.count(attempt => not attempt.began_as_duplicate()) }
 
 pub fn Task.is_running(self, role: Role) -> Bool {
   // The store's rules count duplicates by this.
@@ -90,14 +116,14 @@ pub fn Task.can_be_duplicated(self) -> Bool {
   @publication is none
     and @is_running(:original)
     and not @is_running(:duplicate)
-    and @count_of(:duplicate) < max_duplicates
+    and @attempts.count(attempt => attempt.began_as_duplicate()) < max_duplicates
 }
 
 pub fn Task.avoids(self, machine: Name, now: Moment) -> Bool {
   @attempts.any(tried => tried.worker.machine == machine and now - tried.heard_at < retry_pause)
 }
 
-pub fn Task.has_one_try_left(self) -> Bool { @count_of(:original) == max_tries - 1 }
+pub fn Task.has_one_try_left(self) -> Bool { @try_count() == max_tries - 1 }
 
 // No duplicate starts while any task is in the backlog. One that waits for its last try is left
 // out, since that may be kept for the very machine that's stuck on a straggler.
@@ -154,10 +180,8 @@ pub fn Task.hear(
   claim if @publication is some(first) and first.by != at { result == :beaten }
   claim (result is none) == @attempts[at].is_running()
 
-  // **Giving way.** A duplicate gives up a worker that's needed, unless its original has ended.
-  claim if is_worker_needed and @attempts[at].role is :duplicate and @is_running(:original) {
-    result is not none
-  }
+  // **Giving way.** A duplicate gives up a worker that's needed, unless it has taken over.
+  claim if is_worker_needed and @attempts[at].role is :duplicate { result is not none }
 
   // A task's only running attempt is never told to stop before there's an output.
   claim if @publication is none and old @attempts[at].is_running() { @stage() is :running }
@@ -168,7 +192,7 @@ pub fn Task.hear(
   }
 
   if not @attempts[at].is_running() { return :ended }
-  if is_worker_needed and @attempts[at].role is :duplicate and @is_running(:original) {
+  if is_worker_needed and @attempts[at].role is :duplicate {
     @attempts[at].end(:stopped, now)
     return :needed
   }
@@ -178,10 +202,11 @@ pub fn Task.hear(
 }
 
 // Stops waiting for a running attempt, whose worker is presumed dead.
-pub fn Task.lose(edit self, at: Size) {
+pub fn Task.lose(edit self, at: Size, now: Moment) {
   require at < @attempts.size and @attempts[at].is_running()
 
   @attempts[at].status = :lost
+  if @publication is none { hand_over(edit @attempts, now) }
 }
 
 // Ends a running attempt whose worker can't finish it.
@@ -189,6 +214,14 @@ pub fn Task.give_up(edit self, at: Size, now: Moment) {
   require at < @attempts.size and @attempts[at].is_running()
 
   @attempts[at].end(:failed, now)
+  if @publication is none { hand_over(edit @attempts, now) }
+}
+
+// One of these attempts has just ended. If a duplicate is still running, that was its original.
+fn hand_over(edit attempts: [Attempt], now: Moment) {
+  at = attempts.find_where(attempt => attempt.is_running() and attempt.role is :duplicate)
+    else return
+  attempts[at].take_over(head_start: now - attempts[at].started_at)
 }
 
 // Records an attempt's output, unless the task has one. Returns whether the task's output is now
@@ -206,14 +239,19 @@ pub fn Task.publish(edit self, at: Size, output: Output, now: Moment) -> Bool {
     return first.by == at and first.output == output
   }
 
-  time_saved = if @attempts[at].role is :duplicate { @original_time_left(now) } else { 0s }
+  time_saved = @time_saved_by(at, now)
   @attempts[at].end(:published, now)
   @publication = Publication { by: at, output, time_saved }
   true
 }
 
-// This is 0 if no original is running, or it's overdue, since there's then no estimate to go by.
-fn Task.original_time_left(self, now: Moment) -> Duration {
-  original = @attempts.first_where(attempt => attempt.is_running() and attempt.role is :original)
-  if original is some(attempt) { max(attempt.expected_finish() - now, 0s) } else { 0s }
+// What it saves if this attempt is the first to publish. A duplicate saves the time that its
+// original or a retry had left, which is 0 if that's overdue, since there's then no estimate.
+fn Task.time_saved_by(self, at: Size, now: Moment) -> Duration {
+  require at < @attempts.size
+
+  if not @attempts[at].began_as_duplicate() { return 0s }
+  beaten = @running_original_of(at)
+    else @attempts.first_where(attempt => attempt.is_running() and not attempt.began_as_duplicate())
+  if beaten is some(attempt) { max(attempt.expected_finish() - now, 0s) } else { 0s }
 }
