@@ -142,3 +142,38 @@ test "a duplicate that's stuck while its original still runs gets no backup" {
   crew.work(10)
   expect crew.ask("third") == "WAIT"
 }
+
+// ## Giving way
+
+// A late task makes the duplicate on good give way, and its worker runs that task instead.
+fn give_way(edit crew: Crew, duplicate: Str, late: Str) {
+  expect crew.farm.send("TASK app {late} link") == "OK"
+  expect crew.send_last(duplicate, "PROGRESS {duplicate} 1") == "STOP needed"
+  id = crew.take_on(late, "good", seconds: 1)
+  crew.work(1)
+  expect crew.publish(id) == "PUBLISHED"
+}
+
+test "a machine whose duplicate gave way gets another once it's free" {
+  var crew = crew_with_duplicate()
+  give_way(edit crew, first_duplicate, "late")
+  again = crew.take_on("t", "good", seconds: 1)
+  crew.work(1)
+  expect crew.publish(again) == "PUBLISHED"
+  expect crew.farm.send("STATUS app t") == "OK published out good"
+  expect_report(edit crew, "running", "duplicates=2 duplicates_won=1")
+}
+
+test "a task gets ten duplicates at most, counting those that gave way" {
+  var crew = crew_with_straggler()
+  for n in 0..10 {
+    duplicate = crew.take_on("t", "good", seconds: 2)
+    crew.work(1)
+    give_way(edit crew, duplicate, "late{n}")
+  }
+
+  crew.work(2)
+  expect crew.ask(each("good", "third")) == "WAIT"
+  expect_report(edit crew, "running", "duplicates=10 duplicates_won=0")
+  expect crew.farm.send("REPORT app").ends_with(" wasted_ms=10000 wasted_by_duplicates_ms=10000")
+}
