@@ -12,6 +12,7 @@ pub data Job {
   seconds: Int,
   hangs_at: Int = 100,  // It never gets past this percentage.
   is_running: Bool = true,
+  has_given_way: Bool = false,
 }
 
 pub data Crew { farm: Farm, second: Int = 0, jobs: List<Job> = [] }
@@ -78,7 +79,9 @@ pub fn Crew.work(edit self, seconds: Int) {
     for edit job in @jobs {
       if not job.is_running { continue }
       percent = min((100 * (@second - job.started)).ceil_div(job.seconds), job.hangs_at)
-      job.is_running = @farm.send("PROGRESS {job.id} {percent}") == "CONTINUE"
+      reply = @farm.send("PROGRESS {job.id} {percent}")
+      job.is_running = reply == "CONTINUE"
+      job.has_given_way = reply == "STOP needed"
     }
 
     @farm.wait(0)

@@ -91,9 +91,10 @@ fn Model.stragglers_for(self, machine: Text) -> List<Job> {
     tries.any(job => job.id == straggler.id and job.is_running)
       and not @published.has(straggler.task)
       and duplicates.count(job => @uses_budget(job) and job.build == straggler.build) < budget
-      and its_duplicates.size < 3
+      and its_duplicates.count(job => not job.has_given_way) < 3
+      and its_duplicates.size < 10
       and not its_duplicates.any(job => @uses_budget(job))
-      and not tries.any(job => job.machine == machine)
+      and not tries.any(job => job.machine == machine and not job.has_given_way)
   })
 }
 
@@ -215,6 +216,19 @@ fn Model.patrol(edit self) {
   @survey()
 }
 
+// Adds a task more than there are idle workers, so a running duplicate has to give way. A second
+// later, one worker runs them all.
+fn Model.run_late_tasks(edit self) {
+  count = @crew.farm.state.roster.idle_count() + 1
+  for _ in 0..count { @add_task("app", "late") }
+
+  @work()
+  for _ in 0..count {
+    @ask("quick", 1, worker: "1")
+    @publish(copy @crew.jobs[@crew.jobs.size - 1])
+  }
+}
+
 // ## The farms
 
 fn Model.take_step(edit self, edit rng: random.Rng) {
@@ -306,8 +320,9 @@ test "a duplicate is of the worst straggler of any kind, in any build that has b
 }
 
 // Here each machine has one worker, and a long task is added when the last has ended. Its attempts
-// are mostly slow too, and often abandoned, so each task goes through many.
-fn Model.take_small_step(edit self, edit rng: random.Rng) {
+// are mostly slow too, and often give way, so each task goes through many. Unless the farm is
+// steady, they're also abandoned, and publish early or after they've ended.
+fn Model.take_small_step(edit self, edit rng: random.Rng, is_steady: Bool) {
   machine = machines[rng.below(machines.size)]
   running = @crew.jobs.filter(job => job.is_running)
   if running.is_empty() {
@@ -318,8 +333,12 @@ fn Model.take_small_step(edit self, edit rng: random.Rng) {
   job = running[rng.below(running.size)]
   match rng.below(100) {
     0..=39 if not running.any(other => other.machine == machine) => @ask(machine, 100, worker: "1")
-    40..=44 => @abandon(job, has_restarted: rng.below(2) == 0)
-    45..=46 => @publish(job)
+    40..=44 if not is_steady => @abandon(job, has_restarted: rng.below(2) == 0)
+    45..=46 if not is_steady => {
+      tries = @crew.jobs.filter(other => other.task == job.task)
+      @publish(tries[rng.below(tries.size)])
+    }
+    47..=56 if running.size > 1 => @run_late_tasks()
     else => @work()
   }
 
@@ -337,11 +356,11 @@ fn Model.take_small_step(edit self, edit rng: random.Rng) {
 
 test "whatever became of a straggler's other attempts, a machine that may back it up does" {
   set_time_limit(120s)
-  var second_takeovers = 0
-  for seed in 0..20 {
+  var second_takeovers = 0, tenth_duplicates = 0
+  for seed in 0..30 {
     var rng = random.new(seed), model = Model(budget: 1)
     for _ in 0..300 {
-      model.take_small_step(edit rng)
+      model.take_small_step(edit rng, is_steady: seed % 15 == 0)
       model.patrol()
       model.check_machines()
     }
@@ -349,8 +368,13 @@ test "whatever became of a straggler's other attempts, a machine that may back i
     second_takeovers += model.started_beside.count((duplicate, original) => {
       model.took_over.has(duplicate) and model.took_over.has(original)
     })
+
+    duplicates = model.duplicates()
+    tenth_duplicates += model.tasks.count(
+      task => duplicates.count(job => job.task == task.name) == 10
+    )
   }
 
-  // The runs would show little if a duplicate seldom took over from another.
-  expect second_takeovers >= 20
+  // The runs would show little if a duplicate seldom took over from another, or was a task's last.
+  expect second_takeovers >= 20 and tenth_duplicates >= 2
 }

@@ -11,6 +11,7 @@ data Seen {
   worker: Int,
   is_duplicate: Bool,
   has_taken_over: Bool = false,
+  has_given_way: Bool = false,
   is_running: Bool = true,
   has_published: Bool = false,
   is_dropped: Bool = false,
@@ -111,7 +112,7 @@ fn Observer.ask(edit self, worker: Int) {
     expect not is_any_unstarted
     expect beside.size == 1
     earlier = @attempts_of(build).filter(seen => seen.task == task)
-    expect earlier.all(seen => machine_of(seen.worker) != machine_of(worker))
+    expect earlier.all(seen => seen.has_given_way or machine_of(seen.worker) != machine_of(worker))
     budget = @budgets.get(build) else panic("the task's build is open")
     duplicates = @attempts_of(build).filter(seen => seen.is_running and seen.is_duplicate)
     expect duplicates.count(seen => not seen.has_taken_over) < budget
@@ -133,6 +134,7 @@ fn Observer.report_progress(edit self, at: Size, gain: Int) {
     expect reply == "STOP ended"
   } else if is_backup and unstarted > idle {
     expect reply == "STOP needed"
+    seen.has_given_way = true
     @gave_way += 1
   } else {
     expect reply == "CONTINUE"
