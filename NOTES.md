@@ -2,11 +2,10 @@
 
 ## Open questions about the spec
 Each says what the program does today, and what it could do instead.
-1. **Should a duplicate that gave way count as a try?** It does: it's one of the task's three, and its machine never gets that task again. So on two machines, one late task can leave a straggler to crawl to its end while the good machine is idle. It could be left uncounted, at the cost of more wasted effort.
-2. **Should a task that was given up get more tries?** It can only be run again under another name, or in a new build. Five broken machines can use up its tries, and so can five lost replies to `NEXT`, or workers that share a name by mistake. A driver could be allowed to ask for a retry.
-3. **Should the report count all of a presumed-dead worker's effort?** One that works in silence for 100 seconds, returns and is beaten adds nothing to `wasted_ms`. Counting it would let a `done` report change.
-4. **Should a duplicate that rescues a task count as saving time?** If its original has failed or been lost, it saves 0, though a retry would have had to start from nothing. The time that it had run by then could count.
-5. **Are `rack1` and `RACK1` one machine?** They're two, so workers that spell their machine differently can get a duplicate beside its original. Case could be ignored.
+1. **Should a task that was given up get more tries?** It can only be run again under another name, or in a new build. Five broken machines can use up its tries, and so can five lost replies to `NEXT`, or workers that share a name by mistake. A driver could be allowed to ask for a retry.
+2. **Should the report count all of a presumed-dead worker's effort?** One that works in silence for 100 seconds, returns and is beaten adds nothing to `wasted_ms`. Counting it would let a `done` report change.
+3. **Should a duplicate that rescues a task count as saving time?** If its original has failed or been lost, it saves 0, though a retry would have had to start from nothing. The time that it had run by then could count.
+4. **Are `rack1` and `RACK1` one machine?** They're two, so workers that spell their machine differently can get a duplicate beside its original. Case could be ignored.
 
 ## Rules that must always hold
 1. At most one attempt's output is ever recorded for a task, even if a presumed-dead worker returns or the server crashes.
@@ -27,7 +26,8 @@ Each says what the program does today, and what it could do instead.
 - A build isn't sealed, so it's `done` whenever the tasks added so far are. Its report can still change if a task is added, or if an ended attempt publishes a task that was given up.
 - Anyone who can reach the port may do everything.
 - Waiting tasks go out in the order that they were added, across all builds, and a retry keeps its place.
-- A task is given up after five tries. Duplicates don't count as tries, and a task gets three at most, one at a time.
+- A task is given up after five tries. Duplicates don't count as tries.
+- Giving way only lifts the bar on a later duplicate. The machine still waits 30 seconds for a retry of that task.
 - A beaten duplicate counts against the budget until it's told to stop or presumed dead. A presumed-dead one doesn't count.
 - A machine isn't given a retry of a task within 30 seconds of being heard from on it. Nor is it given the last try of a task that has failed or been lost on it, unless the same goes for every machine that has called within the timeout, and the server has been up that long. If that rules out the first 100 waiting tasks, it waits.
 - A worker that sends `NEXT` during an attempt has lost that attempt, as if it had gone silent.
@@ -44,4 +44,4 @@ Each says what the program does today, and what it could do instead.
 - A presumed-dead attempt's effort is counted until it was last heard from before that, unless it returns and is the first to publish.
 - A duplicate that wins after its original has ended is counted as saving nothing, unless a retry is running, whose estimate is then used. `saved_ms` knows nothing of tasks that depend on others.
 - The times of the 100,000 most recently published kinds are remembered, even after their builds are dropped.
-- Data that was saved before duplicates could take over still opens. A duplicate that's running alone in it, for a task with no output, takes over with nothing saved for the time before. The earlier program can't open what this one saves.
+- Data that was saved before duplicates could take over still opens. A duplicate that's running alone in it, for a task with no output, takes over with nothing saved for the time before, and one that gave way in it no longer bars its machine. The earlier program can't open what this one saves.

@@ -32,6 +32,7 @@ pub data Attempt {
   heard_at: Moment,  // Its latest sign of life, which is its end once it isn't running.
   progress: Progress,
   head_start: Duration? = none,  // If it has taken over, how long it had run by then.
+  has_given_way: Bool = false,   // Whether it was told that its worker was needed.
 }
 
 pub fn Attempt.new(id: AttemptId, worker: Worker, role: Role, now: Moment) -> Attempt {

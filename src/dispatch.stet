@@ -76,7 +76,7 @@ fn worst_straggler(edit state: State, machine: Name, now: Moment) -> TaskKey? {
     state.has_budget_left(key.0)
       and state.tasks.row(key) is some(task)
       and task.can_be_duplicated()
-      and not task.has_run_on(machine)
+      and not task.bars(machine)
   }
 
   var rank = -1
@@ -85,7 +85,7 @@ fn worst_straggler(edit state: State, machine: Name, now: Moment) -> TaskKey? {
     rank = next_rank
     if not deserves_duplicate(state, straggler, now) {
       state.ranking.pass_over(rank, build: straggler.place.key.0)
-    } else if not state.task(straggler.place.key).has_run_on(machine) {
+    } else if not state.task(straggler.place.key).bars(machine) {
       return straggler.place.key
     }
   }

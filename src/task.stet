@@ -7,7 +7,10 @@ import ./names { AttemptId, Name, Output, Percent }
 
 // A task that breaks every worker that runs it is given up after this many tries.
 const max_tries = 5
+
+// A duplicate that gave way never had its chance, so only the second limit counts it.
 const max_duplicates = 3
+const max_duplicates_in_all = 10
 
 // A machine whose attempt came to nothing leaves the retry to other machines for this long.
 const retry_pause = 30s
@@ -43,11 +46,16 @@ pub type Task {
     (attempt.status is :published) == (@publication?.by == at)
   }
 
-  // **Machines.** A duplicate is never on a machine that an earlier attempt was on, and an original
-  // never starts or takes over while an earlier attempt is running.
-  // allow(slow-guard): a task has no more than max_tries + max_duplicates attempts
+  // **Machines.** A duplicate is never on a machine that an earlier attempt was on, unless that
+  // gave way. An original never starts or takes over while an earlier attempt is running.
+  // allow(slow-guard): a task has no more than max_tries + max_duplicates_in_all attempts
   claim every later in 0..@attempts.size {
     every earlier in 0..later { can_come_after(@attempts[later], @attempts[earlier]) }
+  }
+
+  // One that gave way is a duplicate that has ended, so every original bars its machine.
+  claim every attempt in @attempts {
+    if attempt.has_given_way { attempt.role is :duplicate and not attempt.is_running() }
   }
 
   // A task has at most one duplicate running, so counting such tasks counts duplicates.
@@ -76,7 +84,8 @@ pub type Task {
   }
 
 fn can_come_after(later: Attempt, earlier: Attempt) -> Bool {
-  not (later.began_as_duplicate() and later.worker.machine == earlier.worker.machine)
+  is_barred = later.worker.machine == earlier.worker.machine and not earlier.has_given_way
+  not (later.began_as_duplicate() and is_barred)
     and not (later.role is :original and earlier.is_running())
 }
 
@@ -108,15 +117,17 @@ pub spec fn Task.place_of(self, id: AttemptId) -> Int? {
   @attempts.find_where(attempt => attempt.id == id)
 }
 
-pub fn Task.has_run_on(self, machine: Name) -> Bool {
-  @attempts.any(attempt => attempt.worker.machine == machine)
+// Whether an attempt keeps this machine from getting a duplicate of the task.
+pub fn Task.bars(self, machine: Name) -> Bool {
+  @attempts.any(attempt => attempt.worker.machine == machine and not attempt.has_given_way)
 }
 
 pub fn Task.can_be_duplicated(self) -> Bool {
   @publication is none
     and @is_running(:original)
     and not @is_running(:duplicate)
-    and @attempts.count(attempt => attempt.began_as_duplicate()) < max_duplicates
+    and @attempts.count(it => it.began_as_duplicate() and not it.has_given_way) < max_duplicates
+    and @attempts.count(it => it.began_as_duplicate()) < max_duplicates_in_all
 }
 
 pub fn Task.avoids(self, machine: Name, now: Moment) -> Bool {
@@ -160,7 +171,7 @@ pub fn Task.start_original(edit self, id: AttemptId, worker: Worker, now: Moment
 }
 
 pub fn Task.start_duplicate(edit self, id: AttemptId, worker: Worker, now: Moment) {
-  proved require @can_be_duplicated() and not @has_run_on(worker.machine)
+  proved require @can_be_duplicated() and not @bars(worker.machine)
 
   @attempts.push(Attempt(id, worker, :duplicate, now))
 }
@@ -182,6 +193,7 @@ pub fn Task.hear(
 
   // **Giving way.** A duplicate gives up a worker that's needed, unless it has taken over.
   claim if is_worker_needed and @attempts[at].role is :duplicate { result is not none }
+  claim @attempts[at].has_given_way == (old @attempts[at].has_given_way or result == :needed)
 
   // A task's only running attempt is never told to stop before there's an output.
   claim if @publication is none and old @attempts[at].is_running() { @stage() is :running }
@@ -194,6 +206,7 @@ pub fn Task.hear(
   if not @attempts[at].is_running() { return :ended }
   if is_worker_needed and @attempts[at].role is :duplicate {
     @attempts[at].end(:stopped, now)
+    @attempts[at].has_given_way = true
     return :needed
   }
 

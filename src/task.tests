@@ -28,3 +28,8 @@ test "a saved duplicate that's running alone takes over, with nothing saved for 
 test "a saved duplicate doesn't take over if its original is running or has published" {
   expect read_saved(each(:running, :published), :running).is_running(:duplicate)
 }
+
+test "a saved duplicate bars its machine unless it gave way" {
+  expect not read_saved(:running, :stopped).bars("good")
+  expect read_saved(:running, each(:running, :failed, :lost)).bars("good")
+}

@@ -31,7 +31,10 @@ pub TaskV1 is store.Row
 fn TaskV1.upgraded(self) -> Task {
   has_original = @attempts.any(attempt => attempt.is_running() and attempt.role is :original)
   attempts = @attempts.map(saved => {
-    var attempt = Attempt { ..saved, head_start: none }
+    // Before there's an output, giving way is the only reason to be told to stop. After it, there
+    // are no more duplicates, so it doesn't matter.
+    has_given_way = @publication is none and saved.role is :duplicate and saved.status is :stopped
+    var attempt = Attempt { ..saved, head_start: none, has_given_way }
     if @publication is none and not has_original and saved.is_running() { attempt.take_over(0s) }
     attempt
   })
