@@ -84,7 +84,7 @@ test "a duplicate takes over however its original is lost, and frees the budget 
   if each(true, false) {
     expect crew.ask("slow") == "WAIT"
   } else {
-    crew.jobs[3].is_running = false  // The original goes silent.
+    crew.fall_silent(original)
     crew.work(29)
     expect crew.ask("third") == "WAIT"
   }
@@ -176,4 +176,47 @@ test "a task gets ten duplicates at most, counting those that gave way" {
   expect crew.ask(each("good", "third")) == "WAIT"
   expect_report(edit crew, "running", "duplicates=10 duplicates_won=0")
   expect crew.farm.send("REPORT app").ends_with(" wasted_ms=10000 wasted_by_duplicates_ms=10000")
+}
+
+// ## What a rescue saves
+
+test "a duplicate that takes over and publishes saves the time that it had run by then" {
+  var crew = crew_with_duplicate(seconds: 4)
+  crew.work(3)
+  crew.give_up(original)
+  crew.farm.now += 500ms
+  expect crew.publish(first_duplicate) == "PUBLISHED"
+  expect_report(edit crew, "done", "duplicates=1 duplicates_won=1")
+  expect_report(edit crew, "done", "saved_ms=3000 task_saved_ms=3000")
+}
+
+test "a rescue counts until the original was presumed dead, and not until it was last heard from" {
+  var crew = crew_with_duplicate(seconds: 50)
+  crew.work(5)
+  crew.fall_silent(original)
+  crew.work(45)
+  expect crew.publish(first_duplicate) == "PUBLISHED"
+  expect_report(edit crew, "done", "saved_ms=35000 task_saved_ms=35000")
+}
+
+test "a duplicate that takes over in turn saves just its own time" {
+  var crew = crew_with_second_duplicate()
+  crew.work(4)
+  crew.give_up(first_duplicate)
+  crew.work(1)
+  expect crew.publish(second_duplicate) == "PUBLISHED"
+  expect_report(edit crew, "done", "saved_ms=4000 task_saved_ms=4000")
+}
+
+test "one that took over, but ended before it published, saves only what a retry has left" {
+  var crew = crew_with_duplicate(seconds: 50)
+  crew.work(3)
+  for id in [original, first_duplicate] { crew.give_up(id) }
+
+  is_retried = each(false, true)
+  if is_retried { _ = crew.take_on("t", "third", seconds: 10) }
+  crew.work(2)
+  expect crew.publish(first_duplicate) == "PUBLISHED"
+  expect crew.farm.send("REPORT app")
+    .contains(" task_saved_ms={if is_retried { 8_000 } else { 0 }} ")
 }

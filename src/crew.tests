@@ -62,12 +62,15 @@ pub fn Crew.publish(edit self, id: Str) -> Text { @send_last(id, "PUBLISH {id} o
 
 pub fn Crew.give_up(edit self, id: Str) { expect @send_last(id, "FAIL {id}") == "OK" }
 
-// Sends a request that ends this attempt, and returns the reply.
-pub fn Crew.send_last(edit self, id: Str, request: Str) -> Text {
+pub fn Crew.fall_silent(edit self, id: Str) {
   for edit job in @jobs {
     if job.id == id { job.is_running = false }
   }
+}
 
+// Sends a request that ends this attempt, and returns the reply.
+pub fn Crew.send_last(edit self, id: Str, request: Str) -> Text {
+  @fall_silent(id)
   @farm.send(request)
 }
 
