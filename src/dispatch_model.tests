@@ -1,5 +1,5 @@
-// Random farms, checked against a plain model of who gets a duplicate, and of which straggler. It's
-// written from README.md, and sees only the requests and replies.
+// Random farms, checked against a plain model of who gets a duplicate, of which straggler, and of
+// what it saves. It's written from README.md, and sees only the requests and replies.
 import random
 import ./crew { Crew, Job }
 
@@ -19,7 +19,7 @@ data Model {
   published: Set<Text>,
   dropped: Set<Text> = Set(),  // The ids of dropped builds' attempts.
   started_beside: Map<Text, Text> = Map(),  // The id of each duplicate's original.
-  took_over: Set<Text> = Set(),  // The ids of the duplicates that have taken over.
+  took_over: Map<Text, Int> = Map(),  // When each duplicate took over, if it has.
   marked_at: Map<Text, Int> = Map(),  // When a machine was last beaten, failed or was lost.
   stragglers: List<Job> = [],  // As of the latest survey.
   ended_by_survey: Int = 0,  // How many duplicates had ended or taken over by then.
@@ -98,6 +98,21 @@ fn Model.stragglers_for(self, machine: Text) -> List<Job> {
   })
 }
 
+// How many seconds it saves if this job is the first to publish.
+fn Model.seconds_saved_by(self, winner: Job) -> Int {
+  original = @started_beside.get(winner.id) else return 0
+  if winner.is_running and @took_over.get(winner.id) is some(at) { return at - winner.started }
+  for job in @crew.jobs {
+    is_try = not @started_beside.has(job.id)
+    if job.is_running and job.task == winner.task and (job.id == original or is_try) {
+      // One that has yet to report has no estimate.
+      return if job.started == @crew.second { 0 } else { job.started + job.seconds - @crew.second }
+    }
+  }
+
+  0
+}
+
 // After a duplicate ends or takes over, or a build is dropped, a duplicate may have to wait for the
 // next survey.
 fn Model.may_be_late(self) -> Bool { @has_dropped or @ended_duplicates() > @ended_by_survey }
@@ -163,8 +178,15 @@ fn Model.ask_as_newcomer(edit self, machine: Str, seconds: Int) {
   @ask(machine, seconds, worker: "new{@crew.jobs.size}")
 }
 
+fn Model.task_saved_ms(edit self, build: Str) -> Int {
+  (_, rest) = @crew.farm.send("REPORT {build}").cut_text(" task_saved_ms=")
+  rest?.cut(' ').0.to_int() else panic("every report has that figure")
+}
+
 fn Model.publish(edit self, job: Job) {
+  var saved_ms = @task_saved_ms(job.build)
   if not @published.has(job.task) {
+    saved_ms += 1_000 * @seconds_saved_by(job)
     @published.add(job.task)
     @run_times.get_or_insert(@kind_of(job), []).push(@crew.second - job.started)
     for other in @crew.jobs {
@@ -175,6 +197,7 @@ fn Model.publish(edit self, job: Job) {
   }
 
   _ = @crew.publish(job.id)
+  expect @task_saved_ms(job.build) == saved_ms
 }
 
 // The job's worker says that it has failed, or restarts and so loses it.
@@ -187,7 +210,7 @@ fn Model.abandon(edit self, job: Job, has_restarted: Bool) {
   if job.is_running { @marked_at[job.machine] = @crew.second }
   for other in @crew.jobs {
     is_beside = job.is_running and other.is_running and @started_beside.get(other.id) == job.id
-    if is_beside and not @published.has(job.task) { @took_over.add(other.id) }
+    if is_beside and not @published.has(job.task) { @took_over[other.id] = @crew.second }
   }
 
   if job.is_running and has_restarted {

@@ -217,6 +217,7 @@ pub fn Task.hear(
 // Stops waiting for a running attempt, whose worker is presumed dead.
 pub fn Task.lose(edit self, at: Size, now: Moment) {
   require at < @attempts.size and @attempts[at].is_running()
+  claim @has_handed_over(old self, at, now)
 
   @attempts[at].status = :lost
   if @publication is none { hand_over(edit @attempts, now) }
@@ -225,9 +226,20 @@ pub fn Task.lose(edit self, at: Size, now: Moment) {
 // Ends a running attempt whose worker can't finish it.
 pub fn Task.give_up(edit self, at: Size, now: Moment) {
   require at < @attempts.size and @attempts[at].is_running()
+  claim @has_handed_over(old self, at, now)
 
   @attempts[at].end(:failed, now)
   if @publication is none { hand_over(edit @attempts, now) }
+}
+
+// Says that if there's no output, a duplicate that was running beside the attempt that has ended
+// has taken over, with the time that it has run until now.
+spec fn Task.has_handed_over(self, before: Task, ended: Int, now: Moment) -> Bool {
+  every at, was in before.attempts {
+    if before.publication is none and at != ended and was.is_running() and was.role is :duplicate {
+      @attempts.get(at)?.head_start == now - was.started_at
+    }
+  }
 }
 
 // One of these attempts has just ended. If a duplicate is still running, that was its original.
@@ -246,6 +258,11 @@ pub fn Task.publish(edit self, at: Size, output: Output, now: Moment) -> Bool {
   claim if old @publication is none { result }
   claim result == (@publication?.by == at and @publication?.output == output)
   claim not @attempts[at].is_running()
+
+  // **A rescue** saves the time that the attempt had run when it took over.
+  claim if old @publication is none and old @attempts[at].is_running() {
+    if @attempts[at].head_start is some(time) { @publication?.time_saved == time }
+  }
 
   if @publication is some(first) {
     if @attempts[at].is_running() { @attempts[at].end(:stopped, now) }
