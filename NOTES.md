@@ -4,8 +4,7 @@
 Each says what the program does today, and what it could do instead.
 1. **Should a task that was given up get more tries?** It can only be run again under another name, or in a new build. Five broken machines can use up its tries, and so can five lost replies to `NEXT`, or workers that share a name by mistake. A driver could be allowed to ask for a retry.
 2. **Should the report count all of a presumed-dead worker's effort?** One that works in silence for 100 seconds, returns and is beaten adds nothing to `wasted_ms`. Counting it would let a `done` report change.
-3. **Should a duplicate that rescues a task count as saving time?** If its original has failed or been lost, it saves 0, though a retry would have had to start from nothing. The time that it had run by then could count.
-4. **Are `rack1` and `RACK1` one machine?** They're two, so workers that spell their machine differently can get a duplicate beside its original. Case could be ignored.
+3. **Are `rack1` and `RACK1` one machine?** They're two, so workers that spell their machine differently can get a duplicate beside its original. Case could be ignored.
 
 ## Rules that must always hold
 1. At most one attempt's output is ever recorded for a task, even if a presumed-dead worker returns or the server crashes.
@@ -42,6 +41,6 @@ Each says what the program does today, and what it could do instead.
 - After the server has been down or stalled, or has answered `ERR down` to anything but `BUILD` or `TASK`, every worker gets a whole timeout before it's presumed dead. A restart forgets which machines were unhealthy.
 - Setting the machine's date doesn't affect a running server.
 - A presumed-dead attempt's effort is counted until it was last heard from before that, unless it returns and is the first to publish.
-- A duplicate that wins after its original has ended is counted as saving nothing, unless a retry is running, whose estimate is then used. `saved_ms` knows nothing of tasks that depend on others.
+- A duplicate that had ended, even after taking over, but returns and wins, saves what's left of the original that it was started beside, or of a retry. If neither is running, it saves nothing. `saved_ms` knows nothing of tasks that depend on others.
 - The times of the 100,000 most recently published kinds are remembered, even after their builds are dropped.
 - Data that was saved before duplicates could take over still opens. A duplicate that's running alone in it, for a task with no output, takes over with nothing saved for the time before, and one that gave way in it no longer bars its machine. The earlier program can't open what this one saves.

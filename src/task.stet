@@ -26,7 +26,8 @@ pub type StopReason =
 pub data Publication {
   by: Size,  // The attempt's place in the task's list.
   output: Output,
-  time_saved: Duration,  // If a duplicate won, how much longer the original was expected to take.
+  // If a duplicate won, how much later the output would have come without it.
+  time_saved: Duration,
 }
 
 pub type Task {
@@ -275,12 +276,15 @@ pub fn Task.publish(edit self, at: Size, output: Output, now: Moment) -> Bool {
   true
 }
 
-// What it saves if this attempt is the first to publish. A duplicate saves the time that its
-// original or a retry had left, which is 0 if that's overdue, since there's then no estimate.
+// What it saves if this attempt is the first to publish. One that has taken over saves its head
+// start on a retry. Any other duplicate saves the time that its original or a retry had left, which
+// is 0 if that's overdue, since there's then no estimate.
 fn Task.time_saved_by(self, at: Size, now: Moment) -> Duration {
   require at < @attempts.size
 
-  if not @attempts[at].began_as_duplicate() { return 0s }
+  winner = @attempts[at]
+  if not winner.began_as_duplicate() { return 0s }
+  if winner.is_running() and winner.head_start is some(head_start) { return head_start }
   beaten = @running_original_of(at)
     else @attempts.first_where(attempt => attempt.is_running() and not attempt.began_as_duplicate())
   if beaten is some(attempt) { max(attempt.expected_finish() - now, 0s) } else { 0s }
