@@ -220,3 +220,43 @@ test "one that took over, but ended before it published, saves only what a retry
   expect crew.farm.send("REPORT app")
     .contains(" task_saved_ms={if is_retried { 8_000 } else { 0 }} ")
 }
+
+// ## Last tries come first
+
+test "a worker gets a last try that it may take, and not a duplicate" {
+  var crew = crew_with_straggler()
+  expect crew.farm.send("TASK app u cc") == "OK"
+  for n in 1..=4 { crew.give_up(crew.take_on("u", "m{n}", seconds: 1)) }
+
+  expect crew.ask("good") == "u"
+  expect crew.ask("third") == "t"
+}
+
+// These many tasks wait for their last tries. The first hundred have failed on good, so they're
+// kept from it, but it may take any others.
+fn crew_with_last_tries(count: Int) -> Crew {
+  var crew = crew_with_straggler()
+  for n in 0..count { expect crew.farm.send("TASK app u{n} cc") == "OK" }
+
+  for machine in ["good", "m2", "m3", "m4"] {
+    ids = List.filled_by(count, n => {
+      expect crew.ask(if n < 100 { machine } else { "other-{machine}" }, worker: "{n}") == "u{n}"
+      copy crew.jobs[crew.jobs.size - 1].id
+    })
+
+    for id in ids { crew.give_up(id) }
+  }
+
+  crew.work(120)
+  crew
+}
+
+test "a hundred last tries that are kept from a machine don't keep it from a duplicate" {
+  var crew = crew_with_last_tries(100)
+  expect crew.ask("good") == "t"
+}
+
+test "a worker gets no duplicate while a last try that it may take waits behind a hundred others" {
+  var crew = crew_with_last_tries(101)
+  expect crew.ask("good") == "WAIT"
+}
