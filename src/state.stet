@@ -136,6 +136,7 @@ pub State is saved_state.Stored {
     if not tx.skips_proof {
       proved require if before.is_within_budgets() { after.is_within_budgets() }
       proved require after.starts_duplicates_only_on_healthy(before)
+      proved require after.starts_duplicates_only_after_waiting_tasks(before)
     }
   }
 }

@@ -17,6 +17,7 @@ pub spec fn State.duplicated_tasks(self, build: Name) -> SpecMap<TaskKey, Task> 
 // into small ones.
 pub spec fn State.may_follow(self, before: State) -> Bool {
   @starts_duplicates_only_on_healthy(before)
+    and @starts_duplicates_only_after_waiting_tasks(before)
     and every key: TaskKey {
       before.publication(key) is none
         or @publication(key) == before.publication(key)
@@ -53,6 +54,42 @@ spec fn State.starts_duplicates_only_on_healthy(self, before: State) -> Bool {
         }
       }
     }
+  }
+}
+
+spec fn State.starts_duplicates_only_after_waiting_tasks(self, before: State) -> Bool {
+  every key: TaskKey {
+    if @tasks.row(key) is some(task) {
+      every at, attempt in task.attempts {
+        if at >= before.attempt_count(key) and attempt.began_as_duplicate() {
+          @has_nothing_waiting_for(attempt.worker.machine, attempt.started_at, before.roster)
+        }
+      }
+    }
+  }
+}
+
+// Says that any task that's waiting is a last try, which this machine may not take.
+pub spec fn State.has_nothing_waiting_for(
+  self,
+  machine: Name,
+  now: Moment,
+  roster: Roster,
+) -> Bool {
+  every key: TaskKey {
+    if @tasks.row(key) is some(task) and task.stage() is :waiting {
+      task.has_one_try_left() and is_last_try_kept_from(task, machine, now, roster)
+    }
+  }
+}
+
+// The machine was heard from on this task in the last 30 seconds, or the task has failed or been
+// lost on it, and there may be a live machine on which it hasn't.
+pub spec fn is_last_try_kept_from(task: Task, machine: Name, now: Moment, roster: Roster) -> Bool {
+  any tried in task.attempts {
+    tried.worker.machine == machine
+      and (now - tried.heard_at < 30s
+        or (tried.status is :failed | :lost and not roster.is_all_on(task.failed_on())))
   }
 }
 
