@@ -11,7 +11,7 @@ Each says what the program does today, and what it could do instead.
 2. The first attempt to ask may publish, and the others are told to stop.
 3. A duplicate never runs on the machine of its task's original, of any retry, or of an attempt that took over.
 4. A build never has more duplicates running than its budget, leaving out only those that have taken over, and no task is ever without its build.
-5. A duplicate never takes a worker from a task that hasn't started.
+5. A duplicate never takes a worker from a task that hasn't started, and no worker gets one while a task waits that its machine may take.
 6. Only a straggler is duplicated, the worst one first, and only on an idle, healthy worker.
 7. The report counts each attempt's time once, as useful or as wasted.
 8. An unhealthy machine gets no duplicate.
@@ -28,7 +28,7 @@ Each says what the program does today, and what it could do instead.
 - A task is given up after five tries. Duplicates don't count as tries.
 - Giving way only lifts the bar on a later duplicate. The machine still waits 30 seconds for a retry of that task.
 - A beaten duplicate counts against the budget until it's told to stop or presumed dead. A presumed-dead one doesn't count.
-- A machine isn't given a retry of a task within 30 seconds of being heard from on it. Nor is it given the last try of a task that has failed or been lost on it, unless the same goes for every machine that has called within the timeout, and the server has been up that long. If that rules out the first 100 waiting tasks, it waits.
+- A machine isn't given a retry of a task within 30 seconds of being heard from on it. Nor is it given the last try of a task that has failed or been lost on it, unless the same goes for every machine that has called within the timeout, and the server has been up that long. If that rules out the first 100 waiting tasks and there are more, it gets neither a task nor a duplicate.
 - A worker that sends `NEXT` during an attempt has lost that attempt, as if it had gone silent.
 - Any attempt may be the first to publish, even one that was presumed dead, was told to stop or said that it had failed.
 - `BUILD` and `TASK` can be repeated with the same settings, and `PUBLISH` with the same output. A repeated `DROP` gets `ERR missing`.

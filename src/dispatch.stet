@@ -1,12 +1,12 @@
 // Decides what a worker that asks for work should do.
 import ./attempt { Worker }
 import ./names { AttemptId, Name }
-import ./state { gains_one_duplicate_at_most, State, TaskKey }
+import ./state { gains_one_duplicate_at_most, is_last_try_kept_from, State, TaskKey }
 import ./stragglers { Straggler }
 import ./task { Task }
 
 // How far down the queue a worker looks. A machine that has just failed this many tasks gets no
-// more for a while.
+// more for a while, and no duplicate either if others wait behind them.
 const max_lookahead = 100
 
 // Starts an attempt and returns its id and task, or returns none if the worker should wait. Making
@@ -23,15 +23,59 @@ pub fn assign(
   // A worker that asks is idle. If it had an attempt, it has restarted or missed our reply.
   if state.find_running_on(worker.name) is some(place) { state.lose(place, now) }
 
-  if first_waiting(state, worker.machine, now) is some(key) {
-    id = new_id()
+  match search_queue(state, worker.machine, now) {
+    :found(key) => {
+      id = new_id()
 
-    // allow(slow-guard): a task has only a few attempts
-    state.edit_task(key, task => task.start_original(id, worker, now))
-    return (id, key)
+      // allow(slow-guard): a task has only a few attempts
+      state.edit_task(key, task => task.start_original(id, worker, now))
+      (id, key)
+    }
+    :nothing if not state.has_backlog() => assign_duplicate(edit state, worker, now, new_id)
+    :nothing | :too_long => none
+  }
+}
+
+// What the waiting tasks hold for a machine.
+type Search =
+  | found(TaskKey)  // This is the first that it may take.
+  | nothing         // It may take none of them.
+  | too_long        // It may take none of those that were looked at, but there are more.
+
+fn search_queue(state: State, machine: Name, now: Moment) -> Search {
+  claim if result is :nothing and not state.has_backlog() {
+    state.has_nothing_waiting_for(machine, now, state.roster)
   }
 
-  if state.has_backlog() or not state.health.is_healthy(worker.machine) { return none }
+  var looked_at = 0
+  for row in state.tasks.all_by(it => it.waiting) {
+    invariant every key: TaskKey {
+      if state.tasks.row(key) is some(task)
+          and task.stage() is :waiting
+          and task.has_one_try_left() {
+        _rest.rows_left().has(key) or is_last_try_kept_from(task, machine, now, state.roster)
+      }
+    }
+
+    if looked_at == max_lookahead { return :too_long }
+    if may_try(state, row.value(), machine, now) { return :found(row.key()) }
+    looked_at += 1
+  }
+
+  :nothing
+}
+
+fn assign_duplicate(
+  edit state: State,
+  worker: Worker,
+  now: Moment,
+  new_id: fn() -> AttemptId,
+) -> (AttemptId, TaskKey)? {
+  proved require state.has_nothing_waiting_for(worker.machine, now, state.roster)
+  claim state.may_follow(old state)
+  claim state.records_nothing_since(old state)
+
+  if not state.health.is_healthy(worker.machine) { return none }
   key = try worst_straggler(edit state, worker.machine, now)
   id = new_id()
   spec before = state
@@ -50,17 +94,13 @@ pub fn assign(
   (id, key)
 }
 
-fn first_waiting(state: State, machine: Name, now: Moment) -> TaskKey? {
-  for row in state.tasks.all_by(it => it.waiting).limit(max_lookahead) {
-    if may_try(state, row.value(), machine, now) { return row.key() }
-  }
-
-  none
-}
-
 // A broken machine fails at once, and so is always the first to ask. To stop it from using up every
 // try, the last is kept for a machine that hasn't failed the task, so long as there may be one.
 fn may_try(state: State, task: Task, machine: Name, now: Moment) -> Bool {
+  claim if not result and task.has_one_try_left() {
+    is_last_try_kept_from(task, machine, now, state.roster)
+  }
+
   if task.avoids(machine, now) { return false }
   if not task.has_one_try_left() { return true }
   failed_on = task.failed_on()

@@ -1,5 +1,7 @@
 // The workers that have called lately. This isn't saved, so asking for work when there's none costs
 // no write. After a restart it fills again as they call.
+part proofs/counts
+
 import server/store
 import ./attempt { Worker }
 import ./names { Name }
@@ -43,9 +45,38 @@ pub fn Roster.idle_count(self) -> Int { @workers.count_by(it => it.idle, only_ke
 
 // Whether every live worker is known to be on one of these machines.
 pub fn Roster.is_all_on(self, machines: Set<Name>) -> Bool {
-  counts = machines.map(machine => @workers.count_by(it => it.machine, machine))
-  @complete.has(only_key) and counts.sum() == @workers.size()
+  claim result or not @is_complete() or any worker: Name {
+    @machine_of(worker) is some(machine) and not machines.has(machine)
+  }
+
+  var count = 0
+  spec var left = @workers.contents()
+  for machine in machines {
+    invariant if @is_complete() { count + left.size() == @workers.contents().size() }
+    invariant every worker: Name {
+      left.has(worker)
+        == (@machine_of(worker) is some(its) and (_rest.has(its) or not machines.has(its)))
+    }
+
+    count += @workers.count_by(it => it.machine, machine)
+    spec rest = left.filter((worker, _) => @machine_of(worker) != machine)
+    proof sizes_add_up(left, @workers.rows_with(it => it.machine, machine), rest)
+    spec left = rest
+  }
+
+  prove if left.keys().first() is some(worker) {
+    @machine_of(worker) is some(machine) and not machines.has(machine)
+  }
+
+  @complete.has(only_key) and count == @workers.size()
 }
+
+// Says that every live worker is known and can be counted. The store counts up to 2^50.
+pub spec fn Roster.is_complete(self) -> Bool {
+  @complete.row(only_key) is not none and @workers.contents().size() <= 1 << 50
+}
+
+pub spec fn Roster.machine_of(self, worker: Name) -> Name? { @workers.row(worker)?.machine }
 
 pub fn Roster.hear(edit self, worker: Worker, is_idle: Bool, now: Moment) {
   @workers.put(worker.name, Presence { machine: worker.machine, heard_at: now, is_idle })

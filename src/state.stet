@@ -51,10 +51,19 @@ pub TaskIndexes is store.Indexes<TaskKey, Task> {
     if task.attempts.any(attempt => attempt.is_running()) { @running.add(task.position) }
     if task.attempts.is_empty() { @unstarted.add(only_key) }
     if task.is_running(:duplicate) { @duplicated.add(key.0) }
-    for attempt in task.attempts {
-      @attempt.add_unique(attempt.id)
-      if attempt.is_running() { @worker.add_unique(attempt.worker.name) }
-    }
+    add_attempt_keys(edit @attempt, edit @worker, task)
+  }
+}
+
+// If this loop were in `add_keys`, a proof wouldn't know that a walk by an index misses no row.
+fn add_attempt_keys(edit ids: store.Index<AttemptId>, edit workers: store.Index<Name>, task: Task) {
+  claim every id: AttemptId {
+    ids.has(id) == ((old ids).has(id) or task.attempts.any(attempt => attempt.id == id))
+  }
+
+  for attempt in task.attempts {
+    ids.add_unique(attempt.id)
+    if attempt.is_running() { workers.add_unique(attempt.worker.name) }
   }
 }
 
@@ -272,7 +281,7 @@ pub fn State.attempt(self, place: Place) -> Attempt { @task(place.key).attempts[
 
 // Presumes a running attempt's worker dead.
 pub fn State.lose(edit self, place: Place, now: Moment) {
-  claim @only_ends_attempts_of(old self)
+  claim @only_ends_attempts_of(old self) and identical(@roster, old @roster)
 
   @edit_task(place.key, task => task.lose(place.at, now))
   @health.note_trouble(@attempt(place).worker.machine, now)

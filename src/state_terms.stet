@@ -86,11 +86,15 @@ pub spec fn State.has_nothing_waiting_for(
 // The machine was heard from on this task in the last 30 seconds, or the task has failed or been
 // lost on it, and there may be a live machine on which it hasn't.
 pub spec fn is_last_try_kept_from(task: Task, machine: Name, now: Moment, roster: Roster) -> Bool {
-  any tried in task.attempts {
-    tried.worker.machine == machine
-      and (now - tried.heard_at < 30s
-        or (tried.status is :failed | :lost and not roster.is_all_on(task.failed_on())))
+  is_too_soon = any tried in task.attempts {
+    tried.worker.machine == machine and now - tried.heard_at < 30s
   }
+
+  may_have_other = not roster.is_complete() or any worker: Name {
+    roster.machine_of(worker) is some(other) and not task.has_failed_on(other)
+  }
+
+  is_too_soon or (task.has_failed_on(machine) and may_have_other)
 }
 
 spec fn State.attempt_count(self, key: TaskKey) -> Int { @tasks.row(key)?.attempts.size else 0 }

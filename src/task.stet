@@ -148,8 +148,16 @@ pub fn Task.is_in_backlog(self) -> Bool {
 
 // The machines on which an attempt has failed or been lost.
 pub fn Task.failed_on(self) -> Set<Name> {
+  claim every machine: Name { result.has(machine) == @has_failed_on(machine) }
+
   failures = @attempts.filter(attempt => attempt.status is :failed | :lost)
   Set.of(failures.map(attempt => attempt.worker.machine))
+}
+
+pub spec fn Task.has_failed_on(self, machine: Name) -> Bool {
+  any tried in @attempts {
+    tried.worker.machine == machine and tried.status is :failed | :lost
+  }
 }
 
 pub fn Task.running_attempts(self) -> List<Attempt> {
