@@ -1,10 +1,7 @@
 # Notes
 
 ## Open questions about the spec
-Each says what the program does today, and what it could do instead.
-1. **Should a task that was given up get more tries?** It can only be run again under another name, or in a new build. Five broken machines can use up its tries, and so can five lost replies to `NEXT`, or workers that share a name by mistake. A driver could be allowed to ask for a retry.
-2. **Should the report count all of a presumed-dead worker's effort?** One that works in silence for 100 seconds, returns and is beaten adds nothing to `wasted_ms`. Counting it would let a `done` report change.
-3. **Are `rack1` and `RACK1` one machine?** They're two, so workers that spell their machine differently can get a duplicate beside its original. Case could be ignored.
+None.
 
 ## Rules that must always hold
 1. At most one attempt's output is ever recorded for a task, even if a presumed-dead worker returns or the server crashes.
@@ -25,9 +22,8 @@ Each says what the program does today, and what it could do instead.
 - A build isn't sealed, so it's `done` whenever the tasks added so far are. Its report can still change if a task is added, or if an ended attempt publishes a task that was given up.
 - Anyone who can reach the port may do everything.
 - Waiting tasks go out in the order that they were added, across all builds, and a retry keeps its place.
-- A task is given up after five tries. Duplicates don't count as tries.
 - Giving way only lifts the bar on a later duplicate. The machine still waits 30 seconds for a retry of that task.
-- A beaten duplicate counts against the budget until it's told to stop or presumed dead. A presumed-dead one doesn't count.
+- A beaten duplicate counts against the budget until it's told to stop or presumed dead, unless it had taken over. A presumed-dead one doesn't count.
 - A machine isn't given a retry of a task within 30 seconds of being heard from on it. Nor is it given the last try of a task that has failed or been lost on it, unless the same goes for every machine that has called within the timeout, and the server has been up that long. If that rules out the first 100 waiting tasks and there are more, it gets neither a task nor a duplicate.
 - A worker that sends `NEXT` during an attempt has lost that attempt, as if it had gone silent.
 - Any attempt may be the first to publish, even one that was presumed dead, was told to stop or said that it had failed.
@@ -37,10 +33,9 @@ Each says what the program does today, and what it could do instead.
 - Of stragglers that are expected to finish together, the one whose task was added first is the worst.
 - Stragglers and health are surveyed twice a second, so a duplicate may start that much late, and the stragglers' order and a machine's health may be that much out of date. After a `DROP`, or when a duplicate's end or takeover makes room for a straggler that was passed over, all duplicates wait for the next survey.
 - An attempt whose task has been published is no longer a straggler, even if it has yet to be told to stop.
-- A duplicate that had ended, but returns and is the first to publish, counts against its original's machine as any other does. It never counts against the machine of a later retry, and repeating `PUBLISH` doesn't start the two minutes again.
+- A duplicate that had ended, but returns and is the first to publish, counts against its original's machine as any other does. It never counts against the machine of a later attempt, and repeating `PUBLISH` doesn't start the two minutes again.
 - After the server has been down or stalled, or has answered `ERR down` to anything but `BUILD` or `TASK`, every worker gets a whole timeout before it's presumed dead. A restart forgets which machines were unhealthy.
 - Setting the machine's date doesn't affect a running server.
-- A presumed-dead attempt's effort is counted until it was last heard from before that, unless it returns and is the first to publish.
 - A duplicate that had ended, even after taking over, but returns and wins, saves what's left of the original that it was started beside, or of a retry. If neither is running, it saves nothing. `saved_ms` knows nothing of tasks that depend on others.
 - The times of the 100,000 most recently published kinds are remembered, even after their builds are dropped.
 - Data that was saved before duplicates could take over still opens. A duplicate that's running alone in it, for a task with no output, takes over with nothing saved for the time before, and one that gave way in it no longer bars its machine. The earlier program can't open what this one saves.
