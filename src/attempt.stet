@@ -49,7 +49,12 @@ pub fn Attempt.new(id: AttemptId, worker: Worker, role: Role, now: Moment) -> At
 pub fn Attempt.is_running(self) -> Bool { @status is :running }
 
 // One that has taken over still counts as a duplicate in the report and in its task's limits.
-pub fn Attempt.began_as_duplicate(self) -> Bool { @role is :duplicate or @head_start is not none }
+pub fn Attempt.began_as_duplicate(self) -> Bool {
+  // The rules on machines, health and waiting tasks find duplicates by this.
+  claim if @role is :duplicate or @head_start is not none { result }
+
+  @role is :duplicate or @head_start is not none
+}
 
 pub fn Attempt.take_over(edit self, head_start: Duration) {
   @role = :original
