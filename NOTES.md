@@ -8,26 +8,31 @@ None.
 2. The first attempt to ask may publish, and the others are told to stop.
 3. A duplicate never runs on the machine of its task's original, of any retry, or of an attempt that took over.
 4. A build never has more duplicates running than its budget, leaving out only those that have taken over, and no task is ever without its build.
-5. A duplicate never takes a worker from a task that hasn't started, and no worker gets one while a task waits that its machine may take.
+5. A duplicate never takes a worker from a task that hasn't started, and no worker gets one while a task waits that its machine may take. A task that's blocked or skipped can't use a worker, so it counts as neither.
 6. Only a straggler is duplicated, the worst one first, and only on an idle, healthy worker.
 7. The report counts each attempt's time once, as useful or as wasted.
 8. An unhealthy machine gets no duplicate.
 9. A long task that nothing beat doesn't keep a machine from getting duplicates afterwards.
 10. One broken machine can't use up a task's tries while another machine is alive to try it.
 11. An attempt takes over only when no other attempt at its task counts as running, and it stays so after a restart.
+12. No attempt at a task ever starts before each of its needs has a recorded output.
+13. A task whose needs all have outputs is never left blocked or skipped, even after a crash.
 
 ## Other rules
-- A running duplicate is stopped at its next report if a task is added later and no idle worker is there for it.
+- A running duplicate is stopped at its next report if a task is added or unblocked later and no idle worker is there for it.
 - A worker is idle if it has called within the timeout and has no attempt running. One whose build was dropped under it isn't, until it sends `NEXT` or names an attempt that's still known.
 - A build isn't sealed, so it's `done` whenever the tasks added so far are. Its report can still change if a task is added, or if an ended attempt publishes a task that was given up.
 - Anyone who can reach the port may do everything.
-- Waiting tasks go out in the order that they were added, across all builds, and a retry keeps its place.
+- Waiting tasks go out in the order that they were added, across all builds. A retry keeps its place, and so does a task that was blocked or skipped.
 - Giving way only lifts the bar on a later duplicate. The machine still waits 30 seconds for a retry of that task.
 - A beaten duplicate counts against the budget until it's told to stop or presumed dead, unless it had taken over. A presumed-dead one doesn't count.
 - A machine isn't given a retry of a task within 30 seconds of being heard from on it. Nor is it given the last try of a task that has failed or been lost on it, unless the same goes for every machine that has called within the timeout, and the server has been up that long. If that rules out the first 100 waiting tasks and there are more, it gets neither a task nor a duplicate.
 - A worker that sends `NEXT` during an attempt has lost that attempt, as if it had gone silent.
 - Any attempt may be the first to publish, even one that was presumed dead, was told to stop or said that it had failed.
 - `BUILD` and `TASK` can be repeated with the same settings, and `PUBLISH` with the same output. A repeated `DROP` gets `ERR missing`.
+- A `TASK` that's wrong in several ways gets the first of `ERR bad`, `ERR exists`, `ERR missing` and `ERR full`.
+- A need counts towards the two million until its build is dropped, even once it has an output. A task whose needs don't all fit is refused, but one with fewer or none may still be added.
+- Every command's line may have 1,048,576 bytes, not counting its line ending.
 - A percentage that's no higher than an attempt's best only shows that its worker is alive.
 - An attempt isn't a straggler until it has run for a second and for a quarter of the typical time, or if there's nothing of its kind to compare it with.
 - Of stragglers that are expected to finish together, the one whose task was added first is the worst.
@@ -36,6 +41,8 @@ None.
 - A duplicate that had ended, but returns and is the first to publish, counts against its original's machine as any other does. It never counts against the machine of a later attempt, and repeating `PUBLISH` doesn't start the two minutes again.
 - After the server has been down or stalled, or has answered `ERR down` to anything but `BUILD` or `TASK`, every worker gets a whole timeout before it's presumed dead. A restart forgets which machines were unhealthy.
 - Setting the machine's date doesn't affect a running server.
-- A duplicate that had ended, even after taking over, but returns and wins, saves what's left of the original that it was started beside, or of a retry. If neither is running, it saves nothing. `saved_ms` knows nothing of tasks that depend on others.
+- A duplicate that had ended, even after taking over, but returns and wins, saves what's left of the original that it was started beside, or of a retry. If neither is running, it saves nothing.
+- A need's late finish counts for a task that's added after that need has published, as for any other.
 - The times of the 100,000 most recently published kinds are remembered, even after their builds are dropped.
 - Data that was saved before duplicates could take over still opens. A duplicate that's running alone in it, for a task with no output, takes over with nothing saved for the time before, and one that gave way in it no longer bars its machine. The earlier program can't open what this one saves.
+- Data that was saved before tasks had needs still opens, and its tasks have none.
