@@ -50,7 +50,15 @@ test "a line that isn't a command closes the connection, and the lines after it 
 test "a line may end in CR LF, and one that's too long is refused" {
   with_server(() => {
     expect send("driver", "BUILD app 2\r") == "OK"
-    expect send("driver", "BUILD {"a".repeat(3_000)} 2") == "ERR long"
+    expect send("driver", "BUILD {"a".repeat(1_100_000)} 2") == "ERR long"
+  })
+}
+
+test "a line may have 1,048,576 bytes, and no more" {
+  ending = each("", "\r")
+  with_server(() => {
+    expect send("driver", "BUILD app 2".pad_end(1_048_576) + ending) == "OK"
+    expect send("driver", "BUILD lib 2".pad_end(1_048_577) + ending) == "ERR long"
   })
 }
 

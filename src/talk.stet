@@ -13,7 +13,7 @@ import ./queries
 import ./rejection { Rejection }
 import ./state { database }
 
-const max_line_size = 2_048
+const max_line_size = 1_048_576  // A link can need thousands of files.
 
 pub const options: listener.Options = listener.Options {
   idle_timeout: 5m,
