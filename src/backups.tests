@@ -260,3 +260,25 @@ test "a worker gets no duplicate while a last try that it may take waits behind 
   var crew = crew_with_last_tries(101)
   expect crew.ask("good") == "WAIT"
 }
+
+// ## Tasks that wait for their needs
+
+test "a blocked task holds up no duplicate, and makes none give way until it's unblocked" {
+  var crew = crew_with_straggler()
+  expect crew.farm.send("TASK app u link") == "OK"
+  need = crew.take_on("u", "third", seconds: 100)
+  for name in ["v", "w"] { expect crew.farm.send("TASK app {name} cc u") == "OK" }
+
+  duplicate = crew.take_on("t", "good", seconds: 50)
+  expect crew.farm.send("PROGRESS {duplicate} 1") == "CONTINUE"
+  expect crew.publish(need) == "PUBLISHED"
+  expect crew.farm.send("PROGRESS {duplicate} 2") == "STOP needed"
+}
+
+test "a task waits as soon as a duplicate publishes its need, while the original still runs" {
+  var crew = crew_with_duplicate()
+  expect crew.farm.send("TASK app u cc t") == "OK"
+  expect crew.publish(first_duplicate) == "PUBLISHED"
+  expect crew.ask("good") == "u"
+  expect crew.farm.send("PROGRESS {original} 1") == "STOP beaten"
+}

@@ -52,8 +52,8 @@ pub fn run(edit state: State, command: Command, now: Moment, new_id: fn() -> Att
       state.drop_build(build)
       "OK"
     }
-    :add_task(key, kind) => {
-      state.add_task(key, kind)
+    :add_task(key, kind, needs) => {
+      state.add_task(key, kind, needs)
       "OK"
     }
     :next(worker) => next(edit state, worker, now, new_id)

@@ -284,3 +284,45 @@ test "a duplicate that has taken over is still its task's original after a resta
     })
   })
 }
+
+test "a task is unblocked by its needs, though the server is killed after each one publishes" {
+  is_killed = each(true, false)
+  with_server(() => {
+    open_build(["a", "c"])
+    for task in ["link ld a c a", "z cc"] { expect send("driver", "TASK app {task}") == "OK" }
+
+    expect send("driver", "STATUS app link") == "OK blocked 2"
+    ids = [start_attempt("m1", "a"), start_attempt("m2", "c")]
+    for i, status in ["OK blocked 1", "OK waiting"] {
+      expect send("before{i}", "PUBLISH {ids[i]} out") == "PUBLISHED"
+      if is_killed { scenarios.kill() } else { power_loss() }
+      start([])
+      expect send("after{i}", "STATUS app link") == status
+    }
+
+    expect send("last", "NEXT m1 m1").ends_with(" app link")
+    expect send("last", "NEXT m2 m2").ends_with(" app z")
+    for line in ["DROP app", "BUILD app 1"] { expect send("last", line) == "OK" }
+
+    expect send("last", "TASK app link ld a") == "ERR missing"
+  })
+}
+
+test "whatever fails as its needs publish and it's added, a task is blocked by just those left" {
+  with_server(() => {
+    open_build(["a", "c"])
+    expect send("driver", "TASK app link ld a c") == "OK"
+    ids = [start_attempt("m1", "a"), start_attempt("m2", "c")]
+    requests = ["PUBLISH {ids[0]} out", "TASK app late ld a c", "PUBLISH {ids[1]} out"]
+    _ = simulate(() => tasks.map_index(3, i => send("racer{i}", requests[i])))
+
+    expect send("again", requests[1]) == "OK"
+    power_loss()
+    start([])
+    left = ["a", "c"].count(need => not send("after", "STATUS app {need}").contains("published"))
+    for task in ["link", "late"] {
+      expect send("after", "STATUS app {task}")
+        == if left == 0 { "OK waiting" } else { "OK blocked {left}" }
+    }
+  })
+}

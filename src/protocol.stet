@@ -11,7 +11,7 @@ pub type Query = status(TaskKey) | report(build: Name)
 pub type Command =
   | open_build(build: Name, budget: Budget)
   | drop_build(build: Name)
-  | add_task(key: TaskKey, kind: Name)
+  | add_task(key: TaskKey, kind: Name, needs: List<Name>)
   | next(Worker)
   | tell(id: AttemptId, news: News)
 
@@ -19,13 +19,17 @@ pub type Command =
 pub type News = progress(Percent) | finished(Output) | failed
 
 // When memory or the disk is short, new work is refused first, so that what's there can finish.
-pub fn Command.adds_work(self) -> Bool { self is :open_build(_, _) | :add_task(_, _) }
+pub fn Command.adds_work(self) -> Bool { self is :open_build(_, _) | :add_task(_, _, _) }
 
 pub fn parse(line: [u8]) -> Request {
   text = line.utf8() else fail Rejection.unknown
-  match text.words().list()[..] {
+  words = text.words().list()
+  match words[..] {
     ["BUILD", build, budget] => :command(:open_build(parse_name(build), parse_budget(budget)))
-    ["TASK", build, task, kind] => :command(:add_task(parse_key(build, task), parse_name(kind)))
+    ["TASK", build, task, kind, ..] => {
+      needs = words[4..].map(word => parse_name(word))
+      :command(:add_task(parse_key(build, task), parse_name(kind), needs))
+    }
     ["STATUS", build, task] => :query(:status(parse_key(build, task)))
     ["REPORT", build] => :query(:report(parse_name(build)))
     ["DROP", build] => :command(:drop_build(parse_name(build)))

@@ -18,6 +18,7 @@ pub fn run(state: State, query: Query, now: Moment) -> Text {
 
 fn status(task: Task, now: Moment) -> Text {
   match task.stage() {
+    :blocked => "OK blocked {task.unmet_needs}"
     :waiting => "OK waiting"
     :failed => "OK failed"
     :running => {

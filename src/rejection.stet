@@ -4,5 +4,5 @@ pub type Rejection =
   | args     // It has the wrong number of arguments.
   | bad      // An argument is malformed or out of range.
   | exists   // The name is in use, with other settings.
-  | missing  // There's no such build or task.
+  | missing  // There's no such build, task or need.
   | full     // A quota is used up.

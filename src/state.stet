@@ -7,6 +7,7 @@ import ./attempt { Attempt, Worker }
 import ./health { Health }
 import ./history { History }
 import ./names { AttemptId, Budget, Name, Output }
+import ./needs { Needs }
 import ./ranking { Ranking }
 import ./rejection { Rejection }
 import ./roster { Roster }
@@ -26,7 +27,7 @@ const only_key = 0  // for an index that's only used for counting
 pub data TaskIndexes {
   waiting: store.Index<Int>,      // by position
   backlog: store.Index<Int>,      // under `only_key`, if it holds up duplicates
-  unstarted: store.Index<Int>,    // under `only_key`, if it has had no attempt
+  unstarted: store.Index<Int>,    // under `only_key`, if it has yet to start
   running: store.Index<Int>,      // by position, if any attempt is running
   duplicated: store.Index<Name>,  // by build, if a duplicate is running
   attempt: store.Index<AttemptId>,
@@ -36,7 +37,7 @@ pub data TaskIndexes {
 pub TaskIndexes is store.Indexes<TaskKey, Task> {
   fn add_keys(edit self, key: TaskKey, task: Task) {
     claim @backlog.has(only_key) == ((old @backlog).has(only_key) or task.is_in_backlog())
-    claim @unstarted.has(only_key) == ((old @unstarted).has(only_key) or task.attempts.is_empty())
+    claim @unstarted.has(only_key) == ((old @unstarted).has(only_key) or task.is_unstarted())
     claim every build: Name {
       @duplicated.has(build)
         == ((old @duplicated).has(build) or (task.is_running(:duplicate) and build == key.0))
@@ -49,7 +50,7 @@ pub TaskIndexes is store.Indexes<TaskKey, Task> {
     if task.stage() is :waiting { @waiting.add(task.position) }
     if task.is_in_backlog() { @backlog.add(only_key) }
     if task.attempts.any(attempt => attempt.is_running()) { @running.add(task.position) }
-    if task.attempts.is_empty() { @unstarted.add(only_key) }
+    if task.is_unstarted() { @unstarted.add(only_key) }
     if task.is_running(:duplicate) { @duplicated.add(key.0) }
     add_attempt_keys(edit @attempt, edit @worker, task)
   }
@@ -70,6 +71,7 @@ fn add_attempt_keys(edit ids: store.Index<AttemptId>, edit workers: store.Index<
 pub type State {
   pub readonly builds: store.Table<Name, Build> = store.Table(),
   pub readonly tasks: store.Table<TaskKey, Task, store.InMemory, TaskIndexes> = store.Table(),
+  pub readonly needs: Needs = Needs.new(),
   pub readonly history: History = History.new(),
   pub roster: Roster = Roster.new(),
   pub health: Health = Health.new(),
@@ -176,6 +178,7 @@ pub fn State.drop_build(edit self, name: Name) {
   if not @builds.has(name) { fail Rejection.missing }
   @builds.remove(name)
   _ = @tasks.remove_range(:under(name))
+  @needs.drop_build(name)
   @ranking.clear()  // It may name this build's tasks. The next patrol finds the others again.
 }
 
@@ -192,22 +195,31 @@ pub fn State.has_budget_left(self, name: Name) -> Bool {
 
 // ## Tasks
 
-// Adding a task again with the same kind does nothing, so the request is safe to repeat.
-pub fn State.add_task(edit self, key: TaskKey, kind: Name) {
+// Adding a task again with the same kind and needs does nothing, so the request is safe to repeat.
+pub fn State.add_task(edit self, key: TaskKey, kind: Name, named: [Name]) {
   claim if succeeds { @may_follow(old self) and @records_nothing_since(old self) }
 
   (build, _) = key
   if not @builds.has(build) { fail Rejection.missing }
+  var needs = named.sorted()
+  needs.dedup()
   if @tasks.get(key) is some(task) {
-    if task.kind != kind { fail Rejection.exists }
+    has_same_needs = task.need_count == needs.size and needs.all(need => @needs.has(key, need))
+    if task.kind != kind or not has_same_needs { fail Rejection.exists }
     return
+  }
+
+  var task = Task(kind, @tasks_added)
+  for need in needs {
+    task.add_need(@tasks.get((build, need)) else fail Rejection.missing)
   }
 
   if @tasks.size() >= max_tasks or @tasks.count_under(build) >= max_tasks_per_build {
     fail Rejection.full
   }
 
-  @tasks.insert(key, Task(kind, @tasks_added))
+  @tasks.insert(key, task)
+  @needs.add(key, needs)
   @tasks_added += 1
 }
 
@@ -241,7 +253,7 @@ pub fn State.unstarted_count(self) -> Int {
 }
 
 pub spec fn State.unstarted_tasks(self) -> SpecMap<TaskKey, Task> {
-  @tasks.contents().filter((_, task) => task.attempts.is_empty())
+  @tasks.contents().filter((_, task) => task.is_unstarted())
 }
 
 // Says that more tasks have yet to start than there are idle workers. The store counts up to 2^50.
@@ -325,6 +337,10 @@ pub fn State.publish(edit self, place: Place, output: Output, now: Moment) -> Bo
     @history.record(task.kind, task.attempts[place.at].run_time(), now)
     if task.running_original_of(place.at) is some(beaten) {
       @health.note_trouble(beaten.worker.machine, now)
+    }
+
+    for name in @needs.dependents_of(place.key) {
+      @edit_task((place.key.0, name), dependent => dependent.meet_need())
     }
   }
 

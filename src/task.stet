@@ -15,7 +15,7 @@ const max_duplicates_in_all = 10
 // A machine whose attempt came to nothing leaves the retry to other machines for this long.
 const retry_pause = 30s
 
-pub type Stage = waiting | running | published | failed
+pub type Stage = blocked | waiting | running | published | failed
 
 pub type StopReason =
   | beaten   // Another attempt has published.
@@ -35,6 +35,8 @@ pub type Task {
   pub readonly position: Int,  // Waiting tasks are handed out in this order.
   pub readonly attempts: List<Attempt> = [],
   pub readonly publication: Publication? = none,
+  pub readonly need_count: Size = 0,
+  pub readonly unmet_needs: Size = 0,  // How many of its needs have no output.
 }
   // **One output.** Once an output is recorded, nothing replaces or removes it.
   claim every method {
@@ -98,12 +100,27 @@ pub Task is store.Row {
 pub fn Task.new(kind: Name, position: Int) -> Task { Task { kind, position } }
 
 pub fn Task.stage(self) -> Stage {
-  claim if @attempts.is_empty() { result is :waiting }
+  claim if @is_unstarted() { result is :waiting }
 
   if @publication is not none { return :published }
   if @attempts.any(attempt => attempt.is_running()) { return :running }
+  if @unmet_needs > 0 { return :blocked }
   if @try_count() < max_tries { :waiting } else { :failed }
 }
+
+// Whether it has yet to start, and only lacks a worker.
+pub fn Task.is_unstarted(self) -> Bool { @attempts.is_empty() and @unmet_needs == 0 }
+
+// Counts a task as one of this one's needs.
+pub fn Task.add_need(edit self, need: Task) {
+  require @attempts.is_empty()
+
+  @need_count += 1
+  if need.publication is none { @unmet_needs += 1 }
+}
+
+// One of its needs has just published.
+pub fn Task.meet_need(edit self) { @unmet_needs -= 1 }
 
 fn Task.try_count(self) -> Size { @attempts.count(attempt => not attempt.began_as_duplicate()) }
 
@@ -141,7 +158,7 @@ pub fn Task.has_one_try_left(self) -> Bool { @try_count() == max_tries - 1 }
 // out, since that may be kept for the very machine that's stuck on a straggler.
 pub fn Task.is_in_backlog(self) -> Bool {
   // A task that hasn't started is in it, so the rules about the backlog cover that task.
-  claim if @attempts.is_empty() { result }
+  claim if @is_unstarted() { result }
 
   @stage() is :waiting and not @has_one_try_left()
 }

@@ -1,0 +1,33 @@
+// Which tasks need which. This is kept apart from the tasks, so that a link's thousands of needs
+// aren't saved again each time that one of them publishes.
+import server/store
+import ./names { Name }
+import ./state { TaskKey }
+
+const batch_size = 100_000
+
+pub type Needs {
+  // The names of the build, of the need and of the task that needs it. There's no index, since that
+  // would make dropping a large build several times slower.
+  pairs: store.Table<(Name, Name, Name), ()> = store.Table(),
+}
+
+pub Needs is store.Tables
+
+pub fn Needs.new() -> Needs { Needs {} }
+
+pub fn Needs.has(self, key: TaskKey, need: Name) -> Bool { @pairs.has((key.0, need, key.1)) }
+
+// The names of the tasks that need this one.
+pub fn Needs.dependents_of(self, key: TaskKey) -> List<Name> {
+  @pairs.all().under(key).map(row => row.key().2)
+}
+
+pub fn Needs.add(edit self, key: TaskKey, needs: [Name]) {
+  for need in needs { @pairs.insert((key.0, need, key.1), ()) }
+}
+
+// The store returns what it removes, so doing that in batches saves a large drop much memory.
+pub fn Needs.drop_build(edit self, build: Name) {
+  while @pairs.remove_range(:under(build), limit: batch_size).size == batch_size {}
+}
