@@ -16,6 +16,8 @@ pub Needs is store.Tables
 
 pub fn Needs.new() -> Needs { Needs {} }
 
+pub fn Needs.size(self) -> Size { @pairs.size() }
+
 pub fn Needs.has(self, key: TaskKey, need: Name) -> Bool { @pairs.has((key.0, need, key.1)) }
 
 // The names of the tasks that need this one.

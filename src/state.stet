@@ -16,6 +16,7 @@ import ./task { Publication, Task }
 const max_builds = 10_000
 const max_tasks_per_build = 100_000
 const max_tasks = 1_000_000
+const max_needs = 2_000_000
 
 pub data Build { budget: Budget }
 
@@ -218,6 +219,7 @@ pub fn State.add_task(edit self, key: TaskKey, kind: Name, named: [Name]) {
     fail Rejection.full
   }
 
+  if @needs.size() + needs.size > max_needs { fail Rejection.full }
   @tasks.insert(key, task)
   @needs.add(key, needs)
   @tasks_added += 1
