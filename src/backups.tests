@@ -175,7 +175,8 @@ test "a task gets ten duplicates at most, counting those that gave way" {
   crew.work(2)
   expect crew.ask(each("good", "third")) == "WAIT"
   expect_report(edit crew, "running", "duplicates=10 duplicates_won=0")
-  expect crew.farm.send("REPORT app").ends_with(" wasted_ms=10000 wasted_by_duplicates_ms=10000")
+  expect crew.farm.send("REPORT app")
+    .ends_with(" wasted_ms=10000 wasted_by_duplicates_ms=10000 skipped=0")
 }
 
 // ## What a rescue saves
@@ -281,4 +282,16 @@ test "a task waits as soon as a duplicate publishes its need, while the original
   expect crew.publish(first_duplicate) == "PUBLISHED"
   expect crew.ask("good") == "u"
   expect crew.farm.send("PROGRESS {original} 1") == "STOP beaten"
+}
+
+test "a skipped task holds up no duplicate, and makes none give way" {
+  var crew = crew_with_straggler()
+  for task in ["u link", "v cc u", "w cc u"] { expect crew.farm.send("TASK app {task}") == "OK" }
+
+  for n in 1..=5 { crew.give_up(crew.take_on("u", "m{n}", seconds: 1)) }
+
+  crew.work(30)  // Those five workers are no longer idle.
+  expect crew.farm.send("STATUS app v") == "OK skipped"
+  duplicate = crew.take_on("t", "good", seconds: 50)
+  expect crew.farm.send("PROGRESS {duplicate} 1") == "CONTINUE"
 }

@@ -326,3 +326,25 @@ test "whatever fails as its needs publish and it's added, a task is blocked by j
     }
   })
 }
+
+test "whatever fails as a need is given up and published, its dependents' statuses match its own" {
+  with_server(() => {
+    open_build(["a"])
+    for task in ["mid cc a", "top cc mid"] { expect send("driver", "TASK app {task}") == "OK" }
+
+    ids = List.filled_by(5, i => start_attempt("m{i}", "a", worker: "roamer"))
+    requests = ["FAIL {ids[4]}", "PUBLISH {ids[0]} out"]
+    _ = simulate(() => tasks.map_index(2, i => send("racer{i}", requests[i])))
+
+    expect send("again", requests[0]) == "OK"
+    power_loss()
+    start([])
+    statuses = ["a", "mid", "top"].map(task => send("after", "STATUS app {task}"))
+    expect statuses == ["OK failed", "OK skipped", "OK skipped"]
+      or statuses == ["OK published out m0", "OK waiting", "OK blocked 1"]
+
+    expect send("after", requests[1]) == "PUBLISHED"
+    expect send("after", "STATUS app top") == "OK blocked 1"
+    expect send("after", "NEXT m6 m6").ends_with(" app mid")
+  })
+}

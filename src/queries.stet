@@ -19,6 +19,7 @@ pub fn run(state: State, query: Query, now: Moment) -> Text {
 fn status(task: Task, now: Moment) -> Text {
   match task.stage() {
     :blocked => "OK blocked {task.unmet_needs}"
+    :skipped => "OK skipped"
     :waiting => "OK waiting"
     :failed => "OK failed"
     :running => {

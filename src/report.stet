@@ -8,6 +8,7 @@ type Report {
   tasks: Int = 0,
   published: Int = 0,
   failed: Int = 0,
+  skipped: Int = 0,
   running_attempts: Int = 0,
   duplicates: Int = 0,
   duplicates_won: Int = 0,
@@ -74,7 +75,9 @@ fn Report.add_task(edit self, task: Task) {
   claim @effort() == (old self).effort() + ended_time(task)
 
   @tasks += 1
-  if task.stage() is :failed { @failed += 1 }
+  stage = task.stage()
+  if stage is :failed { @failed += 1 }
+  if stage is :skipped { @skipped += 1 }
   for attempt in task.attempts { @add_attempt(attempt) }
 
   publication = task.publication else return
@@ -103,7 +106,7 @@ fn Report.add_attempt(edit self, attempt: Attempt) {
 
 // A report isn't final until the beaten attempts have stopped, since they're still wasting effort.
 fn Report.status(self) -> Str {
-  if @published + @failed < @tasks or @running_attempts > 0 { return "running" }
+  if @published + @failed + @skipped < @tasks or @running_attempts > 0 { return "running" }
   if @failed > 0 { "failed" } else { "done" }
 }
 
@@ -124,6 +127,7 @@ fn Report.line(self) -> Text {
     "useful_ms={@useful / 1_000}",
     "wasted_ms={(@wasted_originals + @wasted_duplicates) / 1_000}",
     "wasted_by_duplicates_ms={@wasted_duplicates / 1_000}",
+    "skipped={@skipped}",
   ]
   "{@status()} {figures.join(" ")}"
 }

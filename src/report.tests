@@ -18,7 +18,7 @@ test "a duplicate that wins saves time, and the original's effort is wasted unti
   expect farm.send("REPORT app")
     == "OK done tasks=5 published=5 failed=0 duplicates=2 duplicates_won=2 elapsed_ms=30000 "
       + "saved_ms=170000 task_saved_ms=240000 useful_ms=100000 wasted_ms=64000 "
-      + "wasted_by_duplicates_ms=0"
+      + "wasted_by_duplicates_ms=0 skipped=0"
 }
 
 test "a duplicate that loses saves nothing, and a silent one's effort ends when it was last heard" {
@@ -31,7 +31,8 @@ test "a duplicate that loses saves nothing, and a silent one's effort ends when 
   farm.wait(30)
   expect farm.send("REPORT app")
     == "OK done tasks=2 published=2 failed=0 duplicates=1 duplicates_won=0 elapsed_ms=14000 "
-      + "saved_ms=0 task_saved_ms=0 useful_ms=28000 wasted_ms=4000 wasted_by_duplicates_ms=4000"
+      + "saved_ms=0 task_saved_ms=0 useful_ms=28000 wasted_ms=4000 wasted_by_duplicates_ms=4000 "
+      + "skipped=0"
 }
 
 test "the build saves no time if another task ends later anyway" {
@@ -56,7 +57,7 @@ test "a build fails once a task is given up" {
 
   expect farm.send("REPORT app")
     == "OK failed tasks=1 published=0 failed=1 duplicates=0 duplicates_won=0 elapsed_ms=0 "
-      + "saved_ms=0 task_saved_ms=0 useful_ms=0 wasted_ms=5000 wasted_by_duplicates_ms=0"
+      + "saved_ms=0 task_saved_ms=0 useful_ms=0 wasted_ms=5000 wasted_by_duplicates_ms=0 skipped=0"
 }
 
 test "a report covers just its own build" {

@@ -1,5 +1,5 @@
 // The stored data, and the rules that every change to it has to follow.
-part state_terms, proofs/budgets
+part state_needs, state_terms, proofs/budgets
 
 import server/saved_state
 import server/store
@@ -299,6 +299,7 @@ pub fn State.lose(edit self, place: Place, now: Moment) {
 
   @edit_task(place.key, task => task.lose(place.at, now))
   @health.note_trouble(@attempt(place).worker.machine, now)
+  @skip_dependents_if_given_up(place.key)
 }
 
 // Ends an attempt whose worker can't finish it. One that has already ended stays as it is.
@@ -309,6 +310,7 @@ pub fn State.give_up(edit self, place: Place, now: Moment) {
   if not attempt.is_running() { return }
   @edit_task(place.key, task => task.give_up(place.at, now))
   @health.note_trouble(attempt.worker.machine, now)
+  @skip_dependents_if_given_up(place.key)
 }
 
 // Returns whether the task's output is now this one, from this attempt.
@@ -332,18 +334,17 @@ pub fn State.publish(edit self, place: Place, output: Output, now: Moment) -> Bo
     }
   }
 
-  is_first = @task(place.key).publication is none
+  stage_before = @task(place.key).stage()
   has_published = @edit_task(place.key, task => task.publish(place.at, output, now))
-  if is_first {
+  if stage_before is not :published {
     task = @task(place.key)
     @history.record(task.kind, task.attempts[place.at].run_time(), now)
     if task.running_original_of(place.at) is some(beaten) {
       @health.note_trouble(beaten.worker.machine, now)
     }
 
-    for name in @needs.dependents_of(place.key) {
-      @edit_task((place.key.0, name), dependent => dependent.meet_need())
-    }
+    if stage_before is :failed { @spread_failure(place.key, -1) }
+    @meet_need(place.key)
   }
 
   has_published

@@ -15,7 +15,7 @@ const max_duplicates_in_all = 10
 // A machine whose attempt came to nothing leaves the retry to other machines for this long.
 const retry_pause = 30s
 
-pub type Stage = blocked | waiting | running | published | failed
+pub type Stage = blocked | skipped | waiting | running | published | failed
 
 pub type StopReason =
   | beaten   // Another attempt has published.
@@ -36,7 +36,8 @@ pub type Task {
   pub readonly attempts: List<Attempt> = [],
   pub readonly publication: Publication? = none,
   pub readonly need_count: Size = 0,
-  pub readonly unmet_needs: Size = 0,  // How many of its needs have no output.
+  pub readonly unmet_needs: Size = 0,   // How many of its needs have no output,
+  pub readonly failed_needs: Size = 0,  // and how many of those are given up or skipped.
 }
   // **One output.** Once an output is recorded, nothing replaces or removes it.
   claim every method {
@@ -104,7 +105,10 @@ pub fn Task.stage(self) -> Stage {
 
   if @publication is not none { return :published }
   if @attempts.any(attempt => attempt.is_running()) { return :running }
-  if @unmet_needs > 0 { return :blocked }
+  if @unmet_needs > 0 {
+    return if @failed_needs > 0 { :skipped } else { :blocked }
+  }
+
   if @try_count() < max_tries { :waiting } else { :failed }
 }
 
@@ -117,10 +121,13 @@ pub fn Task.add_need(edit self, need: Task) {
 
   @need_count += 1
   if need.publication is none { @unmet_needs += 1 }
+  if need.stage() is :failed | :skipped { @failed_needs += 1 }
 }
 
 // One of its needs has just published.
 pub fn Task.meet_need(edit self) { @unmet_needs -= 1 }
+
+pub fn Task.set_failed_needs(edit self, count: Size) { @failed_needs = count }
 
 fn Task.try_count(self) -> Size { @attempts.count(attempt => not attempt.began_as_duplicate()) }
 
