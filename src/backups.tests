@@ -222,6 +222,53 @@ test "one that took over, but ended before it published, saves only what a retry
     .contains(" task_saved_ms={if is_retried { 8_000 } else { 0 }} ")
 }
 
+// The task's original has just become a straggler. Its duplicate has run for a second when the
+// original fails, and publishes at once.
+fn rescue(edit crew: Crew, task: Str, straggler: Str) {
+  duplicate = crew.take_on(task, "good", seconds: 1)
+  crew.work(1)
+  crew.give_up(straggler)
+  expect crew.publish(duplicate) == "PUBLISHED"
+}
+
+test "a rescue brings forward a task that needs it, unless that had to wait for a worker anyway" {
+  (idle_seconds, saved_ms) = each((0, 2_000), (2, 1_000))
+  is_added_early = each(true, false)
+  var crew = crew_with_straggler()
+  if is_added_early { expect crew.farm.send("TASK app u cc t") == "OK" }
+  rescue(edit crew, "t", original)
+  expect crew.farm.send("TASK app u cc t") == "OK"
+  crew.work(idle_seconds)
+  straggler = crew.take_on("u", "slow2", stuck)
+  crew.work(1)
+  rescue(edit crew, "u", straggler)
+  expect_report(edit crew, "done", "saved_ms={saved_ms} task_saved_ms=2000")
+}
+
+test "a task is held up by its need with the latest late finish, from its first attempt's start" {
+  var crew = crew_with_duplicate(seconds: 20)
+  other = crew.start("other", "third", seconds: 12)
+  for task in ["u ld t other", "v ld u"] { expect crew.farm.send("TASK app {task}") == "OK" }
+
+  expect crew.ask("idle") == "WAIT"
+  crew.work(10)
+  crew.give_up(original)
+  expect crew.publish(first_duplicate) == "PUBLISHED"
+  crew.work(2)
+  expect crew.publish(other) == "PUBLISHED"
+
+  // Without the rescue, t would publish in 8 seconds. Neither the retry nor v makes that up.
+  failed = crew.take_on("u", "m1", seconds: 5)
+  crew.work(3)
+  crew.give_up(failed)
+  for task in ["u", "v"] {
+    id = crew.take_on(task, "m2", seconds: 5)
+    crew.work(5)
+    expect crew.publish(id) == "PUBLISHED"
+    expect crew.farm.send("REPORT app").contains(" saved_ms=8000 task_saved_ms=10000 ")
+  }
+}
+
 // ## Last tries come first
 
 test "a worker gets a last try that it may take, and not a duplicate" {

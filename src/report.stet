@@ -86,8 +86,8 @@ fn Report.add_task(edit self, task: Task) {
   if winner.began_as_duplicate() { @duplicates_won += 1 }
   @task_time_saved += publication.time_saved
   @last_output = max(@last_output, winner.heard_at)
-  @last_output_without_duplicates =
-    max(@last_output_without_duplicates, winner.heard_at + publication.time_saved)
+  late_finish = task.late_finish() else panic("it has published")
+  @last_output_without_duplicates = max(@last_output_without_duplicates, late_finish)
 }
 
 fn Report.add_attempt(edit self, attempt: Attempt) {

@@ -4,8 +4,9 @@ part of state
 
 // This task has just published.
 fn State.meet_need(edit self, need: TaskKey) {
+  late_finish = @task(need).late_finish() else panic("it has published")
   for name in @needs.dependents_of(need) {
-    @edit_task((need.0, name), dependent => dependent.meet_need())
+    @edit_task((need.0, name), dependent => dependent.meet_need(late_finish))
   }
 }
 

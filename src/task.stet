@@ -38,6 +38,9 @@ pub type Task {
   pub readonly need_count: Size = 0,
   pub readonly unmet_needs: Size = 0,   // How many of its needs have no output,
   pub readonly failed_needs: Size = 0,  // and how many of those are given up or skipped.
+
+  // The latest late finish among its needs that have published.
+  pub readonly late_start: Moment? = none,
 }
   // **One output.** Once an output is recorded, nothing replaces or removes it.
   claim every method {
@@ -120,14 +123,25 @@ pub fn Task.add_need(edit self, need: Task) {
   require @attempts.is_empty()
 
   @need_count += 1
-  if need.publication is none { @unmet_needs += 1 }
+  @unmet_needs += 1
+  if need.late_finish() is some(late_finish) { @meet_need(late_finish) }
   if need.stage() is :failed | :skipped { @failed_needs += 1 }
 }
 
-// One of its needs has just published.
-pub fn Task.meet_need(edit self) { @unmet_needs -= 1 }
+// One of its needs has published, with this late finish.
+pub fn Task.meet_need(edit self, late_finish: Moment) {
+  @unmet_needs -= 1
+  @late_start = max(@late_start else late_finish, late_finish)
+}
 
 pub fn Task.set_failed_needs(edit self, count: Size) { @failed_needs = count }
+
+// If it has published, estimates when it would have without duplicates, its own or its needs'.
+pub fn Task.late_finish(self) -> Moment? {
+  publication = try @publication
+  held_up = if @late_start is some(start) { max(start - @attempts[0].started_at, 0s) } else { 0s }
+  @attempts[publication.by].heard_at + publication.time_saved + held_up
+}
 
 fn Task.try_count(self) -> Size { @attempts.count(attempt => not attempt.began_as_duplicate()) }
 
