@@ -1,7 +1,8 @@
 // Random farms, watched by an observer who sees only the requests and replies. It's written from
-// the rules in NOTES.md, and calls none of the referee's code.
+// the rules in NOTES.md and README.md, and calls none of the referee's code.
 import random
 import ./farm { Farm }
+import ./names { Name }
 
 // Builds use the same names for their tasks.
 data SeenTask { build: Text, name: Text }
@@ -27,17 +28,48 @@ data Observer {
   tasks: List<SeenTask> = [],
   attempts: List<Seen> = [],  // Attempt a1 is the first.
   outputs: Map<SeenTask, Text> = Map(),
+  needs: Map<SeenTask, List<SeenTask>> = Map(),
   called_at: Map<Int, Int> = Map(),  // When each worker was last heard from.
   gave_way: Int = 0,                 // How many reports ended a duplicate for an unstarted task,
   spared: Int = 0,                   // and how many didn't, because enough workers were idle.
+  revived: Int = 0,                  // How many tasks have stopped being skipped.
 }
 
 const worker_count = 8
 
 fn machine_of(worker: Int) -> Int { worker % 6 }
 
-fn Observer.unstarted_count(self) -> Int {
-  @tasks.count(task => not @attempts.any(seen => seen.task == task and not seen.is_dropped))
+fn Observer.attempts_at(self, task: SeenTask) -> List<Seen> {
+  @attempts.filter(seen => seen.task == task and not seen.is_dropped)
+}
+
+fn Observer.needs_of(self, task: SeenTask) -> List<SeenTask> { @needs.get(task) else [] }
+
+fn Observer.unmet_count(self, task: SeenTask) -> Int {
+  @needs_of(task).count(need => not @outputs.has(need))
+}
+
+fn Observer.is_unstarted(self, task: SeenTask) -> Bool {
+  not @attempts.any(seen => seen.task == task and not seen.is_dropped) and @unmet_count(task) == 0
+}
+
+fn Observer.unstarted_count(self) -> Int { @tasks.count(task => @is_unstarted(task)) }
+
+fn Observer.is_given_up(self, task: SeenTask) -> Bool {
+  attempts = @attempts_at(task)
+  not @outputs.has(task)
+    and attempts.count(seen => not seen.is_duplicate) == 5
+    and not attempts.any(seen => seen.is_running)
+}
+
+// A task's needs were added before it, so one pass finds them all.
+fn Observer.skipped(self) -> Set<SeenTask> {
+  var skipped = Set<SeenTask>()
+  for task in @tasks {
+    if @needs_of(task).any(need => skipped.has(need) or @is_given_up(need)) { skipped.add(task) }
+  }
+
+  skipped
 }
 
 fn Observer.idle_count(self) -> Int {
@@ -60,6 +92,7 @@ fn Observer.replace_build(edit self, build: Str, budget: Int) {
   expect @farm.send("DROP {build}") == "OK"
   @tasks.retain(task => task.build != build)
   @outputs.retain((task, _) => task.build != build)
+  @needs.retain((task, _) => task.build != build)
   for edit seen in @attempts {
     if seen.task.build == build {
       if seen.is_running { @called_at.swap_remove(seen.worker) }  // It doesn't know to stop yet.
@@ -71,11 +104,13 @@ fn Observer.replace_build(edit self, build: Str, budget: Int) {
   @open_build(build, budget)
 }
 
-fn Observer.add_task(edit self, build: Str) {
+fn Observer.add_task(edit self, build: Str, needs: [Text] = []) {
   number = @tasks.count(task => task.build == build)
   kind = if number % 4 == 3 and @budgets.size > 1 { "link" } else { "cc" }
-  expect @farm.send("TASK {build} t{number} {kind}") == "OK"
-  @tasks.push(SeenTask { build, name: "t{number}" })
+  expect @farm.send("TASK {build} t{number} {kind} {needs.join(" ")}") == "OK"
+  task = SeenTask { build, name: "t{number}" }
+  @needs[task] = Set.of(needs).map(name => SeenTask { build, name })
+  @tasks.push(task)
 }
 
 // Ends a running attempt that has failed or been lost. A duplicate that's beside it takes over.
@@ -105,7 +140,9 @@ fn Observer.ask(edit self, worker: Int) {
   ["RUN", id, build, name] = reply.words().list()[..] else panic("it replied {reply}")
   task = SeenTask { build, name }
   expect id == "a{@attempts.size + 1}" and @tasks.has(task)
-  expect not @outputs.has(task)
+  expect not @outputs.has(task) and @unmet_count(task) == 0
+  position = @tasks.find(task) else panic("it was added")
+  expect not @tasks[..position].any(earlier => @is_unstarted(earlier))
   beside = @attempts.filter(seen => seen.task == task and seen.is_running)
   is_duplicate = not beside.is_empty()
   if is_duplicate {
@@ -146,6 +183,7 @@ fn Observer.report_progress(edit self, at: Size, gain: Int) {
 }
 
 fn Observer.publish(edit self, at: Size) {
+  skipped_before = @skipped().size
   edit seen = @attempts[at]
   @called_at[seen.worker] = @second
   is_first = not @outputs.has(seen.task)
@@ -158,6 +196,7 @@ fn Observer.publish(edit self, at: Size) {
     == if seen.has_published { "PUBLISHED" } else { "STOP beaten" }
   if is_first or seen.is_running { seen.heard = @second }
   seen.is_running = false
+  @revived += skipped_before - @skipped().size
 }
 
 fn Observer.give_up(edit self, at: Size) {
@@ -219,18 +258,65 @@ fn Observer.check_outputs(edit self) {
   }
 }
 
+fn Observer.check_stages(edit self) {
+  skipped = @skipped()
+  for task in @tasks {
+    status = @farm.send("STATUS {task.build} {task.name}")
+    if skipped.has(task) {
+      expect status == "OK skipped"
+    } else if @unmet_count(task) > 0 {
+      expect status == "OK blocked {@unmet_count(task)}"
+    } else if @is_given_up(task) {
+      expect status == "OK failed"
+    } else if not @outputs.has(task) {
+      is_running = @attempts_at(task).any(seen => seen.is_running)
+      expect if is_running { status.starts_with("OK running ") } else { status == "OK waiting" }
+    }
+  }
+}
+
+// A report rounds what each task saved, so just this is read from the referee's records. The model
+// in dispatch_model.tests checks it.
+fn Observer.saving_of(self, task: SeenTask) -> Duration {
+  @farm.state.task((Name(task.build), Name(task.name))).publication?.time_saved else 0s
+}
+
+// The time from the build's last output to its latest late finish.
+fn Observer.saving_of_build(self, build: Str) -> Duration {
+  var late_finishes = Map<SeenTask, Duration>(), last_output = 0s
+  for task in @tasks {
+    if task.build != build { continue }
+    attempts = @attempts_at(task)
+    winner = attempts.first_where(seen => seen.has_published) else continue
+    latest_need = @needs_of(task).map(need => late_finishes[need]).max() else 0s
+    held_up = max(latest_need - 1s * attempts[0].started, 0s)
+    late_finishes[task] = 1s * winner.heard + @saving_of(task) + held_up
+    last_output = max(last_output, 1s * winner.heard)
+  }
+
+  (late_finishes.values().max() else 0s) - last_output
+}
+
 fn total_ms(attempts: [Seen]) -> Int { attempts.sum(seen => 1_000 * (seen.heard - seen.started)) }
 
 fn Observer.check_report(edit self, build: Str) {
   attempts = @attempts_of(build)
   winners = attempts.filter(seen => seen.has_published)
   losers = attempts.filter(seen => not seen.is_running and not seen.has_published)
+  tasks = @tasks.count(task => task.build == build)
+  failed = @tasks.count(task => task.build == build and @is_given_up(task))
+  skipped = @skipped().count(task => task.build == build)
+  is_over = winners.size + failed + skipped == tasks and not attempts.any(seen => seen.is_running)
   report = @farm.send("REPORT {build}")
   for figure in [
-    "tasks={@tasks.count(task => task.build == build)}",
+    if not is_over { "running" } else if failed > 0 { "failed" } else { "done" },
+    "tasks={tasks}",
     "published={winners.size}",
+    "failed={failed}",
+    "skipped={skipped}",
     "duplicates={attempts.count(seen => seen.is_duplicate)}",
     "duplicates_won={winners.count(seen => seen.is_duplicate)}",
+    "saved_ms={@saving_of_build(build).ms()}",
     "useful_ms={total_ms(winners)}",
     "wasted_ms={total_ms(losers)}",
     "wasted_by_duplicates_ms={total_ms(losers.filter(seen => seen.is_duplicate))}",
@@ -272,4 +358,49 @@ test "random farms keep the rules while builds come and go" {
 
   // The runs would show little if duplicates seldom met a task that hadn't started.
   expect farms.sum(farm => farm.gave_way) >= 30 and farms.sum(farm => farm.spared) >= 30
+}
+
+// ## Needs
+
+// It needs up to three of its build's latest tasks, and may name one twice.
+fn Observer.add_dependent(edit self, edit rng: random.Rng, build: Str) {
+  names = @tasks.filter(task => task.build == build).last_items(6).map(task => task.name)
+  count = if names.is_empty() { 0 } else { rng.below(4) }
+  @add_task(build, List.filled_by(count, _ => names[rng.below(names.size)]))
+}
+
+// Here most tasks have needs. Three nearly always fail, but an ended attempt may publish them.
+fn Observer.take_step_with_needs(edit self, edit rng: random.Rng) {
+  broken = @attempts.find_where(seen => seen.is_running and seen.task.name is "t2" | "t7" | "t15")
+  if broken is some(at) and rng.below(4) > 0 { return @give_up(at) }
+  if rng.below(12) > 0 { return @take_step(edit rng) }
+  @add_dependent(edit rng, copy @budgets.keys()[rng.below(@budgets.size)])
+}
+
+test "random farms whose tasks have needs keep the rules" {
+  set_time_limit(120s)
+  var revived = 0, brought_forward = 0
+  for seed in 0..100 {
+    var rng = random.new(seed), observer = Observer {}
+    builds = ["app", "ap"][..1 + seed % 2]
+    for build in builds { observer.open_build(build, budget: 2) }
+
+    for _ in 0..100 {
+      for _ in 0..6 { observer.take_step_with_needs(edit rng) }
+
+      observer.check_stages()
+      for build in builds { observer.check_report(build) }
+    }
+
+    observer.check_outputs()
+    revived += observer.revived
+    without_needs = Observer { ..copy observer, needs: Map() }
+    brought_forward += builds.count(
+      build => observer.saving_of_build(build) > without_needs.saving_of_build(build)
+    )
+  }
+
+  // The runs would show little if tasks were seldom skipped and revived, or a saving never passed
+  // on.
+  expect revived >= 200 and brought_forward >= 8
 }
