@@ -20,7 +20,7 @@ pub const options: listener.Options = listener.Options {
   request_read_timeout: 30s,
   shutdown_timeout: 4s,
   files_per_connection: 0,
-  limits: tasks.Limits { cpu: :per_slice(1m) },  // The largest drop can come near the usual 10 s.
+  limits: tasks.Limits { cpu: :per_slice(5m) },  // The largest drop takes half a minute.
   queues_new_callers: false,  // A worker that was kept waiting could be presumed dead.
 }
 

@@ -1,0 +1,78 @@
+#!/usr/bin/env python3
+"""Gives up the first task of the largest fan-out and fan-in, and then publishes it after all.
+
+A chain's tasks each wait for the disk, so that's left to slow/shapes_in_full.py.
+"""
+import sys
+import tempfile
+import time
+from concurrent.futures import ThreadPoolExecutor
+
+sys.dont_write_bytecode = True
+from referee import Client, Server
+
+TASKS, CONNECTIONS = 100_000, 50
+
+
+def send_at_once(lines):
+    with ThreadPoolExecutor(CONNECTIONS) as pool:
+        parts = [lines[first::CONNECTIONS] for first in range(CONNECTIONS)]
+        return sum(pool.map(lambda part: Client().send_all(part), parts), [])
+
+
+def timed(client, line):
+    started = time.monotonic()
+    reply = client.send(line)
+    print(f"  {line.split()[0]}: {time.monotonic() - started:.2f} s", flush=True)
+    return reply
+
+
+def add_chain(client, build, names):
+    lines = [f"TASK {build} {name} cc {need}" for need, name in zip(names, names[1:])]
+    assert set(client.send_all(lines)) == {"OK"}
+
+
+def add_fan_out(client, build, names):
+    assert set(send_at_once([f"TASK {build} {name} cc {names[0]}" for name in names[1:]])) == {"OK"}
+
+
+def add_fan_in(client, build, names):
+    assert set(send_at_once([f"TASK {build} {name} cc" for name in names[1:-1]])) == {"OK"}
+    assert timed(client, f"TASK {build} {names[-1]} ld {' '.join(names[:-1])}") == "OK"
+
+
+# How a shape is added, how many tasks its first can skip, and its last's status once that's undone.
+CHAIN = (add_chain, TASKS - 1, "OK blocked 1")
+FAN_OUT = (add_fan_out, TASKS - 1, "OK waiting")
+FAN_IN = (add_fan_in, 1, f"OK blocked {TASKS - 2}")
+
+
+def fail_and_revive(data, shape, build, names):
+    add, skipped, last_status = shape
+    print(add.__name__)
+    with Server(data):
+        client = Client()
+        assert client.send_all([f"BUILD {build} 1", f"TASK {build} {names[0]} cc"]) == ["OK"] * 2
+        add(client, build, names)
+        tries = [reply.split()[1] for reply in client.send_all([f"NEXT w m{n}" for n in range(5)])]
+        assert timed(client, f"FAIL {tries[-1]}") == "OK"
+
+    with Server(data):
+        client = Client()
+        assert client.send(f"STATUS {build} {names[-1]}") == "OK skipped"
+        report = timed(client, f"REPORT {build}")
+        status = "failed" if skipped == TASKS - 1 else "running"
+        assert report.startswith(f"OK {status} tasks={TASKS} published=0 failed=1 "), report
+        assert report.endswith(f" skipped={skipped}"), report
+
+        assert timed(client, f"PUBLISH {tries[0]} out") == "PUBLISHED"
+        assert client.send(f"STATUS {build} {names[-1]}") == last_status
+        assert client.send(f"REPORT {build}").endswith(" skipped=0")
+
+
+if __name__ == "__main__":
+    for shape in [FAN_OUT, FAN_IN]:
+        with tempfile.TemporaryDirectory() as data:
+            fail_and_revive(data, shape, "app", [f"t{n}" for n in range(TASKS)])
+            with Server(data):
+                assert timed(Client(), "DROP app") == "OK"
