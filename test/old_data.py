@@ -1,8 +1,11 @@
 #!/usr/bin/env python3
-"""Opens data that was saved before a duplicate could take over, by the program of that time.
+"""Opens data that earlier versions of the program saved.
 
-In data_v1.tar.gz, tasks of kind cc take a second. Each build that's named below has a budget of 1,
-and one task t, which was stuck on BUILD-slow and got a duplicate on BUILD-good.
+In data_v1.tar.gz, from before a duplicate could take over, tasks of kind cc take a second. Each
+build that's named below has a budget of 1, and one task t, which was stuck on BUILD-slow and got a
+duplicate on BUILD-good.
+
+In data_v2.tar.gz, from before tasks had needs, the tasks of build app are named for their state.
 """
 import sys
 import tarfile
@@ -16,6 +19,14 @@ from referee import Client, Server
 ALONE = "0664764d3b4b50094804822c70289db5"  # Its original has failed.
 BESIDE = "0664764d56da00d8d6e50e15407e2dc2"  # Its original is still running.
 STRAGGLER = "0664764d7278509767557f36c1eeec17"  # The original whose duplicate gave way.
+GIVEN_UP = "06647794fadfb8daf7bbed6ef2688042"
+RUNNING = "06647794fae788396bdbac05c08acdfd"
+
+
+def unpack(name, data):
+    with tarfile.open(Path(__file__).parent / name) as archive:
+        for member in archive:
+            (Path(data) / member.name).write_bytes(archive.extractfile(member).read())
 
 
 def expect_duplicate(client, straggler, machine, build):
@@ -31,10 +42,7 @@ def expect_duplicate(client, straggler, machine, build):
 
 
 with tempfile.TemporaryDirectory() as data:
-    with tarfile.open(Path(__file__).parent / "data_v1.tar.gz") as archive:
-        for member in archive:
-            (Path(data) / member.name).write_bytes(archive.extractfile(member).read())
-
+    unpack("data_v1.tar.gz", data)
     with Server(data):
         client = Client()
         assert client.send("STATUS beaten t") == "OK published out beaten-slow"
@@ -52,3 +60,25 @@ with tempfile.TemporaryDirectory() as data:
         report = client.send("REPORT alone")
         assert report.startswith("OK done ") and " duplicates=2 duplicates_won=1 " in report
         assert " saved_ms=0 task_saved_ms=0 " in report
+
+with tempfile.TemporaryDirectory() as data:
+    unpack("data_v2.tar.gz", data)
+    with Server(data):
+        client = Client()
+        assert client.send("REPORT app") == (
+            "OK running tasks=7 published=4 failed=1 duplicates=1 duplicates_won=1 elapsed_ms=6116 "
+            "saved_ms=1002 task_saved_ms=1002 useful_ms=4006 wasted_ms=3108 "
+            "wasted_by_duplicates_ms=0 skipped=0"
+        )
+        assert client.send("TASK app waiting cc") == "OK"
+        assert client.send("TASK app waiting cc rescued") == "ERR exists"
+        assert client.send("TASK app link ld rescued given_up running waiting") == "OK"
+        assert client.send("STATUS app link") == "OK skipped"
+
+    with Server(data):
+        client = Client()
+        assert client.send(f"PUBLISH {GIVEN_UP} out") == "PUBLISHED"
+        assert client.send("STATUS app link") == "OK blocked 2"
+        assert client.send(f"PUBLISH {RUNNING} out") == "PUBLISHED"
+        assert client.send("STATUS app link") == "OK blocked 1"
+        assert client.send("NEXT w m").endswith(" app waiting")
