@@ -315,7 +315,8 @@ pub fn State.give_up(edit self, place: Place, now: Moment) {
 
 // Returns whether the task's output is now this one, from this attempt.
 pub fn State.publish(edit self, place: Place, output: Output, now: Moment) -> Bool {
-  claim @starts_nothing_since(old self) and @tasks.differs_only_at(old @tasks, place.key)
+  claim @starts_nothing_since(old self)
+  claim every key: TaskKey { key == place.key or @publication(key) == (old self).publication(key) }
   claim if (old @tasks).row(place.key) is some(task)
       and task.attempts.get(place.at) is some(attempt) {
     result

@@ -116,6 +116,19 @@ pub spec fn State.only_ends_attempts_of(self, before: State) -> Bool {
     and every key: TaskKey { @publication(key) == before.publication(key) }
 }
 
+// Says that nothing has changed but what tasks know of their needs.
+spec fn State.only_tells_tasks_since(self, before: State) -> Bool {
+  identical(self, State { ..before, tasks: @tasks, ranking: @ranking }) and every key: TaskKey {
+    if before.tasks.row(key) is some(was) {
+      @tasks.row(key) is some(task)
+        and identical(task.attempts, was.attempts)
+        and task.publication == was.publication
+    } else {
+      @tasks.row(key) is none
+    }
+  }
+}
+
 pub spec fn State.records_nothing_since(self, before: State) -> Bool {
   every key: TaskKey {
     if before.publication(key) is none { @publication(key) is none }
