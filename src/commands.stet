@@ -5,7 +5,7 @@ import ./dispatch
 import ./names { AttemptId }
 import ./protocol { Command, News }
 import ./rejection { Rejection }
-import ./state { Place, State, stays_within_budgets, TaskKey }
+import ./state { counts_stay_right, Place, State, stays_within_budgets, TaskKey }
 import ./task { StopReason, Task }
 
 // Returns the reply.
@@ -13,6 +13,14 @@ pub fn run(edit state: State, command: Command, now: Moment, new_id: fn() -> Att
   claim if succeeds { state.may_follow(old state) }
   claim if succeeds and (old state).is_within_budgets() { state.is_within_budgets() } by {
     stays_within_budgets(old state, state)
+  }
+
+  claim if succeeds and (old state).counts_needs_right() { state.counts_needs_right() } by {
+    counts_stay_right(old state, state)
+  }
+
+  claim if succeeds and (old state).counts_needs_right() and command is :add_task(key, _, needs) {
+    state.has_noted_needs(old state, key, needs)
   }
 
   // An attempt is only told that it has published if the output that it sent is the recorded one.
@@ -89,6 +97,8 @@ fn next(edit state: State, worker: Worker, now: Moment, new_id: fn() -> AttemptI
     state.may_follow(old state) and state.records_nothing_since(old state) and result != "PUBLISHED"
   }
 
+  claim state.meets_no_need_since(old state)
+
   if not state.roster.has_room_for(worker.name) { fail Rejection.full }
   assigned = dispatch.assign(edit state, worker, now, new_id)
   state.hear_worker(worker, now)
@@ -97,6 +107,10 @@ fn next(edit state: State, worker: Worker, now: Moment, new_id: fn() -> AttemptI
 
 fn take_news(edit state: State, place: Place, news: News, now: Moment) -> Text {
   claim state.starts_nothing_since(old state)
+  claim if (old state).counts_needs_right() { state.counts_needs_right() } by {
+    counts_stay_right(old state, state)
+  }
+
   claim every key: TaskKey {
     key == place.key or state.publication(key) == (old state).publication(key)
   }

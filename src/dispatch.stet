@@ -18,7 +18,7 @@ pub fn assign(
   new_id: fn() -> AttemptId,
 ) -> (AttemptId, TaskKey)? {
   claim state.may_follow(old state)
-  claim state.records_nothing_since(old state)
+  claim state.records_nothing_since(old state) and state.meets_no_need_since(old state)
 
   // A worker that asks is idle. If it had an attempt, it has restarted or missed our reply.
   if state.find_running_on(worker.name) is some(place) { state.lose(place, now) }
@@ -73,7 +73,7 @@ fn assign_duplicate(
 ) -> (AttemptId, TaskKey)? {
   proved require state.has_nothing_waiting_for(worker.machine, now, state.roster)
   claim state.may_follow(old state)
-  claim state.records_nothing_since(old state)
+  claim state.records_nothing_since(old state) and state.meets_no_need_since(old state)
 
   if not state.health.is_healthy(worker.machine) { return none }
   key = try worst_straggler(edit state, worker.machine, now)
@@ -111,7 +111,7 @@ fn may_try(state: State, task: Task, machine: Name, now: Moment) -> Bool {
 // dropped until the next patrol, so that each idle worker doesn't go through them again.
 fn worst_straggler(edit state: State, machine: Name, now: Moment) -> TaskKey? {
   claim identical(state.tasks, old state.tasks) and identical(state.builds, old state.builds)
-  claim identical(state.health, old state.health)
+  claim identical(state.health, old state.health) and identical(state.needs, old state.needs)
   claim if result is some(key) {
     state.has_budget_left(key.0)
       and state.tasks.row(key) is some(task)

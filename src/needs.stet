@@ -18,18 +18,46 @@ pub fn Needs.new() -> Needs { Needs {} }
 
 pub fn Needs.size(self) -> Size { @pairs.size() }
 
+// Says that this task needs the one of that name in its build.
+pub spec fn Needs.holds(self, key: TaskKey, need: Name) -> Bool {
+  @pairs.row((key.0, need, key.1)) is not none
+}
+
 pub fn Needs.has(self, key: TaskKey, need: Name) -> Bool { @pairs.has((key.0, need, key.1)) }
 
 // The names of the tasks that need this one.
 pub fn Needs.dependents_of(self, key: TaskKey) -> List<Name> {
-  @pairs.all().under(key).map(row => row.key().2)
+  claim every name: Name { result.has(name) == @holds((key.0, name), key.1) }
+  claim result.all_distinct(name => name)
+
+  @pairs.all().under(key).keys().map(pair => pair.2)
 }
 
 pub fn Needs.add(edit self, key: TaskKey, needs: [Name]) {
+  claim every other: TaskKey {
+    every need: Name {
+      @holds(other, need) == ((old self).holds(other, need) or (other == key and needs.has(need)))
+    }
+  }
+
   for need in needs { @pairs.insert((key.0, need, key.1), ()) }
 }
 
 // The store returns what it removes, so doing that in batches saves a large drop much memory.
 pub fn Needs.drop_build(edit self, build: Name) {
-  while @pairs.remove_range(:under(build), limit: batch_size).size == batch_size {}
+  claim every key: TaskKey {
+    every need: Name {
+      @holds(key, need) == ((old self).holds(key, need) and key.0 != build)
+    }
+  }
+
+  loop {
+    invariant every key: TaskKey {
+      every need: Name {
+        key.0 == build or @holds(key, need) == (old self).holds(key, need)
+      }
+    }
+
+    if @pairs.remove_range(:under(build), limit: batch_size).size < batch_size { return }
+  }
 }

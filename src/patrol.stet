@@ -3,7 +3,7 @@ import tasks
 import server/rules
 import ./clock { SteadyClock }
 import ./outage { Outage }
-import ./state { database, Place, State, stays_within_budgets }
+import ./state { counts_stay_right, database, Place, State, stays_within_budgets }
 import ./stragglers
 
 const interval = 500ms
@@ -39,6 +39,10 @@ pub fn lose_silent(edit state: State, timeout: Duration, now: Moment) {
     stays_within_budgets(old state, state)
   }
 
+  claim if (old state).counts_needs_right() { state.counts_needs_right() } by {
+    counts_stay_right(old state, state)
+  }
+
   for (key, busy) in state.busy_tasks() {
     invariant state.only_ends_attempts_of(old state)
 
@@ -55,6 +59,7 @@ pub fn lose_silent(edit state: State, timeout: Duration, now: Moment) {
 // Ranks the stragglers, and brings each machine's health up to date.
 pub fn survey(edit state: State, now: Moment) {
   claim identical(state.tasks, old state.tasks) and identical(state.builds, old state.builds)
+  claim identical(state.needs, old state.needs)
 
   found = stragglers.find(state.busy_tasks(), state.history, now)
   state.ranking.set(found)

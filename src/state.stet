@@ -1,5 +1,5 @@
 // The stored data, and the rules that every change to it has to follow.
-part state_needs, state_terms, proofs/budgets
+part state_needs, state_terms, proofs/budgets, proofs/unmet_needs
 
 import server/saved_state
 import server/store
@@ -147,6 +147,8 @@ pub State is saved_state.Stored {
     // These are only proved, so they cost a change nothing.
     if not tx.skips_proof {
       proved require if before.is_within_budgets() { after.is_within_budgets() }
+      proved require if before.counts_needs_right() { after.counts_needs_right() }
+      proved require after.keeps_needs_of(before)
       proved require after.starts_duplicates_only_on_healthy(before)
       proved require after.starts_duplicates_only_after_waiting_tasks(before)
     }
@@ -162,6 +164,7 @@ fn gains_duplicate(old_task: Task?, new_task: Task?) -> Bool {
 // Opening a build again with the same budget does nothing, so the request is safe to repeat.
 pub fn State.open_build(edit self, name: Name, budget: Budget) {
   claim if succeeds { @may_follow(old self) and @records_nothing_since(old self) }
+  claim @meets_no_need_since(old self)
 
   if @builds.get(name) is some(build) {
     if build.budget != budget { fail Rejection.exists }
@@ -175,6 +178,9 @@ pub fn State.open_build(edit self, name: Name, budget: Budget) {
 // Forgets a build and its tasks. Its attempts become unknown, so they're told to stop.
 pub fn State.drop_build(edit self, name: Name) {
   claim if succeeds { @may_follow(old self) and @records_nothing_since(old self) }
+  claim if succeeds and (old self).counts_needs_right() { @counts_needs_right() } by {
+    counts_follow_drop(old self, self, name)
+  }
 
   if not @builds.has(name) { fail Rejection.missing }
   @builds.remove(name)
@@ -199,22 +205,22 @@ pub fn State.has_budget_left(self, name: Name) -> Bool {
 // Adding a task again with the same kind and needs does nothing, so the request is safe to repeat.
 pub fn State.add_task(edit self, key: TaskKey, kind: Name, named: [Name]) {
   claim if succeeds { @may_follow(old self) and @records_nothing_since(old self) }
+  claim if succeeds and (old self).counts_needs_right() {
+    @counts_needs_right() and @has_noted_needs(old self, key, named)
+  } by {
+    counts_stay_right(old self, self)
+  }
 
   (build, _) = key
   if not @builds.has(build) { fail Rejection.missing }
-  var needs = named.sorted()
-  needs.dedup()
+  needs = without_repeats(named)
   if @tasks.get(key) is some(task) {
     has_same_needs = task.need_count == needs.size and needs.all(need => @needs.has(key, need))
     if task.kind != kind or not has_same_needs { fail Rejection.exists }
     return
   }
 
-  var task = Task(kind, @tasks_added)
-  for need in needs {
-    task.add_need(@tasks.get((build, need)) else fail Rejection.missing)
-  }
-
+  task = @new_task(build, kind, needs)
   if @tasks.size() >= max_tasks or @tasks.count_under(build) >= max_tasks_per_build {
     fail Rejection.full
   }
@@ -223,6 +229,7 @@ pub fn State.add_task(edit self, key: TaskKey, kind: Name, named: [Name]) {
   @tasks.insert(key, task)
   @needs.add(key, needs)
   @tasks_added += 1
+  proof counts_follow_new_task(old self, self, key, needs)
 }
 
 pub fn State.task(self, key: TaskKey) -> Task {
@@ -299,6 +306,7 @@ pub fn State.lose(edit self, place: Place, now: Moment) {
 
   @edit_task(place.key, task => task.lose(place.at, now))
   @health.note_trouble(@attempt(place).worker.machine, now)
+  prove @only_ends_attempts_of(old self)
   @skip_dependents_if_given_up(place.key)
 }
 
@@ -310,13 +318,22 @@ pub fn State.give_up(edit self, place: Place, now: Moment) {
   if not attempt.is_running() { return }
   @edit_task(place.key, task => task.give_up(place.at, now))
   @health.note_trouble(attempt.worker.machine, now)
+  prove @only_ends_attempts_of(old self)
   @skip_dependents_if_given_up(place.key)
 }
 
 // Returns whether the task's output is now this one, from this attempt.
 pub fn State.publish(edit self, place: Place, output: Output, now: Moment) -> Bool {
   claim @starts_nothing_since(old self)
-  claim every key: TaskKey { key == place.key or @publication(key) == (old self).publication(key) }
+  claim if (old self).counts_needs_right() { @counts_needs_right() } by {
+    counts_stay_right(old self, self)
+    counts_follow_output(old self, self, place.key)
+  }
+
+  claim every key: TaskKey {
+    key == place.key or @publication(key) == (old self).publication(key)
+  }
+
   claim if (old @tasks).row(place.key) is some(task)
       and task.attempts.get(place.at) is some(attempt) {
     result

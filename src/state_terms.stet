@@ -18,6 +18,7 @@ pub spec fn State.duplicated_tasks(self, build: Name) -> SpecMap<TaskKey, Task> 
 pub spec fn State.may_follow(self, before: State) -> Bool {
   @starts_duplicates_only_on_healthy(before)
     and @starts_duplicates_only_after_waiting_tasks(before)
+    and @keeps_needs_of(before)
     and every key: TaskKey {
       before.publication(key) is none
         or @publication(key) == before.publication(key)
@@ -99,10 +100,10 @@ pub spec fn is_last_try_kept_from(task: Task, machine: Name, now: Moment, roster
 
 spec fn State.attempt_count(self, key: TaskKey) -> Int { @tasks.row(key)?.attempts.size else 0 }
 
-// Says that the builds and tasks are those of `before`, that its outputs stay, and that no attempt
-// has started.
+// Says that the builds, tasks and needs are those of `before`, that its outputs stay, and that no
+// attempt has started.
 pub spec fn State.starts_nothing_since(self, before: State) -> Bool {
-  identical(@builds, before.builds) and every key: TaskKey {
+  identical(@builds, before.builds) and identical(@needs, before.needs) and every key: TaskKey {
     (@tasks.row(key) is none) == (before.tasks.row(key) is none)
       and (before.publication(key) is none or @publication(key) == before.publication(key))
       and not gains_duplicate(before.tasks.row(key), @tasks.row(key))
@@ -113,6 +114,7 @@ pub spec fn State.starts_nothing_since(self, before: State) -> Bool {
 // Says the same, and that no output has been recorded either.
 pub spec fn State.only_ends_attempts_of(self, before: State) -> Bool {
   @starts_nothing_since(before)
+    and @meets_no_need_since(before)
     and every key: TaskKey { @publication(key) == before.publication(key) }
 }
 
@@ -152,5 +154,55 @@ pub spec fn State.tasks_of(self, build: Name) -> SpecMap<TaskKey, Task> {
 pub spec fn State.knows(self, id: AttemptId) -> Bool {
   any key: TaskKey {
     @tasks.row(key) is some(task) and task.place_of(id) is not none
+  }
+}
+
+// ## Needs
+
+// Each task's count of unmet needs is right, and no need is of or by a task that isn't there.
+pub spec fn State.counts_needs_right(self) -> Bool {
+  every key: TaskKey {
+    if @tasks.row(key) is some(task) { task.unmet_needs == @unmet_needs_of(key).size() }
+  }
+    and every key: TaskKey {
+      every need: Name {
+        if @needs.holds(key, need) {
+          @tasks.row(key) is not none and @tasks.row((key.0, need)) is not none
+        }
+      }
+    }
+}
+
+spec fn State.unmet_needs_of(self, key: TaskKey) -> SpecMap<TaskKey, Task> {
+  @tasks.contents().filter((need, task) => {
+    need.0 == key.0 and @needs.holds(key, need.1) and task.publication is none
+  })
+}
+
+// Says that no task has gained or lost a need.
+spec fn State.keeps_needs_of(self, before: State) -> Bool {
+  every key: TaskKey {
+    if before.tasks.row(key) is not none and @tasks.row(key) is not none {
+      every need: Name { @needs.holds(key, need) == before.needs.holds(key, need) }
+    }
+  }
+}
+
+// Says that the task needs all of these, and no others if it's new.
+pub spec fn State.has_noted_needs(self, before: State, key: TaskKey, named: [Name]) -> Bool {
+  every need: Name {
+    if named.has(need) {
+      @needs.holds(key, need)
+    } else {
+      before.tasks.row(key) is not none or not @needs.holds(key, need)
+    }
+  }
+}
+
+// Says that nothing has changed that `counts_needs_right` speaks of.
+pub spec fn State.meets_no_need_since(self, before: State) -> Bool {
+  identical(@needs, before.needs) and every key: TaskKey {
+    @tasks.row(key)?.unmet_needs == before.tasks.row(key)?.unmet_needs
+      and (@publication(key) is none) == (before.publication(key) is none)
   }
 }

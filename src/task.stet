@@ -53,6 +53,9 @@ pub type Task {
     (attempt.status is :published) == (@publication?.by == at)
   }
 
+  // **Needs.** It has no attempt until each of its needs has an output.
+  claim @unmet_needs == 0 or @attempts.is_empty()
+
   // **Machines.** A duplicate is never on a machine that an earlier attempt was on, unless that
   // gave way. An original never starts or takes over while an earlier attempt is running.
   // allow(slow-guard): a task has no more than max_tries + max_duplicates_in_all attempts
