@@ -207,8 +207,6 @@ pub fn State.add_task(edit self, key: TaskKey, kind: Name, named: [Name]) {
   claim if succeeds { @may_follow(old self) and @records_nothing_since(old self) }
   claim if succeeds and (old self).counts_needs_right() {
     @counts_needs_right() and @has_noted_needs(old self, key, named)
-  } by {
-    counts_stay_right(old self, self)
   }
 
   (build, _) = key

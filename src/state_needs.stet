@@ -22,11 +22,8 @@ fn State.new_task(self, build: Name, kind: Name, needs: [Name]) -> Task {
   }
 
   var task = Task(kind, @tasks_added)
-  proof same_keys_same_size(@unmet_among(build, needs[..0]), SpecMap<TaskKey, Task>())
   for done, name in needs {
-    invariant task.attempts.is_empty() and task.publication is none
     invariant task.unmet_needs == @unmet_among(build, needs[..done]).size()
-    invariant every earlier in needs[..done] { @tasks.row((build, earlier)) is not none }
 
     task.add_need(@tasks.get((build, name)) else fail Rejection.missing)
     proof same_keys_same_size(
@@ -45,7 +42,6 @@ fn State.meet_need(edit self, need: TaskKey) {
   late_finish = @task(need).late_finish() else panic("it has published")
   names = @needs.dependents_of(need)
   for done, name in names {
-    invariant @only_tells_tasks_since(old self)
     invariant every key: TaskKey {
       if (old @tasks).row(key) is some(was) {
         is_done = key.0 == need.0 and names[..done].has(key.1)

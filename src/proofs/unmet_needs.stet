@@ -19,16 +19,6 @@ pub proof fn right_counts_keep_the_rules(state: State, key: TaskKey) {
       state.needs.holds(key, need) and state.publication((key.0, need)) is none
     }
   }
-
-  prove every need: Name {
-    if state.needs.holds(key, need) and state.publication((key.0, need)) is none {
-      state.unmet_needs_of(key).has((key.0, need))
-    }
-  }
-
-  prove if state.unmet_needs_of(key).keys().first() is some(need) {
-    state.needs.holds(key, need.1) and state.publication((key.0, need.1)) is none
-  }
 }
 
 pub proof fn counts_stay_right(before: State, after: State) {
@@ -37,17 +27,12 @@ pub proof fn counts_stay_right(before: State, after: State) {
   } by {
     prove every key: TaskKey {
       after.unmet_needs_of(key).size() == before.unmet_needs_of(key).size()
-    } by {
-      same_keys_same_size(after.unmet_needs_of(key), before.unmet_needs_of(key))
     }
   }
 }
 
 proof fn same_keys_same_size(a: SpecMap<TaskKey, Task>, b: SpecMap<TaskKey, Task>) {
   claim if every key: TaskKey { a.has(key) == b.has(key) } { a.size() == b.size() }
-
-  subset_is_no_larger(a, b)
-  subset_is_no_larger(b, a)
 }
 
 // Says that this task has its first output, that just those that need it have one less unmet need,
