@@ -45,4 +45,4 @@ None.
 - A need's late finish counts for a task that's added after that need has published, as for any other.
 - The times of the 100,000 most recently published kinds are remembered, even after their builds are dropped.
 - Data that was saved before duplicates could take over still opens. A duplicate that's running alone in it, for a task with no output, takes over with nothing saved for the time before, and one that gave way in it no longer bars its machine. The earlier program can't open what this one saves.
-- Data that was saved before tasks had needs still opens, and its tasks have none.
+- Data that was saved before tasks had needs still opens, and its tasks have none. The program of that time can't open what this one saves.
