@@ -107,7 +107,7 @@ pub Task is store.Row {
 pub fn Task.new(kind: Name, position: Int) -> Task { Task { kind, position } }
 
 pub fn Task.stage(self) -> Stage {
-  claim if @is_unstarted() { result is :waiting }
+  claim if @attempts.is_empty() and @unmet_needs == 0 { result is :waiting }
 
   if @publication is not none { return :published }
   if @attempts.any(attempt => attempt.is_running()) { return :running }
@@ -119,7 +119,12 @@ pub fn Task.stage(self) -> Stage {
 }
 
 // Whether it has yet to start, and only lacks a worker.
-pub fn Task.is_unstarted(self) -> Bool { @attempts.is_empty() and @unmet_needs == 0 }
+pub fn Task.is_unstarted(self) -> Bool {
+  // The rule on giving way counts tasks by this.
+  claim result == (@attempts.is_empty() and @stage() is not :blocked | :skipped)
+
+  @attempts.is_empty() and @unmet_needs == 0
+}
 
 // Counts a task as one of this one's needs.
 pub fn Task.add_need(edit self, need: Task) {
