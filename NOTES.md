@@ -1,7 +1,8 @@
 # Notes
 
 ## Open questions about the spec
-None.
+- Is it right to refuse a `RETRY` of a task that has published? Its ticket has a task wait again "whatever came of" its tries, but a second output would break rule 1. So it gets `ERR published`. To build it again, add it under another name.
+- Is it right to refuse a `RETRY` of a task that's blocked or skipped? Its ticket has any task that isn't running wait for a worker, but that would break rule 12. So it gets `ERR blocked`. It still has its five tries, and the task to retry is the one that was given up.
 
 ## Rules that must always hold
 1. At most one attempt's output is ever recorded for a task, even if a presumed-dead worker returns or the server crashes.
@@ -13,20 +14,25 @@ None.
 7. The report counts each attempt's time once, as useful or as wasted.
 8. An unhealthy machine gets no duplicate.
 9. A long task that nothing beat doesn't keep a machine from getting duplicates afterwards.
-10. One broken machine can't use up a task's tries while another machine is alive to try it.
+10. One broken machine can't use up a task's tries while another machine is alive to try it. That goes for the five that a `RETRY` gives, too.
 11. An attempt takes over only when no other attempt at its task counts as running, and it stays so after a restart.
 12. No attempt at a task ever starts before each of its needs has a recorded output.
 13. A task whose needs all have outputs is never left blocked or skipped, even after a crash.
+14. A `RETRY` that was answered `OK` survives a crash.
+15. No task ever gets more than 20 tries.
 
 ## Other rules
 - A running duplicate is stopped at its next report if a task is added or unblocked later and no idle worker is there for it.
 - A worker is idle if it has called within the timeout and has no attempt running. One whose build was dropped under it isn't, until it sends `NEXT` or names an attempt that's still known.
-- A build isn't sealed, so it's `done` whenever the tasks added so far are. Its report can still change if a task is added, or if an ended attempt publishes a task that was given up.
+- A build isn't sealed, so it's `done` whenever the tasks added so far are. Its report can still change if a task is added or retried, or if an ended attempt publishes a task that was given up.
 - Anyone who can reach the port may do everything.
 - Waiting tasks go out in the order that they were added, across all builds. A retry keeps its place, and so does a task that was blocked or skipped.
 - Giving way only lifts the bar on a later duplicate. The machine still waits 30 seconds for a retry of that task.
 - A beaten duplicate counts against the budget until it's told to stop or presumed dead, unless it had taken over. A presumed-dead one doesn't count.
 - A machine isn't given a retry of a task within 30 seconds of being heard from on it. Nor is it given the last try of a task that has failed or been lost on it, unless the same goes for every machine that has called within the timeout, and the server has been up that long. If that rules out the first 100 waiting tasks and there are more, it gets neither a task nor a duplicate.
+- After a `RETRY`, that rule on the last try has to be met twice: counting all of the task's attempts, and counting just those that started since its latest `RETRY`. So a good machine that failed only before it is still waited for.
+- A task that's waiting after a `RETRY` holds up new duplicates as any retry does. If it has had an attempt, it makes no running duplicate give way.
+- A `RETRY` that's wrong in several ways gets the first of `ERR args`, `ERR bad`, `ERR missing`, `ERR published` or `ERR blocked`, and `ERR full`.
 - A worker that sends `NEXT` during an attempt has lost that attempt, as if it had gone silent.
 - Any attempt may be the first to publish, even one that was presumed dead, was told to stop or said that it had failed.
 - `BUILD` and `TASK` can be repeated with the same settings, and `PUBLISH` with the same output. A repeated `DROP` gets `ERR missing`.
@@ -39,10 +45,12 @@ None.
 - Stragglers and health are surveyed twice a second, so a duplicate may start that much late, and the stragglers' order and a machine's health may be that much out of date. After a `DROP`, or when a duplicate's end or takeover makes room for a straggler that was passed over, all duplicates wait for the next survey.
 - An attempt whose task has been published is no longer a straggler, even if it has yet to be told to stop.
 - A duplicate that had ended, but returns and is the first to publish, counts against its original's machine as any other does. It never counts against the machine of a later attempt, and repeating `PUBLISH` doesn't start the two minutes again.
-- After the server has been down or stalled, or has answered `ERR down` to anything but `BUILD` or `TASK`, every worker gets a whole timeout before it's presumed dead. A restart forgets which machines were unhealthy.
+- When memory or the disk is short, `RETRY` is refused as new work, along with `BUILD` and `TASK`.
+- After the server has been down or stalled, or has answered `ERR down` to anything but `BUILD`, `TASK` or `RETRY`, every worker gets a whole timeout before it's presumed dead. A restart forgets which machines were unhealthy.
 - Setting the machine's date doesn't affect a running server.
 - A duplicate that had ended, even after taking over, but returns and wins, saves what's left of the original that it was started beside, or of a retry. If neither is running, it saves nothing.
 - A need's late finish counts for a task that's added after that need has published, as for any other.
 - The times of the 100,000 most recently published kinds are remembered, even after their builds are dropped.
 - Data that was saved before duplicates could take over still opens. A duplicate that's running alone in it, for a task with no output, takes over with nothing saved for the time before, and one that gave way in it no longer bars its machine. The earlier program can't open what this one saves.
 - Data that was saved before tasks had needs still opens, and its tasks have none. The program of that time can't open what this one saves.
+- Data that was saved before `RETRY` still opens, and its tasks have the tries that they had left. The program of that time can't open what this one saves.
