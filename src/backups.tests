@@ -118,6 +118,25 @@ test "a duplicate that beats one that took over marks its machine, and saves its
   expect crew.ask("third") == "u"
 }
 
+test "a RETRY gives a task no more duplicates, and one that has taken over is none of the five" {
+  var crew = crew_with_second_duplicate()
+  expect crew.farm.send("RETRY app t") == "OK"
+  for id in [first_duplicate, second_duplicate] { crew.give_up(id) }
+
+  retry = crew.take_on("t", "fourth", stuck)
+  crew.work(121)  // The machines that failed are healthy again, but still barred.
+  for machine in ["slow", "good", "third"] { expect crew.ask(machine) == "WAIT" }
+
+  crew.give_up(crew.take_on("t", "fifth", stuck))
+  crew.work(2)
+  expect crew.ask("sixth") == "WAIT"
+  crew.give_up(retry)
+  for n in 2..=5 { crew.give_up(crew.take_on("t", "m{n}", stuck)) }
+
+  expect crew.farm.send("STATUS app t") == "OK failed"
+  expect_report(edit crew, "failed", "duplicates=3 duplicates_won=0")
+}
+
 test "a duplicate that takes over is one of the task's three, and none of its five tries" {
   var crew = crew_with_straggler()
   var running = copy original
@@ -341,4 +360,19 @@ test "a skipped task holds up no duplicate, and makes none give way" {
   expect crew.farm.send("STATUS app v") == "OK skipped"
   duplicate = crew.take_on("t", "good", seconds: 50)
   expect crew.farm.send("PROGRESS {duplicate} 1") == "CONTINUE"
+}
+
+test "a task that's retried holds up new duplicates, but makes none give way" {
+  var crew = crew_with_straggler(budget: 2)
+  expect crew.farm.send("TASK app bad link") == "OK"
+  for n in 0..5 { crew.give_up(crew.take_on("bad", "m{n}", seconds: 1)) }
+
+  crew.work(121)  // Those five machines are healthy again, and their workers no longer idle.
+  duplicate = crew.take_on("t", "good", seconds: 2)
+  expect crew.farm.send("RETRY app bad") == "OK"
+  expect crew.farm.send("PROGRESS {duplicate} 1") == "CONTINUE"
+  crew.give_up(duplicate)
+  crew.work(1)
+  expect crew.ask("m0") == "bad"
+  expect crew.ask("m1") == "t"
 }

@@ -64,6 +64,10 @@ pub fn run(edit state: State, command: Command, now: Moment, new_id: fn() -> Att
       state.add_task(key, kind, needs)
       "OK"
     }
+    :retry_task(key) => {
+      state.retry_task(key)
+      "OK"
+    }
     :next(worker) => next(edit state, worker, now, new_id)
     :tell(id, news) => {
       place = state.find_attempt(id) else return stop(:unknown)

@@ -12,6 +12,7 @@ pub type Command =
   | open_build(build: Name, budget: Budget)
   | drop_build(build: Name)
   | add_task(key: TaskKey, kind: Name, needs: List<Name>)
+  | retry_task(key: TaskKey)
   | next(Worker)
   | tell(id: AttemptId, news: News)
 
@@ -19,7 +20,9 @@ pub type Command =
 pub type News = progress(Percent) | finished(Output) | failed
 
 // When memory or the disk is short, new work is refused first, so that what's there can finish.
-pub fn Command.adds_work(self) -> Bool { self is :open_build(_, _) | :add_task(_, _, _) }
+pub fn Command.adds_work(self) -> Bool {
+  self is :open_build(_, _) | :add_task(_, _, _) | :retry_task(_)
+}
 
 pub fn parse(line: [u8]) -> Request {
   text = line.utf8() else fail Rejection.unknown
@@ -30,6 +33,7 @@ pub fn parse(line: [u8]) -> Request {
       needs = words[4..].map(word => parse_name(word))
       :command(:add_task(parse_key(build, task), parse_name(kind), needs))
     }
+    ["RETRY", build, task] => :command(:retry_task(parse_key(build, task)))
     ["STATUS", build, task] => :query(:status(parse_key(build, task)))
     ["REPORT", build] => :query(:report(parse_name(build)))
     ["DROP", build] => :command(:drop_build(parse_name(build)))
@@ -44,7 +48,8 @@ pub fn parse(line: [u8]) -> Request {
 }
 
 fn is_command(word: Str) -> Bool {
-  word is "BUILD" | "TASK" | "STATUS" | "REPORT" | "DROP" | "NEXT" | "PROGRESS" | "PUBLISH" | "FAIL"
+  word is "BUILD" | "TASK" | "RETRY" | "STATUS" | "REPORT" | "DROP"
+    or word is "NEXT" | "PROGRESS" | "PUBLISH" | "FAIL"
 }
 
 fn parse_name(word: Str) -> Name { Name.of(word) else fail Rejection.bad }

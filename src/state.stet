@@ -230,6 +230,17 @@ pub fn State.add_task(edit self, key: TaskKey, kind: Name, named: [Name]) {
   proof counts_follow_new_task(old self, self, key, needs)
 }
 
+// Gives a task a new round of tries. If it was given up, that no longer skips its dependents.
+pub fn State.retry_task(edit self, key: TaskKey) {
+  before = @tasks.get(key) else fail Rejection.missing
+  stage = before.stage()
+  if stage is :published { fail Rejection.published }
+  if stage is :blocked | :skipped { fail Rejection.blocked }
+  if not before.has_room_for_round() { fail Rejection.full }
+  @edit_task(key, task => task.start_round())
+  if stage is :failed { @spread_failure(key, -1) }
+}
+
 pub fn State.task(self, key: TaskKey) -> Task {
   @tasks.get(key) else panic("the caller has just found this task")
 }

@@ -5,8 +5,10 @@ import server/store
 import ./attempt { Attempt, Role, Worker }
 import ./names { AttemptId, Name, Output, Percent }
 
-// A task that breaks every worker that runs it is given up after this many tries.
-const max_tries = 5
+// A task that breaks every worker that runs it is given up after a round of tries. Each RETRY
+// starts another round.
+const tries_per_round = 5
+const max_tries = 20
 
 // A duplicate that gave way never had its chance, so only the second limit counts it.
 const max_duplicates = 3
@@ -41,11 +43,16 @@ pub type Task {
 
   // The latest late finish among its needs that have published.
   pub readonly late_start: Moment? = none,
+
+  // How many attempts had started by its latest RETRY. The rest are in this round.
+  pub readonly round_start: Size = 0,
 }
   // **One output.** Once an output is recorded, nothing replaces or removes it.
   claim every method {
     if old @publication is some(first) { @publication == first }
   }
+
+  claim @round_start <= @attempts.size
 
   // One attempt counts as published if there's an output, and otherwise none does.
   claim if @publication is some(publication) { publication.by < @attempts.size }
@@ -115,7 +122,7 @@ pub fn Task.stage(self) -> Stage {
     return if @failed_needs > 0 { :skipped } else { :blocked }
   }
 
-  if @try_count() < max_tries { :waiting } else { :failed }
+  if @tries_left() > 0 { :waiting } else { :failed }
 }
 
 // Whether it has yet to start, and only lacks a worker.
@@ -151,7 +158,22 @@ pub fn Task.late_finish(self) -> Moment? {
   @attempts[publication.by].heard_at + publication.time_saved + held_up
 }
 
-fn Task.try_count(self) -> Size { @attempts.count(attempt => not attempt.began_as_duplicate()) }
+fn tries_among(attempts: [Attempt]) -> Size {
+  attempts.count(attempt => not attempt.began_as_duplicate())
+}
+
+fn Task.tries_left(self) -> Int { tries_per_round - tries_among(@attempts[@round_start..]) }
+
+pub fn Task.has_room_for_round(self) -> Bool {
+  tries_among(@attempts) + tries_per_round <= max_tries
+}
+
+// Gives it a new round of tries, in place of any that it had left.
+pub fn Task.start_round(edit self) {
+  require @has_room_for_round()
+
+  @round_start = @attempts.size
+}
 
 pub fn Task.is_running(self, role: Role) -> Bool {
   // The store's rules count duplicates by this.
@@ -181,7 +203,7 @@ pub fn Task.avoids(self, machine: Name, now: Moment) -> Bool {
   @attempts.any(tried => tried.worker.machine == machine and now - tried.heard_at < retry_pause)
 }
 
-pub fn Task.has_one_try_left(self) -> Bool { @try_count() == max_tries - 1 }
+pub fn Task.has_one_try_left(self) -> Bool { @tries_left() == 1 }
 
 // No duplicate starts while any task is in the backlog. One that waits for its last try is left
 // out, since that may be kept for the very machine that's stuck on a straggler.
