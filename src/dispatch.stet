@@ -96,6 +96,7 @@ fn assign_duplicate(
 
 // A broken machine fails at once, and so is always the first to ask. To stop it from using up every
 // try, the last is kept for a machine that hasn't failed the task, so long as there may be one.
+// Every machine may have failed it before a RETRY, so the same goes for this round on its own.
 fn may_try(state: State, task: Task, machine: Name, now: Moment) -> Bool {
   claim if not result and task.has_one_try_left() {
     is_last_try_kept_from(task, machine, now, state.roster)
@@ -103,7 +104,11 @@ fn may_try(state: State, task: Task, machine: Name, now: Moment) -> Bool {
 
   if task.avoids(machine, now) { return false }
   if not task.has_one_try_left() { return true }
-  failed_on = task.failed_on()
+  may_have_last_try(state, machine, task.failed_on(0))
+    and may_have_last_try(state, machine, task.failed_on(task.round_start))
+}
+
+fn may_have_last_try(state: State, machine: Name, failed_on: Set<Name>) -> Bool {
   not failed_on.has(machine) or state.roster.is_all_on(failed_on)
 }
 

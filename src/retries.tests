@@ -90,15 +90,31 @@ fn work_if_idle(edit crew: Crew, machine: Str, seconds: Int) {
   }
 }
 
+// Every attempt fails, on any machine, until all the tasks are given up. Then they're retried.
+fn retry_after_outage(edit crew: Crew, machines: [Text], names: [Text]) {
+  while crew.farm.send("REPORT app").starts_with("OK running") {
+    expect crew.second < 1_000
+    for machine in machines {
+      if crew.ask(machine) != "WAIT" { crew.give_up("a{crew.farm.attempts_started}") }
+    }
+
+    crew.work(1)
+  }
+
+  for name in names { expect crew.farm.send("RETRY app {name}") == "OK" }
+}
+
 test "a build with broken machines gives up just the tasks that fail everywhere" {
   set_time_limit(120s)
-  (good_count, broken_count) = (each(1, 3), each(0..=4))
+  (good_count, broken_count, has_outage) = (each(1, 3), each(0..=4), each(false, true))
   var rng = random.new(each(0..3)), crew = Crew { farm: farm_with([]) }
   var machines =
     List.filled_by(good_count, n => "good{n}") + List.filled_by(broken_count, n => "broken{n}")
   names = List.filled_by(8, n => if rng.below(4) == 0 { "bad{n}" } else { "sound{n}" })
   for name in names { expect crew.farm.send("TASK app {name} cc") == "OK" }
 
+  if has_outage { retry_after_outage(edit crew, machines, names) }
+  tries = if has_outage { 10 } else { 5 }
   while crew.farm.send("REPORT app").starts_with("OK running") {
     expect crew.second < 3_000
     rng.shuffle(edit machines)
@@ -113,9 +129,65 @@ test "a build with broken machines gives up just the tasks that fail everywhere"
   for name in names {
     status = crew.farm.send("STATUS app {name}")
     if name.starts_with("bad") {
-      expect status == "OK failed" and crew.jobs.count(job => job.task == name) == 5
+      expect status == "OK failed" and crew.jobs.count(job => job.task == name) == tries
     } else {
       expect status.starts_with("OK published out good")
     }
   }
+}
+
+// ## After a RETRY
+
+// Task x fails once on each of these machines in turn, and each then waits out its pause.
+// Meanwhile good keeps working on another task.
+fn fail_on(edit crew: Crew, machines: [Str]) {
+  for machine in machines {
+    expect crew.ask(machine, worker: "2") == "x"
+    crew.give_up("a{crew.farm.attempts_started}")
+    crew.work(30)
+  }
+}
+
+// Task x is waiting, and a worker on good is busy with another.
+fn crew_with_good_busy() -> Crew {
+  var crew = Crew { farm: farm_with([], budget: 0) }
+  _ = crew.start("long", "good", seconds: 100_000)
+  expect crew.farm.send("TASK app x cc") == "OK"
+  crew
+}
+
+test "a broken machine doesn't use up the new tries, though the good one failed before the RETRY" {
+  var crew = crew_with_good_busy()
+  fail_on(edit crew, ["good", "broken", "good", "broken", "good"])
+  expect crew.farm.send("RETRY app x") == "OK"
+  fail_on(edit crew, ["broken"; 4])
+  expect crew.ask("broken") == "WAIT"
+  expect crew.ask("good", worker: "2") == "x"
+}
+
+test "a machine whose attempt was running at the RETRY, and then failed, is still waited for" {
+  var crew = crew_with_good_busy()
+  expect crew.ask("good", worker: "2") == "x"
+  expect crew.farm.send("RETRY app x") == "OK"
+  crew.give_up("a2")
+  fail_on(edit crew, ["broken"; 4])
+  expect crew.ask("broken") == "WAIT"
+  expect crew.ask("good", worker: "2") == "x"
+}
+
+test "a machine that failed before the RETRY leaves the last try to one that never has" {
+  var crew = crew_with_good_busy()
+  fail_on(edit crew, ["broken"])
+  expect crew.farm.send("RETRY app x") == "OK"
+  fail_on(edit crew, ["m1", "m2", "m3", "m4"])
+  expect crew.ask("broken") == "WAIT"
+  expect crew.ask("good", worker: "2") == "x"
+}
+
+test "once every machine has failed since the RETRY, any may have the last try" {
+  var crew = crew_with_good_busy()
+  fail_on(edit crew, ["broken"])
+  expect crew.farm.send("RETRY app x") == "OK"
+  fail_on(edit crew, ["good", "broken", "broken", "broken", each("good", "broken")])
+  expect crew.farm.send("STATUS app x") == "OK failed"
 }

@@ -85,17 +85,24 @@ pub spec fn State.has_nothing_waiting_for(
 }
 
 // The machine was heard from on this task in the last 30 seconds, or the task has failed or been
-// lost on it, and there may be a live machine on which it hasn't.
+// lost on it, and there may be a live machine on which it hasn't. That counts either all of its
+// attempts, or those since its latest RETRY.
 pub spec fn is_last_try_kept_from(task: Task, machine: Name, now: Moment, roster: Roster) -> Bool {
   is_too_soon = any tried in task.attempts {
     tried.worker.machine == machine and now - tried.heard_at < 30s
   }
 
+  is_too_soon
+    or may_have_better_than(task, machine, roster, 0)
+    or may_have_better_than(task, machine, roster, task.round_start)
+}
+
+spec fn may_have_better_than(task: Task, machine: Name, roster: Roster, start: Int) -> Bool {
   may_have_other = not roster.is_complete() or any worker: Name {
-    roster.machine_of(worker) is some(other) and not task.has_failed_on(other)
+    roster.machine_of(worker) is some(other) and not task.has_failed_on(other, start)
   }
 
-  is_too_soon or (task.has_failed_on(machine) and may_have_other)
+  task.has_failed_on(machine, start) and may_have_other
 }
 
 spec fn State.attempt_count(self, key: TaskKey) -> Int { @tasks.row(key)?.attempts.size else 0 }

@@ -214,17 +214,18 @@ pub fn Task.is_in_backlog(self) -> Bool {
   @stage() is :waiting and not @has_one_try_left()
 }
 
-// The machines on which an attempt has failed or been lost.
-pub fn Task.failed_on(self) -> Set<Name> {
-  claim every machine: Name { result.has(machine) == @has_failed_on(machine) }
+// The machines on which an attempt has failed or been lost, from the one at `start` on.
+pub fn Task.failed_on(self, start: Size) -> Set<Name> {
+  require start <= @attempts.size
+  claim every machine: Name { result.has(machine) == @has_failed_on(machine, start) }
 
-  failures = @attempts.filter(attempt => attempt.status is :failed | :lost)
+  failures = @attempts[start..].filter(attempt => attempt.status is :failed | :lost)
   Set.of(failures.map(attempt => attempt.worker.machine))
 }
 
-pub spec fn Task.has_failed_on(self, machine: Name) -> Bool {
-  any tried in @attempts {
-    tried.worker.machine == machine and tried.status is :failed | :lost
+pub spec fn Task.has_failed_on(self, machine: Name, start: Int) -> Bool {
+  any at, tried in @attempts {
+    at >= start and tried.worker.machine == machine and tried.status is :failed | :lost
   }
 }
 
