@@ -29,10 +29,12 @@ data Observer {
   attempts: List<Seen> = [],  // Attempt a1 is the first.
   outputs: Map<SeenTask, Text> = Map(),
   needs: Map<SeenTask, List<SeenTask>> = Map(),
+  try_limits: Map<SeenTask, Int> = Map(),  // For each task that has been retried.
   called_at: Map<Int, Int> = Map(),  // When each worker was last heard from.
-  gave_way: Int = 0,                 // How many reports ended a duplicate for an unstarted task,
-  spared: Int = 0,                   // and how many didn't, because enough workers were idle.
-  revived: Int = 0,                  // How many tasks have stopped being skipped.
+  gave_way: Int = 0,  // How many reports ended a duplicate for an unstarted task,
+  spared: Int = 0,  // and how many didn't, because enough workers were idle.
+  revived: Int = 0,  // How many tasks have stopped being skipped for an output,
+  revived_by_retry: Int = 0,  // and how many for a RETRY.
 }
 
 const worker_count = 8
@@ -55,11 +57,14 @@ fn Observer.is_unstarted(self, task: SeenTask) -> Bool {
 
 fn Observer.unstarted_count(self) -> Int { @tasks.count(task => @is_unstarted(task)) }
 
+fn Observer.try_count(self, task: SeenTask) -> Int {
+  @attempts.count(seen => seen.task == task and not seen.is_dropped and not seen.is_duplicate)
+}
+
 fn Observer.is_given_up(self, task: SeenTask) -> Bool {
-  attempts = @attempts_at(task)
   not @outputs.has(task)
-    and attempts.count(seen => not seen.is_duplicate) == 5
-    and not attempts.any(seen => seen.is_running)
+    and @try_count(task) == (@try_limits.get(task) else 5)
+    and not @attempts.any(seen => seen.task == task and seen.is_running)
 }
 
 // A task's needs were added before it, so one pass finds them all.
@@ -93,6 +98,7 @@ fn Observer.replace_build(edit self, build: Str, budget: Int) {
   @tasks.retain(task => task.build != build)
   @outputs.retain((task, _) => task.build != build)
   @needs.retain((task, _) => task.build != build)
+  @try_limits.retain((task, _) => task.build != build)
   for edit seen in @attempts {
     if seen.task.build == build {
       if seen.is_running { @called_at.swap_remove(seen.worker) }  // It doesn't know to stop yet.
@@ -140,7 +146,7 @@ fn Observer.ask(edit self, worker: Int) {
   ["RUN", id, build, name] = reply.words().list()[..] else panic("it replied {reply}")
   task = SeenTask { build, name }
   expect id == "a{@attempts.size + 1}" and @tasks.has(task)
-  expect not @outputs.has(task) and @unmet_count(task) == 0
+  expect not @outputs.has(task) and @unmet_count(task) == 0 and not @is_given_up(task)
   position = @tasks.find(task) else panic("it was added")
   expect not @tasks[..position].any(earlier => @is_unstarted(earlier))
   beside = @attempts.filter(seen => seen.task == task and seen.is_running)
@@ -156,6 +162,7 @@ fn Observer.ask(edit self, worker: Int) {
   }
 
   @attempts.push(Seen { task, worker, is_duplicate, started: @second, heard: @second })
+  expect @try_count(task) <= 20
 }
 
 fn Observer.report_progress(edit self, at: Size, gain: Int) {
@@ -403,4 +410,61 @@ test "random farms whose tasks have needs keep the rules" {
   // The runs would show little if tasks were seldom skipped and revived, or a saving never passed
   // on.
   expect revived >= 200 and brought_forward >= 8
+}
+
+// ## RETRY
+
+// Returns the reply.
+fn Observer.retry(edit self, task: SeenTask) -> Text {
+  skipped_before = @skipped().size
+  reply = @farm.send("RETRY {task.build} {task.name}")
+  if @outputs.has(task) {
+    expect reply == "ERR published"
+  } else if @unmet_count(task) > 0 {
+    expect reply == "ERR blocked"
+  } else if @try_count(task) + 5 > 20 {
+    expect reply == "ERR full"
+  } else {
+    expect reply == "OK"
+    @try_limits[task] = @try_count(task) + 5
+  }
+
+  @revived_by_retry += skipped_before - @skipped().size
+  reply
+}
+
+// Any task may be retried, but it's mostly one that's given up, if there is one.
+fn Observer.retry_any(edit self, edit rng: random.Rng) -> Text {
+  given_up = @tasks.filter(task => @is_given_up(task))
+  choices = if given_up.is_empty() or rng.below(3) == 0 { copy @tasks } else { given_up }
+  @retry(choices[rng.below(choices.size)])
+}
+
+test "random farms whose tasks are retried keep the rules" {
+  set_time_limit(120s)
+  var replies = Map<Text, Int>(), revived = 0
+  for seed in 0..30 {
+    var rng = random.new(seed), observer = Observer {}
+    builds = ["app", "ap"][..1 + seed % 2]
+    for build in builds { observer.open_build(build, budget: 2) }
+
+    for _ in 0..150 {
+      for _ in 0..6 { observer.take_step_with_needs(edit rng) }
+
+      // The machines that failed have to wait before they can try again.
+      if rng.below(10) == 0 { observer.wait(30) }
+      if rng.below(4) == 0 and not observer.tasks.is_empty() {
+        replies.increment(observer.retry_any(edit rng))
+      }
+
+      observer.check_stages()
+      for build in builds { observer.check_report(build) }
+    }
+
+    observer.check_outputs()
+    revived += observer.revived_by_retry
+  }
+
+  // The runs would show little if any reply was rare, or a RETRY seldom revived a skipped task.
+  expect replies.size == 4 and replies.all((_, count) => count >= 50) and revived >= 400
 }
