@@ -348,3 +348,98 @@ test "whatever fails as a need is given up and published, its dependents' status
     expect send("after", "NEXT m6 m6").ends_with(" app mid")
   })
 }
+
+// ## RETRY
+
+// Task a fails once on each of these numbered machines.
+fn fail_tries(first: Int, count: Int) {
+  for n in first..first + count {
+    expect send("m{n}", "FAIL {start_attempt("m{n}", "a")}") == "OK"
+  }
+}
+
+// Task a is given up. Mid needs it, and top needs mid.
+fn open_failed_chain() {
+  open_build(["a"], budget: 0)
+  for task in ["mid cc a", "top cc mid"] { expect send("driver", "TASK app {task}") == "OK" }
+
+  fail_tries(0, count: 5)
+}
+
+fn chain_statuses() -> List<Text> {
+  ["a", "mid", "top"].map(task => send("after", "STATUS app {task}"))
+}
+
+const given_up_chain: List<Text> = ["OK failed", "OK skipped", "OK skipped"]
+const retried_chain: List<Text> = ["OK waiting", "OK blocked 1", "OK blocked 1"]
+
+test "a RETRY holds though the server is killed straight after it" {
+  (is_killed, fails_again) = (each(true, false), each(true, false))
+  with_server(() => {
+    open_failed_chain()
+    (_, waste) = send("driver", "REPORT app").cut_text(" wasted_ms=")
+    expect send("driver", "RETRY app a") == "OK"
+    if is_killed { scenarios.kill() } else { power_loss() }
+    start([])
+    expect chain_statuses() == retried_chain
+    report = send("after", "REPORT app")
+    expect report.starts_with("OK running tasks=3 published=0 failed=0 ")
+    expect report.ends_with(" skipped=0")
+    if fails_again {
+      fail_tries(5, count: 5)
+      expect chain_statuses() == given_up_chain
+      return
+    }
+
+    for task in ["a", "mid", "top"] {
+      expect send("m5", "PUBLISH {start_attempt("m5", task)} out") == "PUBLISHED"
+    }
+
+    last_report = send("after", "REPORT app")
+    expect last_report.starts_with("OK done tasks=3 published=3 ")
+    expect last_report.cut_text(" wasted_ms=").1?.cut(' ').0 == waste?.cut(' ').0
+  })
+}
+
+test "whatever fails as two drivers retry a task, it has five more tries if either was told OK" {
+  with_server(() => {
+    open_failed_chain()
+    replies = simulate(() => tasks.map_index(2, i => send("racer{i}", "RETRY app a")))
+    expect replies.all(reply => reply is "OK" | "" | "ERR down")
+
+    power_loss()
+    start([])
+    if not replies.has("OK") and chain_statuses() == given_up_chain { return }
+    expect chain_statuses() == retried_chain
+    fail_tries(5, count: 5)
+    expect chain_statuses() == given_up_chain
+  })
+}
+
+test "a RETRY that races a task's last failure and a late output never undoes that output" {
+  with_server(() => {
+    open_build(["a"])
+    for task in ["mid cc a", "top cc mid"] { expect send("driver", "TASK app {task}") == "OK" }
+
+    ids = List.filled_by(5, i => start_attempt("m{i}", "a", worker: "roamer"))
+    requests = ["RETRY app a", "FAIL {ids[4]}", "PUBLISH {ids[0]} out"]
+    replies = simulate(only: [], () => tasks.map_index(3, i => send("racer{i}", requests[i])))
+    expect replies[0] is "OK" | "ERR published" and replies[1..] == ["OK", "PUBLISHED"]
+    expect chain_statuses() == ["OK published out m0", "OK waiting", "OK blocked 1"]
+  })
+}
+
+test "a restart doesn't let a task have more than 20 tries" {
+  with_server(() => {
+    open_failed_chain()
+    for round in 1..=3 {
+      expect send("driver", "RETRY app a") == "OK"
+      fail_tries(5 * round, count: 5)
+    }
+
+    power_loss()
+    start([])
+    expect send("after", "RETRY app a") == "ERR full"
+    expect chain_statuses() == given_up_chain
+  })
+}
