@@ -42,6 +42,7 @@ with tempfile.TemporaryDirectory() as data:
         report = timed(client, f"REPORT {build}")
         assert report.startswith(f"OK failed tasks={TASKS} published=0 failed={ROOTS} "), report
 
+        assert timed(client, f"RETRY {build} {names[1]}") == "OK"
         assert timed(client, f"PUBLISH {tries[0].split()[1]} out") == "PUBLISHED"
         assert client.send(f"STATUS {build} {names[-1]}") == "OK skipped"
         assert timed(client, f"DROP {build}") == "OK"

@@ -170,7 +170,7 @@ pub fn Task.has_room_for_round(self) -> Bool {
 
 // Gives it a new round of tries, in place of any that it had left.
 pub fn Task.start_round(edit self) {
-  require @has_room_for_round()
+  proved require @has_room_for_round()
 
   @round_start = @attempts.size
 }

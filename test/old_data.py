@@ -6,6 +6,7 @@ build that's named below has a budget of 1, and one task t, which was stuck on B
 duplicate on BUILD-good.
 
 In data_v2.tar.gz, from before tasks had needs, the tasks of build app are named for their state.
+So they are in data_v3.tar.gz, from before RETRY, where task skipped needs given_up and published.
 """
 import sys
 import tarfile
@@ -39,6 +40,16 @@ def expect_duplicate(client, straggler, machine, build):
             return reply.split()[1]
         time.sleep(0.1)
     raise AssertionError(f"{machine} got no duplicate")
+
+
+def fail_while_waiting(client, task):
+    """Fails this task on one new machine after another, and returns how many tries it had."""
+    tries = 0
+    while client.send(f"STATUS app {task}") == "OK waiting":
+        _, attempt, _, given = client.send(f"NEXT w {task}{tries}").split()
+        assert given == task and client.send(f"FAIL {attempt}") == "OK"
+        tries += 1
+    return tries
 
 
 with tempfile.TemporaryDirectory() as data:
@@ -82,3 +93,21 @@ with tempfile.TemporaryDirectory() as data:
         assert client.send(f"PUBLISH {RUNNING} out") == "PUBLISHED"
         assert client.send("STATUS app link") == "OK blocked 1"
         assert client.send("NEXT w m").endswith(" app waiting")
+
+with tempfile.TemporaryDirectory() as data:
+    unpack("data_v3.tar.gz", data)
+    with Server(data):
+        client = Client()
+        assert client.send("REPORT app") == (
+            "OK running tasks=4 published=1 failed=1 duplicates=0 duplicates_won=0 elapsed_ms=0 "
+            "saved_ms=0 task_saved_ms=0 useful_ms=0 wasted_ms=1 wasted_by_duplicates_ms=0 skipped=1"
+        )
+        assert fail_while_waiting(client, "failed_twice") == 3
+        assert client.send("RETRY app published") == "ERR published"
+        assert client.send("RETRY app given_up") == "OK"
+
+    with Server(data):
+        client = Client()
+        assert client.send("STATUS app skipped") == "OK blocked 1"
+        assert fail_while_waiting(client, "given_up") == 5
+        assert client.send("STATUS app skipped") == "OK skipped"

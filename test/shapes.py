@@ -1,5 +1,6 @@
 #!/usr/bin/env python3
-"""Gives up the first task of the largest fan-out and fan-in, and then publishes it after all.
+"""Gives up the first task of the largest fan-out and fan-in, retries it, gives it up again, and
+then publishes it after all.
 
 A chain's tasks each wait for the disk, so that's left to slow/shapes_in_full.py.
 """
@@ -56,6 +57,12 @@ def fail_and_revive(data, shape, build, names):
         add(client, build, names)
         tries = [reply.split()[1] for reply in client.send_all([f"NEXT w m{n}" for n in range(5)])]
         assert timed(client, f"FAIL {tries[-1]}") == "OK"
+
+        assert timed(client, f"RETRY {build} {names[0]}") == "OK"
+        assert client.send(f"STATUS {build} {names[-1]}").startswith("OK blocked ")
+        assert client.send(f"REPORT {build}").endswith(" skipped=0")
+        last = client.send_all([f"NEXT w m{n}" for n in range(5, 10)])[-1].split()[1]
+        assert client.send(f"FAIL {last}") == "OK"
 
     with Server(data):
         client = Client()
