@@ -23,6 +23,12 @@ pub fn run(edit state: State, command: Command, now: Moment, new_id: fn() -> Att
     state.has_noted_needs(old state, key, needs)
   }
 
+  // A RETRY gets OK just when the task may run again, and it then has five more tries.
+  claim if command is :retry_task(key) {
+    succeeds == (old state).may_retry(key)
+      and if succeeds { result == "OK" and state.has_retried(old state, key) }
+  }
+
   // An attempt is only told that it has published if the output that it sent is the recorded one.
   claim if succeeds and result == "PUBLISHED" {
     command is :tell(id, :finished(output))

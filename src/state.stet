@@ -232,6 +232,10 @@ pub fn State.add_task(edit self, key: TaskKey, kind: Name, named: [Name]) {
 
 // Gives a task a new round of tries. If it was given up, that no longer skips its dependents.
 pub fn State.retry_task(edit self, key: TaskKey) {
+  claim @only_ends_attempts_of(old self)
+  claim succeeds == (old self).may_retry(key)
+  claim if succeeds { @has_retried(old self, key) }
+
   before = @tasks.get(key) else fail Rejection.missing
   stage = before.stage()
   if stage is :published { fail Rejection.published }

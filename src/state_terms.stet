@@ -132,6 +132,7 @@ spec fn State.only_tells_tasks_since(self, before: State) -> Bool {
       @tasks.row(key) is some(task)
         and identical(task.attempts, was.attempts)
         and task.publication == was.publication
+        and task.round_start == was.round_start
     } else {
       @tasks.row(key) is none
     }
@@ -162,6 +163,26 @@ pub spec fn State.knows(self, id: AttemptId) -> Bool {
   any key: TaskKey {
     @tasks.row(key) is some(task) and task.place_of(id) is not none
   }
+}
+
+// ## RETRY
+
+// Says that the task has no output, that its needs all have theirs, and that five more tries fit.
+pub spec fn State.may_retry(self, key: TaskKey) -> Bool {
+  @tasks.row(key) is some(task)
+    and task.publication is none
+    and task.unmet_needs == 0
+    and task.try_count() + 5 <= 20
+}
+
+// Says that the task has five tries left, and is waiting unless it was running. Its attempts are as
+// they were.
+pub spec fn State.has_retried(self, before: State, key: TaskKey) -> Bool {
+  before.tasks.row(key) is some(was)
+    and @tasks.row(key) is some(task)
+    and identical(task.attempts, was.attempts)
+    and task.tries_left() == 5
+    and task.stage() == if was.stage() is :running { :running } else { :waiting }
 }
 
 // ## Needs

@@ -52,7 +52,10 @@ pub type Task {
     if old @publication is some(first) { @publication == first }
   }
 
+  // **Twenty tries.** It never has more, and those of this round will fit too.
+  claim @attempts.count(attempt => attempt.role is :original and attempt.head_start is none) <= 20
   claim @round_start <= @attempts.size
+    and tries_among(@attempts[..@round_start]) + tries_per_round <= max_tries
 
   // One attempt counts as published if there's an output, and otherwise none does.
   claim if @publication is some(publication) { publication.by < @attempts.size }
@@ -162,7 +165,12 @@ fn tries_among(attempts: [Attempt]) -> Size {
   attempts.count(attempt => not attempt.began_as_duplicate())
 }
 
-fn Task.tries_left(self) -> Int { tries_per_round - tries_among(@attempts[@round_start..]) }
+// A try is an attempt that started as an original.
+pub spec fn Task.try_count(self) -> Int {
+  @attempts.count(attempt => attempt.role is :original and attempt.head_start is none)
+}
+
+pub fn Task.tries_left(self) -> Int { tries_per_round - tries_among(@attempts[@round_start..]) }
 
 pub fn Task.has_room_for_round(self) -> Bool {
   tries_among(@attempts) + tries_per_round <= max_tries

@@ -7,6 +7,7 @@ type TaskV1 {
   attempts: List<Attempt> = [],
   publication: Publication? = none,
 }
+  claim @attempts.size <= 20  // It had five tries and three duplicates at most.
   claim if @publication is some(publication) { publication.by < @attempts.size }
   claim every at, attempt in @attempts {
     (attempt.status is :published) == (@publication?.by == at)
