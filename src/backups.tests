@@ -323,9 +323,9 @@ test "a hundred last tries that are kept from a machine don't keep it from a dup
   expect crew.ask("good") == "t"
 }
 
-test "a worker gets no duplicate while a last try that it may take waits behind a hundred others" {
+test "a worker gets a last try that waits behind a hundred others, and not a duplicate" {
   var crew = crew_with_last_tries(101)
-  expect crew.ask("good") == "WAIT"
+  expect crew.ask("good") == "u100"
 }
 
 // ## Tasks that wait for their needs
