@@ -1,8 +1,7 @@
 # Notes
 
 ## Open questions about the spec
-- Is it right to refuse a `RETRY` of a task that has published? Its ticket has a task wait again "whatever came of" its tries, but a second output would break rule 1. So it gets `ERR published`. To build it again, add it under another name.
-- Is it right to refuse a `RETRY` of a task that's blocked or skipped? Its ticket has any task that isn't running wait for a worker, but that would break rule 12. So it gets `ERR blocked`. It still has its five tries, and the task to retry is the one that was given up.
+None.
 
 ## Rules that must always hold
 1. At most one attempt's output is ever recorded for a task, even if a presumed-dead worker returns or the server crashes.
@@ -20,16 +19,18 @@
 13. A task whose needs all have outputs is never left blocked or skipped, even after a crash.
 14. A `RETRY` that was answered `OK` survives a crash.
 15. No task ever gets more than 20 tries.
+16. Last tries that are kept from a machine never keep it from other work.
 
 ## Other rules
 - A running duplicate is stopped at its next report if a task is added or unblocked later and no idle worker is there for it.
-- A worker is idle if it has called within the timeout and has no attempt running. One whose build was dropped under it isn't, until it sends `NEXT` or names an attempt that's still known.
+- A worker is idle if it has called within the timeout and has no attempt running. One whose build was dropped under it isn't, until it sends `NEXT` or names an attempt that's still known. Nor is one whose latest `NEXT` met its machine's limit of 100, even if no other task was waiting then.
 - A build isn't sealed, so it's `done` whenever the tasks added so far are. Its report can still change if a task is added or retried, or if an ended attempt publishes a task that was given up.
 - Anyone who can reach the port may do everything.
 - Waiting tasks go out in the order that they were added, across all builds. A retry keeps its place, and so does a task that was blocked or skipped.
 - Giving way only lifts the bar on a later duplicate. The machine still waits 30 seconds for a retry of that task.
 - A beaten duplicate counts against the budget until it's told to stop or presumed dead, unless it had taken over. A presumed-dead one doesn't count.
-- A machine isn't given a retry of a task within 30 seconds of being heard from on it. Nor is it given the last try of a task that has failed or been lost on it, unless the same goes for every machine that has called within the timeout, and the server has been up that long. If that rules out the first 100 waiting tasks and there are more, it gets neither a task nor a duplicate.
+- A machine isn't given a retry of a task within 30 seconds of being heard from on it. Nor is it given the last try of a task that has failed or been lost on it, unless the same goes for every machine that has called within the timeout, and the server has been up that long.
+- A machine gets the first waiting task that it may take. But once it has been passed over for 100 that aren't on their last tries, it looks no further, and its worker gets `WAIT`.
 - After a `RETRY`, that rule on the last try has to be met twice: counting all of the task's attempts, and counting just those that started since its latest `RETRY`. So a good machine that failed only before it is still waited for.
 - A task that's waiting after a `RETRY` holds up new duplicates as any retry does. If it has had an attempt, it makes no running duplicate give way.
 - A `RETRY` that's wrong in several ways gets the first of `ERR args`, `ERR bad`, `ERR missing`, `ERR published` or `ERR blocked`, and `ERR full`.

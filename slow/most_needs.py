@@ -10,8 +10,8 @@ from pathlib import Path
 
 sys.dont_write_bytecode = True
 sys.path.insert(0, str(Path(__file__).parent.parent / "test"))
-from referee import Client, Server
-from shapes import TASKS, send_at_once, timed
+from referee import Client, Server, send_at_once
+from shapes import TASKS, timed
 
 ROOTS = 20
 

@@ -78,7 +78,8 @@ pub fn run(edit state: State, command: Command, now: Moment, new_id: fn() -> Att
     :tell(id, news) => {
       place = state.find_attempt(id) else return stop(:unknown)
       reply = take_news(edit state, place, news, now)
-      state.hear_worker(state.attempt(place).worker, now)
+      worker = state.attempt(place).worker
+      state.hear_worker(worker, state.roster.is_held_back(worker.name), now)
       reply
     }
   }
@@ -111,8 +112,8 @@ fn next(edit state: State, worker: Worker, now: Moment, new_id: fn() -> AttemptI
 
   if not state.roster.has_room_for(worker.name) { fail Rejection.full }
   assigned = dispatch.assign(edit state, worker, now, new_id)
-  state.hear_worker(worker, now)
-  if assigned is some((id, (build, task))) { "RUN {id} {build} {task}" } else { "WAIT" }
+  state.hear_worker(worker, is_held_back: assigned is :held_back, now: now)
+  if assigned is :run(id, (build, task)) { "RUN {id} {build} {task}" } else { "WAIT" }
 }
 
 fn take_news(edit state: State, place: Place, news: News, now: Moment) -> Text {

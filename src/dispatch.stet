@@ -1,22 +1,25 @@
 // Decides what a worker that asks for work should do.
 import ./attempt { Worker }
+import ./last_tries
 import ./names { AttemptId, Name }
-import ./state { gains_one_duplicate_at_most, is_last_try_kept_from, State, TaskKey }
+import ./state { gains_one_duplicate_at_most, State, TaskKey }
 import ./stragglers { Straggler }
-import ./task { Task }
 
-// How far down the queue a worker looks. A machine that has just failed this many tasks gets no
-// more for a while, and no duplicate either if others wait behind them.
-const max_lookahead = 100
+// A machine that has just failed this many of the backlog's tasks gets no more for a while.
+const max_just_failed = 100
 
-// Starts an attempt and returns its id and task, or returns none if the worker should wait. Making
-// an id costs a write to the disk, so `new_id` is only called when one is needed.
+pub type Assignment =
+  | run(AttemptId, TaskKey)  // This attempt has started.
+  | wait                     // There's nothing for the worker just now.
+  | held_back                // It has to wait, and would even if a task were added.
+
+// Making an id costs a write to the disk, so `new_id` is only called when one is needed.
 pub fn assign(
   edit state: State,
   worker: Worker,
   now: Moment,
   new_id: fn() -> AttemptId,
-) -> (AttemptId, TaskKey)? {
+) -> Assignment {
   claim state.may_follow(old state)
   claim state.records_nothing_since(old state) and state.meets_no_need_since(old state)
 
@@ -29,10 +32,11 @@ pub fn assign(
 
       // allow(slow-guard): a task has only a few attempts
       state.edit_task(key, task => task.start_original(id, worker, now))
-      (id, key)
+      :run(id, key)
     }
     :nothing if not state.has_backlog() => assign_duplicate(edit state, worker, now, new_id)
-    :nothing | :too_long => none
+    :nothing => :wait
+    :held_back => :held_back
   }
 }
 
@@ -40,29 +44,20 @@ pub fn assign(
 type Search =
   | found(TaskKey)  // This is the first that it may take.
   | nothing         // It may take none of them.
-  | too_long        // It may take none of those that were looked at, but there are more.
+  | held_back       // It has just failed too many of them to look any further.
 
 fn search_queue(state: State, machine: Name, now: Moment) -> Search {
-  claim if result is :nothing and not state.has_backlog() {
-    state.has_nothing_waiting_for(machine, now, state.roster)
+  last_try = last_tries.first_for(state, machine, now)
+  var just_failed = 0
+  for row in state.tasks.all_by(it => it.backlog) {
+    task = row.value()
+    if last_try is some(first) and first.position < task.position { break }
+    if not task.avoids(machine, now) { return :found(row.key()) }
+    just_failed += 1
+    if just_failed == max_just_failed { return :held_back }
   }
 
-  var looked_at = 0
-  for row in state.tasks.all_by(it => it.waiting) {
-    invariant every key: TaskKey {
-      if state.tasks.row(key) is some(task)
-          and task.stage() is :waiting
-          and task.has_one_try_left() {
-        _rest.rows_left().has(key) or is_last_try_kept_from(task, machine, now, state.roster)
-      }
-    }
-
-    if looked_at == max_lookahead { return :too_long }
-    if may_try(state, row.value(), machine, now) { return :found(row.key()) }
-    looked_at += 1
-  }
-
-  :nothing
+  if last_try is some(first) { :found(first.key) } else { :nothing }
 }
 
 fn assign_duplicate(
@@ -70,13 +65,17 @@ fn assign_duplicate(
   worker: Worker,
   now: Moment,
   new_id: fn() -> AttemptId,
-) -> (AttemptId, TaskKey)? {
-  proved require state.has_nothing_waiting_for(worker.machine, now, state.roster)
+) -> Assignment {
+  proved require every key: TaskKey { state.tasks.row(key)?.is_in_backlog() != true }
   claim state.may_follow(old state)
   claim state.records_nothing_since(old state) and state.meets_no_need_since(old state)
 
-  if not state.health.is_healthy(worker.machine) { return none }
-  key = try worst_straggler(edit state, worker.machine, now)
+  if not state.health.is_healthy(worker.machine) { return :wait }
+  key = worst_straggler(edit state, worker.machine, now) else return :wait
+  if not last_tries.are_all_kept_from(state, worker.machine, now) {
+    panic("the search has found no last try for this machine")
+  }
+
   id = new_id()
   spec before = state
   state.edit_task(key, task => task.start_duplicate(id, worker, now))
@@ -91,25 +90,7 @@ fn assign_duplicate(
     prove every other: TaskKey { state.tasks.row(other)?.is_in_backlog() != true }
   }
 
-  (id, key)
-}
-
-// A broken machine fails at once, and so is always the first to ask. To stop it from using up every
-// try, the last is kept for a machine that hasn't failed the task, so long as there may be one.
-// Every machine may have failed it before a RETRY, so the same goes for this round on its own.
-fn may_try(state: State, task: Task, machine: Name, now: Moment) -> Bool {
-  claim if not result and task.has_one_try_left() {
-    is_last_try_kept_from(task, machine, now, state.roster)
-  }
-
-  if task.avoids(machine, now) { return false }
-  if not task.has_one_try_left() { return true }
-  may_have_last_try(state, machine, task.failed_on(0))
-    and may_have_last_try(state, machine, task.failed_on(task.round_start))
-}
-
-fn may_have_last_try(state: State, machine: Name, failed_on: Set<Name>) -> Bool {
-  not failed_on.has(machine) or state.roster.is_all_on(failed_on)
+  :run(id, key)
 }
 
 // Returns the worst straggler that this machine may duplicate. Those that no machine may are

@@ -1,14 +1,18 @@
 // The workers that have called lately. This isn't saved, so asking for work when there's none costs
 // no write. After a restart it fills again as they call.
-part proofs/counts
-
 import server/store
 import ./attempt { Worker }
 import ./names { Name }
+import ./proofs/counts { sizes_add_up }
 
 const max_workers = 10_000
 
-data Presence { machine: Name, heard_at: Moment, is_idle: Bool }
+pub type Activity =
+  | busy       // It has an attempt running.
+  | idle       // It would be given a new task.
+  | held_back  // At its latest NEXT, its machine had just failed too many tasks to be given more.
+
+data Presence { machine: Name, heard_at: Moment, activity: Activity }
 
 data PresenceIndexes {
   machine: store.Index<Name>,
@@ -22,7 +26,7 @@ PresenceIndexes is store.Indexes<Name, Presence> {
   fn add_keys(edit self, _worker: Name, presence: Presence) {
     @machine.add(presence.machine)
     @heard_at.add(presence.heard_at)
-    if presence.is_idle { @idle.add(only_key) }
+    if presence.activity is :idle { @idle.add(only_key) }
   }
 }
 
@@ -42,6 +46,21 @@ pub fn Roster.has_room_for(self, worker: Name) -> Bool {
 }
 
 pub fn Roster.idle_count(self) -> Int { @workers.count_by(it => it.idle, only_key) }
+
+pub fn Roster.is_held_back(self, worker: Name) -> Bool {
+  @workers.get(worker)?.activity == :held_back
+}
+
+// Whether any live worker is on a machine that passes this test.
+pub fn Roster.has_machine(self, test: fn(Name) -> Bool) -> Bool {
+  var next = @workers.all_by(it => it.machine).limit(1).values()
+  while next.pop() is some(presence) {
+    if test(presence.machine) { return true }
+    next = @workers.all_by(it => it.machine).after(presence.machine).limit(1).values()
+  }
+
+  false
+}
 
 // Whether every live worker is known to be on one of these machines.
 pub fn Roster.is_all_on(self, machines: Set<Name>) -> Bool {
@@ -78,8 +97,8 @@ pub spec fn Roster.is_complete(self) -> Bool {
 
 pub spec fn Roster.machine_of(self, worker: Name) -> Name? { @workers.row(worker)?.machine }
 
-pub fn Roster.hear(edit self, worker: Worker, is_idle: Bool, now: Moment) {
-  @workers.put(worker.name, Presence { machine: worker.machine, heard_at: now, is_idle })
+pub fn Roster.hear(edit self, worker: Worker, activity: Activity, now: Moment) {
+  @workers.put(worker.name, Presence { machine: worker.machine, heard_at: now, activity })
 }
 
 // The server has to have been listening ever since `since`.

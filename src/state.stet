@@ -6,6 +6,7 @@ import server/store
 import ./attempt { Attempt, Worker }
 import ./health { Health }
 import ./history { History }
+import ./last_tries { Group, HeardKey }
 import ./names { AttemptId, Budget, Name, Output }
 import ./needs { Needs }
 import ./ranking { Ranking }
@@ -23,21 +24,31 @@ pub data Build { budget: Budget }
 // The names of the build and of the task.
 pub type TaskKey = (Name, Name)
 
-const only_key = 0  // for an index that's only used for counting
+pub const only_key = 0  // for an index that's only used for counting
 
 pub data TaskIndexes {
-  waiting: store.Index<Int>,      // by position
-  backlog: store.Index<Int>,      // under `only_key`, if it holds up duplicates
+  backlog: store.Index<Int>,      // by position, if it waits for any try but its last
   unstarted: store.Index<Int>,    // under `only_key`, if it has yet to start
   running: store.Index<Int>,      // by position, if any attempt is running
   duplicated: store.Index<Name>,  // by build, if a duplicate is running
   attempt: store.Index<AttemptId>,
   worker: store.Index<Name>,  // by the workers that are running it
+
+  // These have the tasks that wait for their last tries.
+  last_try: store.Index<Int>,     // under `only_key`
+  last_try_at: store.Index<Int>,  // by position
+  group: store.Index<Group>,
+  group_at: store.Index<(u64, Int)>,  // by its group's hash, and position
+  heard_at: store.Index<HeardKey>,
 }
 
 pub TaskIndexes is store.Indexes<TaskKey, Task> {
   fn add_keys(edit self, key: TaskKey, task: Task) {
-    claim @backlog.has(only_key) == ((old @backlog).has(only_key) or task.is_in_backlog())
+    claim every position: Int {
+      @backlog.has(position)
+        == ((old @backlog).has(position) or (task.is_in_backlog() and position == task.position))
+    }
+
     claim @unstarted.has(only_key) == ((old @unstarted).has(only_key) or task.is_unstarted())
     claim every build: Name {
       @duplicated.has(build)
@@ -48,8 +59,17 @@ pub TaskIndexes is store.Indexes<TaskKey, Task> {
       @attempt.has(id) == ((old @attempt).has(id) or task.attempts.any(attempt => attempt.id == id))
     }
 
-    if task.stage() is :waiting { @waiting.add(task.position) }
-    if task.is_in_backlog() { @backlog.add(only_key) }
+    if task.is_in_backlog() { @backlog.add(task.position) }
+    if task.waits_for_last_try() {
+      group = last_tries.group_of(task)
+      hash = last_tries.hash_of(group)
+      @last_try.add(only_key)
+      @last_try_at.add(task.position)
+      @group.add(group)
+      @group_at.add((hash, task.position))
+      last_tries.add_heard_keys(edit @heard_at, hash, task)
+    }
+
     if task.attempts.any(attempt => attempt.is_running()) { @running.add(task.position) }
     if task.is_unstarted() { @unstarted.add(only_key) }
     if task.is_running(:duplicate) { @duplicated.add(key.0) }
@@ -265,7 +285,9 @@ pub fn State.edit_task<T: Owned>(edit self, key: TaskKey, make_edit: fn(edit Tas
 pub fn State.has_backlog(self) -> Bool {
   claim result == any key: TaskKey { @tasks.row(key) is some(task) and task.is_in_backlog() }
 
-  @tasks.count_by(it => it.backlog, only_key) > 0
+  for _ in @tasks.all_by(it => it.backlog) { return true }
+
+  false
 }
 
 pub fn State.unstarted_count(self) -> Int {
@@ -382,10 +404,11 @@ pub fn State.publish(edit self, place: Place, output: Output, now: Moment) -> Bo
 }
 
 // Notes that a worker has called, after its request has been carried out.
-pub fn State.hear_worker(edit self, worker: Worker, now: Moment) {
+pub fn State.hear_worker(edit self, worker: Worker, is_held_back: Bool, now: Moment) {
   claim identical(self, State { ..old self, roster: @roster })
 
-  @roster.hear(worker, is_idle: @tasks.count_by(it => it.worker, worker.name) == 0, now: now)
+  is_busy = @tasks.count_by(it => it.worker, worker.name) > 0
+  @roster.hear(worker, if is_busy { :busy } else if is_held_back { :held_back } else { :idle }, now)
 }
 
 // The latest time that any attempt was heard from.

@@ -15,7 +15,7 @@ const max_duplicates = 3
 const max_duplicates_in_all = 10
 
 // A machine whose attempt came to nothing leaves the retry to other machines for this long.
-const retry_pause = 30s
+pub const retry_pause = 30s
 
 pub type Stage = blocked | skipped | waiting | running | published | failed
 
@@ -212,6 +212,8 @@ pub fn Task.avoids(self, machine: Name, now: Moment) -> Bool {
 }
 
 pub fn Task.has_one_try_left(self) -> Bool { @tries_left() == 1 }
+
+pub fn Task.waits_for_last_try(self) -> Bool { @stage() is :waiting and @has_one_try_left() }
 
 // No duplicate starts while any task is in the backlog. One that waits for its last try is left
 // out, since that may be kept for the very machine that's stuck on a straggler.

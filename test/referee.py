@@ -2,6 +2,7 @@
 import os
 import socket
 import subprocess
+from concurrent.futures import ThreadPoolExecutor
 
 PORT = int(os.environ["PORT"])
 
@@ -38,3 +39,10 @@ class Client:
 
     def send(self, line):
         return self.send_all([line])[0]
+
+
+def send_at_once(lines, connections=50):
+    """Shares the lines among many connections, and returns the replies in no particular order."""
+    with ThreadPoolExecutor(connections) as pool:
+        parts = [lines[first::connections] for first in range(connections)]
+        return sum(pool.map(lambda part: Client().send_all(part), parts), [])

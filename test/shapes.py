@@ -7,18 +7,11 @@ A chain's tasks each wait for the disk, so that's left to slow/shapes_in_full.py
 import sys
 import tempfile
 import time
-from concurrent.futures import ThreadPoolExecutor
 
 sys.dont_write_bytecode = True
-from referee import Client, Server
+from referee import Client, Server, send_at_once
 
-TASKS, CONNECTIONS = 100_000, 50
-
-
-def send_at_once(lines):
-    with ThreadPoolExecutor(CONNECTIONS) as pool:
-        parts = [lines[first::CONNECTIONS] for first in range(CONNECTIONS)]
-        return sum(pool.map(lambda part: Client().send_all(part), parts), [])
+TASKS = 100_000
 
 
 def timed(client, line):

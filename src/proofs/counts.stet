@@ -1,20 +1,19 @@
-// A lemma for the proof that the roster's count of workers by machine misses none.
-part of roster
+// A lemma for the proofs that counts by an index's keys miss no row.
 
-proof fn sizes_add_up(
-  whole: SpecMap<Name, Presence>,
-  some_of: SpecMap<Name, Presence>,
-  rest: SpecMap<Name, Presence>,
+pub proof fn sizes_add_up<K: Key + Copy + Owned, V: Copy + Owned>(
+  whole: SpecMap<K, V>,
+  some_of: SpecMap<K, V>,
+  rest: SpecMap<K, V>,
 ) {
-  require every worker: Name {
-    whole.has(worker) == (some_of.has(worker) or rest.has(worker))
-      and not (some_of.has(worker) and rest.has(worker))
+  require every key: K {
+    whole.has(key) == (some_of.has(key) or rest.has(key))
+      and not (some_of.has(key) and rest.has(key))
   }
 
   claim whole.size() == some_of.size() + rest.size()
   decreases some_of.size()
 
-  if some_of.keys().first() is some(worker) {
-    sizes_add_up(whole.without(worker), some_of.without(worker), rest)
+  if some_of.keys().first() is some(key) {
+    sizes_add_up(whole.without(key), some_of.without(key), rest)
   }
 }
