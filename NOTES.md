@@ -20,6 +20,7 @@ None.
 14. A `RETRY` that was answered `OK` survives a crash.
 15. No task ever gets more than 20 tries.
 16. Last tries that are kept from a machine never keep it from other work.
+17. A worker that reports within the timeout is never presumed dead, however long the server is busy before reading the report.
 
 ## Other rules
 - A running duplicate is stopped at its next report if a task is added or unblocked later and no idle worker is there for it.
@@ -47,7 +48,8 @@ None.
 - An attempt whose task has been published is no longer a straggler, even if it has yet to be told to stop.
 - A duplicate that had ended, but returns and is the first to publish, counts against its original's machine as any other does. It never counts against the machine of a later attempt, and repeating `PUBLISH` doesn't start the two minutes again.
 - When memory or the disk is short, `RETRY` is refused as new work, along with `BUILD` and `TASK`.
-- After the server has been down or stalled, or has answered `ERR down` to anything but `BUILD`, `TASK` or `RETRY`, every worker gets a whole timeout before it's presumed dead. A restart forgets which machines were unhealthy.
+- A silent worker's timeout starts again at the end of the first stall that lasts over a quarter of the timeout, but not at later ones. On a server that's never idle, it can take three timeouts to presume a worker dead.
+- After the server has been down, has stalled for a whole timeout, or has answered `ERR down` to anything but `BUILD`, `TASK` or `RETRY`, every worker gets a whole timeout before it's presumed dead. A restart forgets which machines were unhealthy.
 - Setting the machine's date doesn't affect a running server.
 - A duplicate that had ended, even after taking over, but returns and wins, saves what's left of the original that it was started beside, or of a retry. If neither is running, it saves nothing.
 - A need's late finish counts for a task that's added after that need has published, as for any other.

@@ -32,7 +32,7 @@ pub fn Farm.send(edit self, line: Str) -> Text {
 // Lets time pass, and then patrols as the server does, with its default timeout.
 pub fn Farm.wait(edit self, seconds: Int) {
   @now += 1s * seconds
-  patrol.lose_silent(edit @state, 30s, @now)
+  patrol.lose_silent(edit @state, @now - 30s, @now)
   patrol.survey(edit @state, @now)
 }
 

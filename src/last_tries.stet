@@ -43,7 +43,8 @@ spec fn is_in(machine: Name, list: Text) -> Bool { list.bytes.parts(' ').has(mac
 // This keeps keys short. If two groups have the same hash, a search is only slower.
 pub fn hash_of(group: Group) -> u64 { fnv.hash_64(group.1, earlier: fnv.hash_64(group.0)) }
 
-// A machine that has failed a task, its group's hash, and when the machine was last heard from on it.
+// A machine that has failed a task, its group's hash, and when the machine was last heard from on
+// it.
 pub type HeardKey = (Name, u64, Moment)
 
 pub fn add_heard_keys(edit index: store.Index<HeardKey>, hash: u64, task: Task) {

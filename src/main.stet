@@ -9,6 +9,7 @@ import tasks
 import server/listener
 import server/saved_state
 import ./clock { SteadyClock }
+import ./in_hand { Commands, InHand }
 import ./outage { LastOutage, Outage }
 import ./patrol
 import ./state { database }
@@ -48,7 +49,9 @@ fn main() {
   }
 
   data: Path = options.data?.path() else "data"
-  with saved_state.Store = database.open_in(data, store_options), Outage = LastOutage() {
+  with saved_state.Store = database.open_in(data, store_options),
+      Outage = LastOutage(),
+      InHand = Commands() {
     database.upkeep().run(() => serve(options.listen, options.timeout))
   }
 }

@@ -6,9 +6,10 @@ import server/listener
 import server/rules
 import ./clock { SteadyClock }
 import ./commands
+import ./in_hand { InHand }
 import ./names { AttemptId }
 import ./outage { Outage }
-import ./protocol
+import ./protocol { Command }
 import ./queries
 import ./rejection { Rejection }
 import ./state { database }
@@ -55,13 +56,18 @@ pub fn send_goodbye(socket: net.Conn, reason: listener.EndReason) {
 fn respond(line: [u8], clock: SteadyClock) -> Text {
   match protocol.parse(line) {
     :query(query) => queries.run(database.state(), query, clock.now())
-    :command(command) => database.change(rules.no_caller(), (state, tx) => {
-      if not command.adds_work() { tx.allow_when_full() }
-      commands.run(edit state, command, clock.now(), () => AttemptId(tx.new_id()))
-    }) catch error.Error(failure) {
-      // New work may be refused for a long time while workers are still heard.
-      if not command.adds_work() { Outage.note(clock.now()) }
-      fail failure
-    }
+    :command(command) => carry_out(command, clock)
+  }
+}
+
+fn carry_out(command: Command, clock: SteadyClock) -> Text {
+  _ticket = InHand.begin()
+  database.change(rules.no_caller(), (state, tx) => {
+    if not command.adds_work() { tx.allow_when_full() }
+    commands.run(edit state, command, clock.now(), () => AttemptId(tx.new_id()))
+  }) catch error.Error(failure) {
+    // New work may be refused for a long time while workers are still heard.
+    if not command.adds_work() { Outage.note(clock.now()) }
+    fail failure
   }
 }
