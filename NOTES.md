@@ -21,6 +21,7 @@ None.
 15. No task ever gets more than 20 tries.
 16. Last tries that are kept from a machine never keep it from other work.
 17. A worker that reports within the timeout is never presumed dead, however long the server is busy before reading the report.
+18. Any build that was accepted can be dropped, however full the server is, and a crash never leaves part of one.
 
 ## Other rules
 - A running duplicate is stopped at its next report if a task is added or unblocked later and no idle worker is there for it.
@@ -38,6 +39,7 @@ None.
 - A worker that sends `NEXT` during an attempt has lost that attempt, as if it had gone silent.
 - Any attempt may be the first to publish, even one that was presumed dead, was told to stop or said that it had failed.
 - `BUILD` and `TASK` can be repeated with the same settings, and `PUBLISH` with the same output. A repeated `DROP` gets `ERR missing`.
+- A build is gone as soon as its `DROP` is saved. Until its rows have been removed, which carries on after a restart, `STATUS` and `REPORT` are answered and all other requests wait.
 - A `TASK` that's wrong in several ways gets the first of `ERR bad`, `ERR exists`, `ERR missing` and `ERR full`.
 - A need counts towards the two million until its build is dropped, even once it has an output. A task whose needs don't all fit is refused, but one with fewer or none may still be added.
 - Every command's line may have 1,048,576 bytes, not counting its line ending.

@@ -2,6 +2,7 @@
 // is rejected.
 import ./attempt { Worker }
 import ./dispatch
+import ./memory { Memory }
 import ./names { AttemptId }
 import ./protocol { Command, News }
 import ./rejection { Rejection }
@@ -9,13 +10,20 @@ import ./state { counts_stay_right, Place, State, stays_within_budgets, TaskKey 
 import ./task { StopReason, Task }
 
 // Returns the reply.
-pub fn run(edit state: State, command: Command, now: Moment, new_id: fn() -> AttemptId) -> Text {
+pub fn run(
+  edit state: State,
+  command: Command,
+  memory: Memory,
+  now: Moment,
+  new_id: fn() -> AttemptId,
+) -> Text {
+  proved require state.dropping is none
   claim if succeeds { state.may_follow(old state) }
   claim if succeeds and (old state).is_within_budgets() { state.is_within_budgets() } by {
     stays_within_budgets(old state, state)
   }
 
-  claim if succeeds and (old state).counts_needs_right() { state.counts_needs_right() } by {
+  claim if succeeds and (old state).counts_needs_right() { state.counts_live_needs_right() } by {
     counts_stay_right(old state, state)
   }
 
@@ -63,7 +71,7 @@ pub fn run(edit state: State, command: Command, now: Moment, new_id: fn() -> Att
       "OK"
     }
     :drop_build(build) => {
-      state.drop_build(build)
+      state.drop_build(build, memory.for_dropping())
       "OK"
     }
     :add_task(key, kind, needs) => {

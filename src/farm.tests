@@ -1,5 +1,6 @@
 // A referee with no disk or network, for the tests of other modules.
 import ./commands
+import ./memory { Memory }
 import ./names { AttemptId }
 import ./patrol
 import ./protocol
@@ -11,6 +12,7 @@ pub data Farm {
   state: State = State.new(),
   now: Moment = Moment.epoch(),
   attempts_started: Int = 0,
+  memory: Memory = memory.ample,
 }
 
 // Handles a request as talk.stet does. A rejected request's draft is discarded.
@@ -19,12 +21,14 @@ pub fn Farm.send(edit self, line: Str) -> Text {
   id = AttemptId("a{@attempts_started + 1}")
   reply = match protocol.parse(line) {
     :query(query) => queries.run(draft, query, @now)
-    :command(command) => commands.run(edit draft, command, @now, () => id)
+    :command(command) => commands.run(edit draft, command, @memory, @now, () => id)
   } catch e {
     return "ERR {e.name}"
   }
 
   @state = draft
+  while @state.dropping is not none { @state.sweep(@memory.for_dropping()) }
+
   if reply.starts_with("RUN") { @attempts_started += 1 }
   reply
 }

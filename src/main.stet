@@ -4,10 +4,12 @@
 // output. README.md lists the commands.
 import cli
 import net
+import semaphore
 import system
 import tasks
 import server/listener
 import server/saved_state
+import ./changes { Sweeper }
 import ./clock { SteadyClock }
 import ./in_hand { Commands, InHand }
 import ./outage { LastOutage, Outage }
@@ -51,7 +53,8 @@ fn main() {
   data: Path = options.data?.path() else "data"
   with saved_state.Store = database.open_in(data, store_options),
       Outage = LastOutage(),
-      InHand = Commands() {
+      InHand = Commands(),
+      Sweeper = semaphore.Semaphore(1) {
     database.upkeep().run(() => serve(options.listen, options.timeout))
   }
 }

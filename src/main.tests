@@ -443,3 +443,74 @@ test "a restart doesn't let a task have more than 20 tries" {
     expect chain_statuses() == given_up_chain
   })
 }
+
+// ## DROP
+
+// Build app has 140 tasks, and more needs than one step of a DROP removes. Returns the attempt at
+// its first task. Build lib has one task, which was added last.
+fn open_wide_build() -> Text {
+  open_build([])
+  files = List.filled_by(70, n => "f{n}")
+  lines = files.map(file => "TASK app {file} cc")
+    + files.map(file => "TASK app {file}.exe ld {files.join(" ")}")
+    + ["BUILD lib 0", "TASK lib x cc"]
+  expect send("driver", lines.join("\n")).lines() == List.filled(lines.size, "OK")
+  start_attempt("m1", "f0")
+}
+
+test "whatever fails as a build is dropped, it's whole or gone" {
+  set_time_limit(120s)
+  with_server(() => {
+    id = open_wide_build()
+    reply = simulate(() => send("racer", "DROP app"))
+    expect reply is "OK" | "" | "ERR down"
+
+    power_loss()
+    start([])
+    if reply != "OK" and send("after", "REPORT app").starts_with("OK running tasks=140 ") {
+      expect send("after", "PUBLISH {id} out") == "PUBLISHED"
+      expect send("after", "STATUS app f69.exe") == "OK blocked 69"
+      return
+    }
+
+    for query in ["REPORT app", "STATUS app f9"] { expect send("after", query) == "ERR missing" }
+
+    expect send("after", "PUBLISH {id} out") == "STOP unknown"
+    expect send("after", "NEXT m2 m2").ends_with(" lib x")
+    expect send("after", "BUILD app 2") == "OK"
+    expect send("after", "REPORT app").starts_with("OK done tasks=0 ")
+  })
+}
+
+test "no request that races a DROP sees part of the build" {
+  set_time_limit(120s)
+  with_server(() => {
+    _ = open_wide_build()
+    requests = ["DROP app", "DROP app", "REPORT app", "NEXT m2 m2", "TASK app f9 cc"]
+    replies = simulate(only: [], () => tasks.map_index(5, i => send("racer{i}", requests[i])))
+    expect replies[..2].sorted() == ["ERR missing", "OK"]
+    expect replies[2] == "ERR missing" or replies[2].starts_with("OK running tasks=140 ")
+    expect replies[3].ends_with(" app f1") or replies[3].ends_with(" lib x")
+    expect replies[4] is "OK" | "ERR missing"
+  })
+}
+
+test "a DROP that the disk interrupts is finished before anything else is done" {
+  with_server(() => {
+    id = open_wide_build()
+    set_disk_fault(:slow(3s))
+    _ = write_bytes("driver", "DROP app\n", 1s)
+    expect scenarios.becomes_true(10s, () => send("watcher", "REPORT app") == "ERR missing")
+    if each(true, false) {
+      power_loss()
+      set_disk_fault(:ok)
+      start([])
+    } else {
+      set_disk_fault(:ok)
+      wait(5s)
+    }
+
+    expect send("after", "PROGRESS {id} 5") == "STOP unknown"
+    expect send("after", "NEXT m2 m2").ends_with(" lib x")
+  })
+}

@@ -4,8 +4,6 @@ import server/store
 import ./names { Name }
 import ./state { TaskKey }
 
-const batch_size = 100_000
-
 pub type Needs {
   // The names of the build, of the need and of the task that needs it. There's no index, since that
   // would make dropping a large build several times slower.
@@ -43,21 +41,17 @@ pub fn Needs.add(edit self, key: TaskKey, needs: [Name]) {
   for need in needs { @pairs.insert((key.0, need, key.1), ()) }
 }
 
-// The store returns what it removes, so doing that in batches saves a large drop much memory.
-pub fn Needs.drop_build(edit self, build: Name) {
+// Removes up to `limit` of a build's needs. Returns true if that has shown that none is left.
+pub fn Needs.drop_some(edit self, build: Name, limit: Int) -> Bool {
   claim every key: TaskKey {
     every need: Name {
-      @holds(key, need) == ((old self).holds(key, need) and key.0 != build)
-    }
-  }
-
-  loop {
-    invariant every key: TaskKey {
-      every need: Name {
-        key.0 == build or @holds(key, need) == (old self).holds(key, need)
+      if key.0 == build {
+        not (result and @holds(key, need))
+      } else {
+        @holds(key, need) == (old self).holds(key, need)
       }
     }
-
-    if @pairs.remove_range(:under(build), limit: batch_size).size < batch_size { return }
   }
+
+  @pairs.remove_range(:under(build), limit).size < limit
 }

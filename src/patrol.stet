@@ -1,12 +1,12 @@
 // The background work, which notices what no request would tell us.
 import runtime
 import tasks
-import server/rules
+import ./changes
 import ./clock { SteadyClock }
 import ./hearing { Hearing }
 import ./in_hand { InHand }
 import ./outage { Outage }
-import ./state { counts_stay_right, database, Place, State, stays_within_budgets }
+import ./state { counts_stay_right, Place, State, stays_within_budgets }
 import ./stragglers
 
 const interval = 500ms
@@ -90,7 +90,7 @@ fn watch_stragglers(clock: SteadyClock) {
 
 // Returns whether it was saved.
 fn try_change(make_edit: fn(edit State)) -> Bool {
-  database.change(rules.no_caller(), (state, tx) => {
+  changes.save((state, tx) => {
     tx.allow_when_full()
     make_edit(edit state)
     true

@@ -8,9 +8,12 @@ import ./task { Task }
 // Returns the reply.
 pub fn run(state: State, query: Query, now: Moment) -> Text {
   match query {
-    :status(key) => status(state.tasks.get(key) else fail Rejection.missing, now)
+    :status(key) => {
+      if not state.has_build(key.0) { fail Rejection.missing }
+      status(state.tasks.get(key) else fail Rejection.missing, now)
+    }
     :report(build) => {
-      if not state.builds.has(build) { fail Rejection.missing }
+      if not state.has_build(build) { fail Rejection.missing }
       "OK {report.describe(state, build)}"
     }
   }

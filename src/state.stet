@@ -7,6 +7,7 @@ import ./attempt { Attempt, Worker }
 import ./health { Health }
 import ./history { History }
 import ./last_tries { Group, HeardKey }
+import ./memory
 import ./names { AttemptId, Budget, Name, Output }
 import ./needs { Needs }
 import ./ranking { Ranking }
@@ -98,6 +99,9 @@ pub type State {
   pub health: Health = Health.new(),
   pub ranking: Ranking = Ranking.new(),
   tasks_added: Int = 0,
+
+  // This build has been dropped, but some of its rows have yet to be swept away.
+  pub readonly dropping: Name? = none,
 }
 
 pub State is store.Tables
@@ -109,15 +113,18 @@ pub fn State.new() -> State { State {} }
 pub State is saved_state.Stored {
   // This runs after every change, and nothing is saved if a rule is broken.
   fn rules(before: State, after: State, edit tx: saved_state.Tx) {
-    outputs_stay = after.tasks.all_changes(before.tasks, (key, old_task, new_task) => {
-      old_task?.publication is none
-        or new_task?.publication == old_task?.publication
-        or (new_task is none and not after.builds.has(key.0))
+    tasks_stay = after.tasks.all_changes(before.tasks, (key, old_task, new_task) => {
+      if new_task is none { return not after.has_build(key.0) }
+      old_task?.publication is none or new_task?.publication == old_task?.publication
     })
 
-    kept_outputs_stay =
-      tx.keeps_rule("a task's output stays until its build is dropped", outputs_stay)
-    proved require kept_outputs_stay
+    kept_tasks_stay =
+      tx.keeps_rule("a task and its output stay until its build is dropped", tasks_stay)
+    proved require kept_tasks_stay
+
+    stays_dropped = before.dropping is not some(name) or not after.has_build(name)
+    kept_stays_dropped = tx.keeps_rule("what's left of a dropped build stays so", stays_dropped)
+    proved require kept_stays_dropped
 
     // Most changes add no task or duplicate. Seeing that once saves a large drop two long walks.
     adds_nothing = after.tasks.all_changes(before.tasks, (_, old_task, new_task) => {
@@ -167,7 +174,7 @@ pub State is saved_state.Stored {
     // These are only proved, so they cost a change nothing.
     if not tx.skips_proof {
       proved require if before.is_within_budgets() { after.is_within_budgets() }
-      proved require if before.counts_needs_right() { after.counts_needs_right() }
+      proved require if before.counts_live_needs_right() { after.counts_live_needs_right() }
       proved require after.keeps_needs_of(before)
       proved require after.starts_duplicates_only_on_healthy(before)
       proved require after.starts_duplicates_only_after_waiting_tasks(before)
@@ -180,6 +187,8 @@ fn gains_duplicate(old_task: Task?, new_task: Task?) -> Bool {
 }
 
 // ## Builds
+
+pub fn State.has_build(self, name: Name) -> Bool { @builds.has(name) and @dropping != name }
 
 // Opening a build again with the same budget does nothing, so the request is safe to repeat.
 pub fn State.open_build(edit self, name: Name, budget: Budget) {
@@ -195,18 +204,45 @@ pub fn State.open_build(edit self, name: Name, budget: Budget) {
   @builds.insert(name, Build { budget })
 }
 
-// Forgets a build and its tasks. Its attempts become unknown, so they're told to stop.
-pub fn State.drop_build(edit self, name: Name) {
+// Forgets a build, and sweeps away as much of it as `bytes` allow. Its attempts become unknown, so
+// they're told to stop.
+pub fn State.drop_build(edit self, name: Name, bytes: Int) {
+  proved require @dropping is none
   claim if succeeds { @may_follow(old self) and @records_nothing_since(old self) }
-  claim if succeeds and (old self).counts_needs_right() { @counts_needs_right() } by {
-    counts_follow_drop(old self, self, name)
-  }
+  claim if succeeds and (old self).counts_needs_right() { @counts_live_needs_right() }
 
   if not @builds.has(name) { fail Rejection.missing }
-  @builds.remove(name)
-  _ = @tasks.remove_range(:under(name))
-  @needs.drop_build(name)
+  @dropping = name
   @ranking.clear()  // It may name this build's tasks. The next patrol finds the others again.
+  @sweep(bytes)
+}
+
+// Removes more of the build that's being dropped. It uses about `bytes` of memory, but always gets
+// somewhere.
+pub fn State.sweep(edit self, bytes: Int) {
+  claim @has_swept_since(old self)
+  claim if (old self).counts_live_needs_right() { @counts_live_needs_right() } by {
+    counts_follow_sweep(old self, self)
+  }
+
+  name = @dropping else return
+  if not @needs.drop_some(name, max(bytes / memory.to_drop_need, 1)) { return }
+  limit = 1 + @count_droppable(name, bytes)
+  if @tasks.remove_range(:under(name), limit).size >= limit { return }
+  @builds.remove(name)
+  @dropping = none
+}
+
+// How many of the build's first tasks can be removed with this much memory.
+fn State.count_droppable(self, build: Name, bytes: Int) -> Size {
+  var count = 0, left = bytes
+  for row in @tasks.all().under(build) {
+    left -= memory.to_drop_task(row.value())
+    if left < 0 { break }
+    count += 1
+  }
+
+  count
 }
 
 pub fn State.duplicates_of(self, build: Name) -> Int {

@@ -9,15 +9,27 @@ fn is_allowed(before: State, make_edit: fn(edit State)) -> Bool {
   tx.broken_rule is none
 }
 
-test "a published task can't be started over or removed, except with its build" {
+test "a task can't be removed, or started over once it has published, except with its build" {
   var farm = farm_with(["x", "y"])
   expect farm.send("NEXT w1 m1") == "RUN a1 app x"
   expect farm.send("PUBLISH a1 one") == "PUBLISHED"
 
-  expect is_allowed(farm.state, state => state.tasks.remove(("app", "y")))
+  expect not is_allowed(farm.state, state => state.tasks.remove(("app", "y")))
   expect not is_allowed(farm.state, state => state.tasks.remove(("app", "x")))
   expect not is_allowed(farm.state, state => state.tasks.put(("app", "x"), Task("cc", 0)))
-  expect is_allowed(farm.state, state => state.drop_build("app") catch _ { panic("it exists") })
+  bytes = each(0, 1_000_000)
+  expect is_allowed(farm.state, state => state.drop_build("app", bytes) catch _ {
+    panic("it exists")
+  })
+}
+
+test "a build that's partly swept away can't come back" {
+  var farm = farm_with(["x", "y"])
+  farm.state.drop_build("app", bytes: 0)
+  expect farm.state.tasks.size() == 1
+  expect is_allowed(farm.state, state => state.sweep(bytes: 0))
+  expect not is_allowed(farm.state, state => state.dropping = none)
+  expect not is_allowed(farm.state, state => state.dropping = "lib")
 }
 
 fn duplicate(edit state: State, name: Name) {

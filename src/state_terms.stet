@@ -20,9 +20,11 @@ pub spec fn State.may_follow(self, before: State) -> Bool {
     and @starts_duplicates_only_after_waiting_tasks(before)
     and @keeps_needs_of(before)
     and every key: TaskKey {
-      before.publication(key) is none
-        or @publication(key) == before.publication(key)
-        or (@tasks.row(key) is none and @builds.row(key.0) is none)
+      if @tasks.row(key) is none {
+        before.tasks.row(key) is none or @builds.row(key.0) is none or @dropping == key.0
+      } else {
+        before.publication(key) is none or @publication(key) == before.publication(key)
+      }
     }
     and every key: TaskKey {
       if gains_duplicate(before.tasks.row(key), @tasks.row(key)) {
@@ -41,6 +43,34 @@ pub spec fn State.may_follow(self, before: State) -> Bool {
         or @builds.row(name) == before.builds.row(name)
         or (@builds.row(name) is none
           and every key: TaskKey { key.0 != name or @tasks.row(key) is none })
+    }
+}
+
+// Says that nothing has changed but that rows of the build that was being dropped have gone. It
+// stays marked until they all have.
+pub spec fn State.has_swept_since(self, before: State) -> Bool {
+  build = before.dropping else return identical(self, before)
+  is_gone = @dropping is none
+  (is_gone or @dropping == build)
+    and identical(@health, before.health)
+    and every name: Name {
+      @builds.row(name) == if is_gone and name == build { none } else { before.builds.row(name) }
+    }
+    and every key: TaskKey {
+      if key.0 == build and (is_gone or @tasks.row(key) is none) {
+        @tasks.row(key) is none
+      } else {
+        identical(@tasks.row(key), before.tasks.row(key))
+      }
+    }
+    and every key: TaskKey {
+      every need: Name {
+        if key.0 == build {
+          not (is_gone and @needs.holds(key, need))
+        } else {
+          @needs.holds(key, need) == before.needs.holds(key, need)
+        }
+      }
     }
 }
 
@@ -201,16 +231,33 @@ pub spec fn State.counts_needs_right(self) -> Bool {
     }
 }
 
+// Says the same, except of a build that's being dropped.
+pub spec fn State.counts_live_needs_right(self) -> Bool {
+  build = @dropping else return @counts_needs_right()
+  every key: TaskKey {
+    if key.0 != build and @tasks.row(key) is some(task) {
+      task.unmet_needs == @unmet_needs_of(key).size()
+    }
+  }
+    and every key: TaskKey {
+      every need: Name {
+        if key.0 != build and @needs.holds(key, need) {
+          @tasks.row(key) is not none and @tasks.row((key.0, need)) is not none
+        }
+      }
+    }
+}
+
 spec fn State.unmet_needs_of(self, key: TaskKey) -> SpecMap<TaskKey, Task> {
   @tasks.contents().filter((need, task) => {
     need.0 == key.0 and @needs.holds(key, need.1) and task.publication is none
   })
 }
 
-// Says that no task has gained or lost a need.
+// Says that no task has gained or lost a need, unless its build is being dropped.
 spec fn State.keeps_needs_of(self, before: State) -> Bool {
   every key: TaskKey {
-    if before.tasks.row(key) is not none and @tasks.row(key) is not none {
+    if before.tasks.row(key) is not none and @tasks.row(key) is not none and @dropping != key.0 {
       every need: Name { @needs.holds(key, need) == before.needs.holds(key, need) }
     }
   }

@@ -3,10 +3,11 @@ import error
 import net
 import tasks
 import server/listener
-import server/rules
+import ./changes
 import ./clock { SteadyClock }
 import ./commands
 import ./in_hand { InHand }
+import ./memory
 import ./names { AttemptId }
 import ./outage { Outage }
 import ./protocol { Command }
@@ -62,10 +63,16 @@ fn respond(line: [u8], clock: SteadyClock) -> Text {
 
 fn carry_out(command: Command, clock: SteadyClock) -> Text {
   _ticket = InHand.begin()
-  database.change(rules.no_caller(), (state, tx) => {
-    if not command.adds_work() { tx.allow_when_full() }
-    commands.run(edit state, command, clock.now(), () => AttemptId(tx.new_id()))
-  }) catch error.Error(failure) {
+  {
+    measured = memory.measure()
+    reply = changes.save((state, tx) => {
+      if not command.adds_work() { tx.allow_when_full() }
+      commands.run(edit state, command, measured, clock.now(), () => AttemptId(tx.new_id()))
+    })
+
+    if command is :drop_build(_) { changes.finish_drop() }
+    reply
+  } catch error.Error(failure) {
     // New work may be refused for a long time while workers are still heard.
     if not command.adds_work() { Outage.note(clock.now()) }
     fail failure

@@ -1,7 +1,7 @@
 // Lemmas for the proof that each task's count of unmet needs stays right, and what follows from it.
 part of state
 
-pub proof fn new_state_counts_needs_right() { claim State.new().counts_needs_right() }
+pub proof fn new_state_counts_needs_right() { claim State.new().counts_live_needs_right() }
 
 pub proof fn right_counts_keep_the_rules(state: State, key: TaskKey) {
   require state.counts_needs_right()
@@ -71,28 +71,16 @@ proof fn counts_follow_output(before: State, after: State, need: TaskKey) {
   }
 }
 
-proof fn counts_follow_drop(before: State, after: State, build: Name) {
-  claim if before.counts_needs_right() and after.has_dropped_since(before, build) {
-    after.counts_needs_right()
+proof fn counts_follow_sweep(before: State, after: State) {
+  claim if before.counts_live_needs_right() and after.has_swept_since(before) {
+    after.counts_live_needs_right()
   } by {
     prove every key: TaskKey {
-      key.0 == build or after.unmet_needs_of(key).size() == before.unmet_needs_of(key).size()
+      before.dropping == key.0
+        or after.unmet_needs_of(key).size() == before.unmet_needs_of(key).size()
     } by {
       same_keys_same_size(after.unmet_needs_of(key), before.unmet_needs_of(key))
     }
-  }
-}
-
-spec fn State.has_dropped_since(self, before: State, build: Name) -> Bool {
-  every key: TaskKey {
-    if key.0 == build {
-      @tasks.row(key) is none
-    } else {
-      identical(@tasks.row(key), before.tasks.row(key))
-    }
-      and every need: Name {
-        @needs.holds(key, need) == (before.needs.holds(key, need) and key.0 != build)
-      }
   }
 }
 

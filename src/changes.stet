@@ -1,0 +1,42 @@
+// Saves changes to the State. Removing a large build at once could take more memory than there is,
+// so a DROP marks it, and it's then swept away in steps. Every other change waits for that. After a
+// crash or a failed write, the next one finishes the job.
+import error
+import semaphore
+import tasks
+import server/rules
+import server/saved_state { Tx }
+import ./memory
+import ./state { database, State }
+
+// Only one task sweeps, so that each step is saved, and its memory freed, before the next.
+pub shared port Sweeper = semaphore.Semaphore
+
+// Runs `make_edit` as one change, at a time when no build is being dropped.
+pub fn save<T: Copy + Owned, E: Copy + Owned>(
+  make_edit: fn(edit State, edit Tx) -> T fails E,
+) -> T {
+  loop {
+    outcome = database.change(rules.no_caller(), (state, tx) => {
+      if state.dropping is none { some(make_edit(edit state, edit tx)) } else { none }
+    })
+
+    if outcome is some(answer) { return answer }
+    finish_drop()
+  }
+}
+
+// Returns once the build that's being dropped, if there is one, has been swept away.
+pub fn finish_drop() {
+  semaphore.with_permit(Sweeper, () => {
+    while database.state().dropping is not none {
+      bytes = memory.measure().for_dropping()
+      database.change(rules.no_caller(), (state, tx) => {
+        tx.allow_when_full()
+        state.sweep(bytes)
+      })
+    }
+  }) catch tasks.CancelReason(_) {
+    fail error.new(503, "the server is stopping")
+  }
+}
