@@ -22,6 +22,7 @@ None.
 16. Last tries that are kept from a machine never keep it from other work.
 17. A worker that reports within the timeout is never presumed dead, however long the server is busy before reading the report.
 18. Any build that was accepted can be dropped, however full the server is, and a crash never leaves part of one.
+19. Work that was accepted can finish, if each task stays within the allowance that README.md gives.
 
 ## Other rules
 - A running duplicate is stopped at its next report if a task is added or unblocked later and no idle worker is there for it.
@@ -49,7 +50,8 @@ None.
 - Stragglers and health are surveyed twice a second, so a duplicate may start that much late, and the stragglers' order and a machine's health may be that much out of date. After a `DROP`, or when a duplicate's end or takeover makes room for a straggler that was passed over, all duplicates wait for the next survey.
 - An attempt whose task has been published is no longer a straggler, even if it has yet to be told to stop.
 - A duplicate that had ended, but returns and is the first to publish, counts against its original's machine as any other does. It never counts against the machine of a later attempt, and repeating `PUBLISH` doesn't start the two minutes again.
-- When memory or the disk is short, `RETRY` is refused as new work, along with `BUILD` and `TASK`.
+- When the disk is short, `RETRY` is refused as new work, along with `BUILD` and `TASK`. It takes no memory itself, so it gets `OK` even when they get `ERR full` for want of that. Its tries are beyond the allowance.
+- Builds from before there was an allowance count against it too. If they come to more than there's room for, new work is refused until enough are dropped.
 - A silent worker's timeout starts again at the end of the first stall that lasts over a quarter of the timeout, but not at later ones. On a server that's never idle, it can take three timeouts to presume a worker dead.
 - After the server has been down, has stalled for a whole timeout, or has answered `ERR down` to anything but `BUILD`, `TASK` or `RETRY`, every worker gets a whole timeout before it's presumed dead. A restart forgets which machines were unhealthy.
 - Setting the machine's date doesn't affect a running server.

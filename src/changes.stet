@@ -14,7 +14,7 @@ pub shared port Sweeper = semaphore.Semaphore
 
 // Runs `make_edit` as one change, at a time when no build is being dropped.
 pub fn save<T: Copy + Owned, E: Copy + Owned>(
-  make_edit: fn(edit State, edit Tx) -> T fails E,
+  make_edit: fn(edit State, edit Tx) -> T fails E | error.Error,
 ) -> T {
   loop {
     outcome = database.change(rules.no_caller(), (state, tx) => {

@@ -67,7 +67,7 @@ pub fn run(
 
   match command {
     :open_build(build, budget) => {
-      state.open_build(build, budget)
+      state.open_build(build, budget, memory.for_new_work())
       "OK"
     }
     :drop_build(build) => {
@@ -75,7 +75,7 @@ pub fn run(
       "OK"
     }
     :add_task(key, kind, needs) => {
-      state.add_task(key, kind, needs)
+      state.add_task(key, kind, needs, memory.for_new_work())
       "OK"
     }
     :retry_task(key) => {

@@ -259,6 +259,13 @@ fn Observer.check_unknown(edit self, id: Str) {
   }
 }
 
+// A restart would find the same total.
+fn Observer.check_ledger(self) {
+  var restarted = copy @farm.state
+  restarted.count_memory()
+  expect restarted.ledger.total() == @farm.state.ledger.total()
+}
+
 fn Observer.check_outputs(edit self) {
   for task, output in @outputs {
     expect @farm.send("STATUS {task.build} {task.name}") == "OK published {output}"
@@ -343,6 +350,7 @@ fn watch_farm(seed: Int, builds: [Str]) -> Observer {
     for _ in 0..50 { observer.take_step(edit rng) }
 
     observer.check_outputs()
+    observer.check_ledger()
     for build in builds { observer.check_report(build) }
   }
 
@@ -400,6 +408,7 @@ test "random farms whose tasks have needs keep the rules" {
     }
 
     observer.check_outputs()
+    observer.check_ledger()
     revived += observer.revived
     without_needs = Observer { ..copy observer, needs: Map() }
     brought_forward += builds.count(
@@ -462,6 +471,7 @@ test "random farms whose tasks are retried keep the rules" {
     }
 
     observer.check_outputs()
+    observer.check_ledger()
     revived += observer.revived_by_retry
   }
 

@@ -7,6 +7,7 @@ import ./attempt { Attempt, Worker }
 import ./health { Health }
 import ./history { History }
 import ./last_tries { Group, HeardKey }
+import ./ledger { Ledger }
 import ./memory
 import ./names { AttemptId, Budget, Name, Output }
 import ./needs { Needs }
@@ -95,6 +96,7 @@ pub type State {
   pub readonly tasks: store.Table<TaskKey, Task, store.InMemory, TaskIndexes> = store.Table(),
   pub readonly needs: Needs = Needs.new(),
   pub readonly history: History = History.new(),
+  pub readonly ledger: Ledger = Ledger.new(),
   pub roster: Roster = Roster.new(),
   pub health: Health = Health.new(),
   pub ranking: Ranking = Ranking.new(),
@@ -186,12 +188,36 @@ fn gains_duplicate(old_task: Task?, new_task: Task?) -> Bool {
   new_task?.is_running(:duplicate) == true and old_task?.is_running(:duplicate) != true
 }
 
+// ## Memory
+
+fn State.allow(edit self, build: Name, bytes: Int, max_bytes: Int) {
+  claim identical(self, State { ..old self, ledger: @ledger })
+
+  if not @ledger.is_counted() { @count_memory() }
+  if @ledger.total() + bytes > max_bytes { fail Rejection.full }
+  @ledger.add(build, bytes)
+}
+
+// Fills in the ledger, which is empty after a start.
+pub fn State.count_memory(edit self) {
+  claim identical(self, State { ..old self, ledger: @ledger })
+
+  @ledger.start(@history.bytes())
+  for name in @builds.all().keys() {
+    var bytes = memory.for_build(name)
+    for row in @tasks.all().under(name) { bytes += memory.for_task(row.key(), row.value()) }
+
+    @ledger.add(name, bytes)
+  }
+}
+
 // ## Builds
 
 pub fn State.has_build(self, name: Name) -> Bool { @builds.has(name) and @dropping != name }
 
 // Opening a build again with the same budget does nothing, so the request is safe to repeat.
-pub fn State.open_build(edit self, name: Name, budget: Budget) {
+// The ledger has to stay within `max_bytes`.
+pub fn State.open_build(edit self, name: Name, budget: Budget, max_bytes: Int) {
   claim if succeeds { @may_follow(old self) and @records_nothing_since(old self) }
   claim @meets_no_need_since(old self)
 
@@ -201,6 +227,7 @@ pub fn State.open_build(edit self, name: Name, budget: Budget) {
   }
 
   if @builds.size() >= max_builds { fail Rejection.full }
+  @allow(name, memory.for_build(name), max_bytes)
   @builds.insert(name, Build { budget })
 }
 
@@ -230,6 +257,7 @@ pub fn State.sweep(edit self, bytes: Int) {
   limit = 1 + @count_droppable(name, bytes)
   if @tasks.remove_range(:under(name), limit).size >= limit { return }
   @builds.remove(name)
+  @ledger.remove(name)
   @dropping = none
 }
 
@@ -259,7 +287,8 @@ pub fn State.has_budget_left(self, name: Name) -> Bool {
 // ## Tasks
 
 // Adding a task again with the same kind and needs does nothing, so the request is safe to repeat.
-pub fn State.add_task(edit self, key: TaskKey, kind: Name, named: [Name]) {
+// The ledger has to stay within `max_bytes`.
+pub fn State.add_task(edit self, key: TaskKey, kind: Name, named: [Name], max_bytes: Int) {
   claim if succeeds { @may_follow(old self) and @records_nothing_since(old self) }
   claim if succeeds and (old self).counts_needs_right() {
     @counts_needs_right() and @has_noted_needs(old self, key, named)
@@ -280,6 +309,7 @@ pub fn State.add_task(edit self, key: TaskKey, kind: Name, named: [Name]) {
   }
 
   if @needs.size() + needs.size > max_needs { fail Rejection.full }
+  @allow(build, memory.for_task(key, task), max_bytes)
   @tasks.insert(key, task)
   @needs.add(key, needs)
   @tasks_added += 1
@@ -308,7 +338,9 @@ pub fn State.task(self, key: TaskKey) -> Task {
 pub fn State.edit_task<T: Owned>(edit self, key: TaskKey, make_edit: fn(edit Task) -> T) -> T {
   var task = @task(key)
   had_duplicate = task.is_running(:duplicate)
+  bytes_before = memory.for_task(key, task)
   answer = make_edit(edit task)
+  @ledger.add(key.0, memory.for_task(key, task) - bytes_before)
   if had_duplicate and not task.is_running(:duplicate) {
     // This task, or another that was waiting for the budget, may now get a duplicate.
     if task.can_be_duplicated() or not @has_budget_left(key.0) { @ranking.reconsider(key.0) }
@@ -427,7 +459,8 @@ pub fn State.publish(edit self, place: Place, output: Output, now: Moment) -> Bo
   has_published = @edit_task(place.key, task => task.publish(place.at, output, now))
   if stage_before is not :published {
     task = @task(place.key)
-    @history.record(task.kind, task.attempts[place.at].run_time(), now)
+    added_bytes = @history.record(task.kind, task.attempts[place.at].run_time(), now)
+    @ledger.add_history(added_bytes)
     if task.running_original_of(place.at) is some(beaten) {
       @health.note_trouble(beaten.worker.machine, now)
     }

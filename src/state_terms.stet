@@ -157,16 +157,17 @@ pub spec fn State.only_ends_attempts_of(self, before: State) -> Bool {
 
 // Says that nothing has changed but what tasks know of their needs.
 spec fn State.only_tells_tasks_since(self, before: State) -> Bool {
-  identical(self, State { ..before, tasks: @tasks, ranking: @ranking }) and every key: TaskKey {
-    if before.tasks.row(key) is some(was) {
-      @tasks.row(key) is some(task)
-        and identical(task.attempts, was.attempts)
-        and task.publication == was.publication
-        and task.round_start == was.round_start
-    } else {
-      @tasks.row(key) is none
+  identical(self, State { ..before, tasks: @tasks, ranking: @ranking, ledger: @ledger })
+    and every key: TaskKey {
+      if before.tasks.row(key) is some(was) {
+        @tasks.row(key) is some(task)
+          and identical(task.attempts, was.attempts)
+          and task.publication == was.publication
+          and task.round_start == was.round_start
+      } else {
+        @tasks.row(key) is none
+      }
     }
-  }
 }
 
 pub spec fn State.records_nothing_since(self, before: State) -> Bool {

@@ -67,7 +67,14 @@ fn carry_out(command: Command, clock: SteadyClock) -> Text {
     measured = memory.measure()
     reply = changes.save((state, tx) => {
       if not command.adds_work() { tx.allow_when_full() }
-      commands.run(edit state, command, measured, clock.now(), () => AttemptId(tx.new_id()))
+      bytes_before = state.ledger.total()
+      answer =
+        commands.run(edit state, command, measured, clock.now(), () => AttemptId(tx.new_id()))
+      if state.ledger.total() > max(bytes_before, measured.for_all_work()) {
+        fail error.new(507, "tasks have gone too far beyond their allowance of memory")
+      }
+
+      answer
     })
 
     if command is :drop_build(_) { changes.finish_drop() }

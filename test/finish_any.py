@@ -37,9 +37,9 @@ def check(seed, memory):
     with tempfile.TemporaryDirectory() as data, Server(data, memory=memory):
         for names in [builds, ["next"]]:
             left = fill(names, rng)
-            assert left >= 1_000, seed
+            assert left >= 500, seed
             while left > 0:
-                left -= (published := publish_all(output_size=140, name_size=30))
+                left -= (published := publish_all(output_size=100, name_size=25))
                 assert published > 0, seed
             assert Client().send(f"DROP {names[0]}") == "OK", seed
 
