@@ -35,6 +35,22 @@ fn expect_report(edit crew: Crew, status: Str, figures: Str) {
   expect report.starts_with("OK {status} ") and report.contains(" {figures} ")
 }
 
+test "the time left goes by the attempts that have made progress" {
+  var farm = crew_with_straggler().farm
+  farm.wait(1)
+  expect farm.send("STATUS app t") == "OK running 1 98000"
+  expect farm.send("NEXT w good") == "RUN {first_duplicate} app t"
+  expect farm.send("STATUS app t") == "OK running 2 98000"
+  expect farm.send("PROGRESS {first_duplicate} 0") == "CONTINUE"
+  expect farm.send("STATUS app t") == "OK running 2 98000"
+
+  farm.wait(1)
+  expect farm.send("PROGRESS {first_duplicate} 50") == "CONTINUE"
+  expect farm.send("STATUS app t") == "OK running 2 1000"
+  farm.wait(2)
+  expect farm.send("STATUS app t") == "OK running 2 1"
+}
+
 // ## Taking over
 
 // The original has failed, its duplicate on good hangs at 20%, and third has a duplicate of that.

@@ -77,7 +77,7 @@ test "progress gives an estimate, and a beaten attempt is told to stop" {
   expect farm.send("PROGRESS a2 25") == "CONTINUE"
   expect farm.send("STATUS app x") == "OK running 1 15000"
   farm.wait(16)
-  expect farm.send("STATUS app x") == "OK running 1 0"
+  expect farm.send("STATUS app x") == "OK running 1 1"
 
   expect farm.send("PUBLISH a1 one") == "PUBLISHED"
   expect farm.send("PROGRESS a2 50") == "STOP beaten"
