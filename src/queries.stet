@@ -1,4 +1,5 @@
 // The commands that only read.
+import ./attempt { Attempt }
 import ./protocol { Query }
 import ./rejection { Rejection }
 import ./report
@@ -25,16 +26,32 @@ fn status(task: Task, now: Moment) -> Text {
     :skipped => "OK skipped"
     :waiting => "OK waiting"
     :failed => "OK failed"
-    :running => {
-      finishes = task.running_attempts().map(attempt => attempt.expected_finish())
-      earliest = finishes.min() else panic("a running task has a running attempt")
-
-      // An attempt that's overdue is expected at any moment.
-      "OK running {finishes.size} {max(earliest - now, 0s).ms()}"
-    }
+    :running => "OK running {task.running_attempts().size} {ms_left(task, now)}"
     :published => {
       publication = task.publication else panic("a published task has an output")
       "OK published {publication.output} {task.attempts[publication.by].worker.machine}"
     }
   }
+}
+
+fn ms_left(task: Task, now: Moment) -> Int {
+  // It's 0 just when there's no estimate, and otherwise the least estimate, but at least 1.
+  claim (result == 0) == not any attempt in task.attempts { has_estimate(attempt) }
+  claim every attempt in task.attempts {
+    if has_estimate(attempt) { result <= max((attempt.expected_finish() - now).ms(), 1) }
+  }
+
+  claim result == 0 or any attempt in task.attempts {
+    has_estimate(attempt) and result == max((attempt.expected_finish() - now).ms(), 1)
+  }
+
+  finishes = task.running_attempts().map(attempt => attempt.expected_finish())
+  earliest = finishes.min() else panic("a running task has a running attempt")
+
+  // An attempt that's overdue is expected at any moment.
+  max(earliest - now, 0s).ms()
+}
+
+spec fn has_estimate(attempt: Attempt) -> Bool {
+  attempt.status is :running and attempt.progress.percent > 0
 }
