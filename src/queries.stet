@@ -45,11 +45,10 @@ fn ms_left(task: Task, now: Moment) -> Int {
     has_estimate(attempt) and result == max((attempt.expected_finish() - now).ms(), 1)
   }
 
-  finishes = task.running_attempts().map(attempt => attempt.expected_finish())
-  earliest = finishes.min() else panic("a running task has a running attempt")
+  under_way = task.running_attempts().filter(attempt => attempt.progress.percent > 0)
 
   // An attempt that's overdue is expected at any moment.
-  max(earliest - now, 0s).ms()
+  under_way.map(attempt => max((attempt.expected_finish() - now).ms(), 1)).min() else 0
 }
 
 spec fn has_estimate(attempt: Attempt) -> Bool {
