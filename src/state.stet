@@ -248,6 +248,10 @@ pub fn State.drop_build(edit self, name: Name, bytes: Int) {
 // somewhere.
 pub fn State.sweep(edit self, bytes: Int) {
   claim @has_swept_since(old self)
+  claim if (old self).is_within_budgets() { @is_within_budgets() } by {
+    stays_within_budgets(old self, self)
+  }
+
   claim if (old self).counts_live_needs_right() { @counts_live_needs_right() } by {
     counts_follow_sweep(old self, self)
   }
