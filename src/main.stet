@@ -24,8 +24,8 @@ data Options is cli.Cli {
   timeout: Duration = 30s,  // how long a worker may be silent before it's presumed dead
 }
 
-// Dropping a build is one change, and the largest is over the store's usual limit. The limits on
-// tasks and names already bound it.
+// Telling a task's dependents is one change, and the largest is over the store's usual limit. The
+// limits on tasks and names already bound it.
 const store_options: saved_state.Options = saved_state.Options { max_change_bytes: system.no_limit }
 
 fn serve(address: net.Address, timeout: Duration) {

@@ -22,7 +22,7 @@ pub const options: listener.Options = listener.Options {
   request_read_timeout: 30s,
   shutdown_timeout: 4s,
   files_per_connection: 0,
-  limits: tasks.Limits { cpu: :per_slice(5m) },  // The largest drop takes half a minute.
+  limits: tasks.Limits { cpu: :per_slice(5m) },  // The largest change takes ten seconds.
   queues_new_callers: false,  // A worker that was kept waiting could be presumed dead.
 }
 
@@ -63,25 +63,26 @@ fn respond(line: [u8], clock: SteadyClock) -> Text {
 
 fn carry_out(command: Command, clock: SteadyClock) -> Text {
   _ticket = InHand.begin()
-  {
-    measured = memory.measure()
-    reply = changes.save((state, tx) => {
-      if not command.adds_work() { tx.allow_when_full() }
-      bytes_before = state.ledger.total()
-      answer =
-        commands.run(edit state, command, measured, clock.now(), () => AttemptId(tx.new_id()))
-      if state.ledger.total() > max(bytes_before, measured.for_all_work()) {
-        fail error.new(507, "tasks have gone too far beyond their allowance of memory")
-      }
-
-      answer
-    })
-
-    if command is :drop_build(_) { changes.finish_drop() }
-    reply
-  } catch error.Error(failure) {
+  save(command, clock) catch error.Error(failure) {
     // New work may be refused for a long time while workers are still heard.
     if not command.adds_work() { Outage.note(clock.now()) }
     fail failure
   }
+}
+
+fn save(command: Command, clock: SteadyClock) -> Text {
+  measured = memory.measure()
+  reply = changes.save((state, tx) => {
+    if not command.adds_work() { tx.allow_when_full() }
+    bytes_before = state.ledger.total()
+    answer = commands.run(edit state, command, measured, clock.now(), () => AttemptId(tx.new_id()))
+    if state.ledger.total() > max(bytes_before, measured.for_all_work()) {
+      fail error.new(507, "tasks have gone too far beyond their allowance of memory")
+    }
+
+    answer
+  })
+
+  if command is :drop_build(_) { changes.finish_drop() }
+  reply
 }
