@@ -41,17 +41,22 @@ fn watch_workers(clock: SteadyClock, timeout: Duration) {
 }
 
 // Waits for every report that has been sent so far. One may be unread because its connection is
-// waiting for an earlier command. Returns false if it's canceled.
+// waiting for earlier requests. A server that stays busy gets a whole timeout to come to it.
+// Returns false if it's canceled.
 fn catch_up(edit hearing: Hearing, clock: SteadyClock) -> Bool {
-  wait_for_commands(edit hearing, clock)
-    and wait_for_reads(edit hearing, clock)
-    and wait_for_commands(edit hearing, clock)
+  deadline = clock.now() + hearing.timeout
+  loop {
+    queues = InHand.count_queues()
+    has_waited = wait_for_commands(edit hearing, clock)
+      and wait_for_reads(edit hearing, clock, deadline)
+      and wait_for_commands(edit hearing, clock)
+    if not has_waited { return false }
+    if InHand.count_queues() == queues or clock.now() >= deadline { return true }
+  }
 }
 
-// Lets the connections read what has come. A server that's never idle gets a whole timeout for
-// that.
-fn wait_for_reads(edit hearing: Hearing, clock: SteadyClock) -> Bool {
-  deadline = clock.now() + hearing.timeout
+// Lets the connections read what has come.
+fn wait_for_reads(edit hearing: Hearing, clock: SteadyClock, deadline: Moment) -> Bool {
   var calm = 0
   while calm < calm_pauses {
     before = runtime.read(:idle_micros)

@@ -16,6 +16,7 @@ import ./rejection { Rejection }
 import ./state { database }
 
 const max_line_size = 1_048_576  // A link can need thousands of files.
+const slow_request = 50ms
 
 pub const options: listener.Options = listener.Options {
   idle_timeout: 5m,
@@ -30,6 +31,7 @@ pub fn handle_connection(edit connection: listener.Connection, clock: SteadyCloc
   loop {
     connection.mark_idle()  // A shutdown doesn't wait for a connection that is between requests.
     line = connection.read_line(max_line_size)
+    started = clock.now()
     reply = respond(line, clock) catch e {
       match e {
         // The caller may be speaking another protocol, so its later lines mustn't run as commands.
@@ -42,6 +44,8 @@ pub fn handle_connection(edit connection: listener.Connection, clock: SteadyCloc
       }
     }
 
+    is_slow = clock.now() - started >= slow_request
+    if is_slow and not connection.buffered().is_empty() { InHand.note_queue() }
     connection.send("{reply}\n")
   }
 }

@@ -10,12 +10,12 @@ from referee import Client, Server, send_at_once
 TIMEOUT = 8
 
 
-def drop_near_deadline(driver, worker, build):
-    """Starts a task, and sends a DROP when it's nearly overdue. Returns the attempt."""
+def drop_near_deadline(driver, worker, builds):
+    """Starts a task, and sends the DROPs when it's nearly overdue. Returns the attempt."""
     started = time.monotonic()
-    attempt = worker.send(f"NEXT w-{build} m-{build}").split()[1]
+    attempt = worker.send("NEXT w m").split()[1]
     time.sleep(started + TIMEOUT - 0.6 - time.monotonic())
-    driver.socket.sendall(f"DROP {build}\n".encode())
+    driver.socket.sendall("".join(f"DROP {build}\n" for build in builds).encode())
     return attempt
 
 
@@ -23,22 +23,23 @@ with tempfile.TemporaryDirectory() as data, Server(data, "--timeout", f"{TIMEOUT
     started = time.monotonic()
     driver, worker = Client(), Client()
     assert driver.send_all(["BUILD b 0", "TASK b t cc", "TASK b u cc", "TASK b v cc"]) == ["OK"] * 4
-    for build, tasks in [("big", 100_000), ("half", 50_000), ("other", 100_000)]:
+    small = [f"small{n}" for n in range(4)]
+    for build, tasks in [("big", 100_000), ("other", 100_000)] + [(name, 40_000) for name in small]:
         assert driver.send(f"BUILD {build} 0") == "OK"
         assert set(send_at_once([f"TASK {build} t{n} cc" for n in range(tasks)])) == {"OK"}
     time.sleep(max(started + 10 - time.monotonic(), 0))
 
-    # The second report waits behind the DROP on the same connection.
-    for build, task, reporter in [("big", "t", worker), ("half", "u", driver)]:
-        attempt = drop_near_deadline(driver, worker, build)
+    # The second report waits behind several DROPs on the same connection.
+    for builds, task, reporter in [(["big"], "t", worker), (small, "u", driver)]:
+        attempt = drop_near_deadline(driver, worker, builds)
         time.sleep(0.2)
         reporter.socket.sendall(f"PROGRESS {attempt} 50\n".encode())
-        assert driver.replies.readline() == "OK\n"
+        assert all(driver.replies.readline() == "OK\n" for _ in builds)
         assert (reply := reporter.replies.readline()) == "CONTINUE\n", reply
         assert driver.send(f"STATUS b {task}").startswith("OK running 1 ")
         assert worker.send(f"PUBLISH {attempt} out") == "PUBLISHED"
 
-    drop_near_deadline(driver, worker, "other")
+    drop_near_deadline(driver, worker, ["other"])
     assert driver.replies.readline() == "OK\n"
     dropped = time.monotonic()
     while driver.send("STATUS b v") != "OK waiting":
