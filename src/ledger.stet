@@ -4,43 +4,40 @@
 import server/store
 import ./names { Name }
 
-const only_key = 0  // for an index that's only used for a total, or a table of one row
-
-data AccountIndexes { bytes: store.Index<Int> }
-
-AccountIndexes is store.Indexes<Name, Size> {
-  fn add_keys(edit self, _build: Name, bytes: Size) { @bytes.add_amount(only_key, bytes) }
-}
+const only_key = 0  // for a table of one row
 
 pub type Ledger {
-  builds: store.Table<Name, Size, store.Unsaved, AccountIndexes> = store.Table(),
+  builds: store.Table<Name, Size, store.Unsaved> = store.Table(),
 
-  // The kinds' times outlast their builds. This has its row once everything has been counted.
-  history: store.Table<Int, Size, store.Unsaved> = store.Table(),
+  // This includes the kinds' times, which outlast their builds. It has no row until the count.
+  total: store.Table<Int, Size, store.Unsaved> = store.Table(),
 }
 
 pub Ledger is store.Tables
 
 pub fn Ledger.new() -> Ledger { Ledger {} }
 
-pub fn Ledger.total(self) -> Int {
-  @builds.sum_by(it => it.bytes, only_key) + (@history.get(only_key) else 0)
-}
+pub fn Ledger.is_counted(self) -> Bool { @total.has(only_key) }
 
-pub fn Ledger.is_counted(self) -> Bool { @history.has(only_key) }
+pub fn Ledger.bytes(self) -> Int { @total.get(only_key) else 0 }
 
 // Starts a new count. Until the first, nothing is added.
 pub fn Ledger.start(edit self, history_bytes: Size) {
   @builds.clear()
-  @history.put(only_key, history_bytes)
+  @total.put(only_key, history_bytes)
 }
 
 pub fn Ledger.add(edit self, build: Name, bytes: Int) {
-  if bytes != 0 and @is_counted() { @builds.put(build, (@builds.get(build) else 0) + bytes) }
+  if bytes == 0 or not @is_counted() { return }
+  @builds.put(build, (@builds.get(build) else 0) + bytes)
+  @add_to_total(bytes)
 }
 
-pub fn Ledger.add_history(edit self, bytes: Int) {
-  if bytes != 0 and @history.get(only_key) is some(total) { @history.put(only_key, total + bytes) }
+pub fn Ledger.add_to_total(edit self, bytes: Int) {
+  if bytes != 0 and @total.get(only_key) is some(total) { @total.put(only_key, total + bytes) }
 }
 
-pub fn Ledger.remove(edit self, build: Name) { @builds.remove(build) }
+pub fn Ledger.remove(edit self, build: Name) {
+  @add_to_total(-(@builds.get(build) else 0))
+  @builds.remove(build)
+}

@@ -21,7 +21,7 @@ test "new work is refused when half of the memory is spoken for, until a DROP ma
 
   expect farm.send("TASK app t999 cc nowhere") == "ERR missing"
   expect farm.send("DROP app") == "OK"
-  expect farm.state.ledger.total() == 0
+  expect farm.state.ledger.bytes() == 0
   expect farm.send("BUILD lib 0") == "OK"
 }
 
@@ -29,11 +29,11 @@ test "a task takes no more than it was allowed, unless it has more tries or more
   var farm = farm_with(["first", "x"])
   expect farm.send("NEXT w m") == "RUN a1 app first"
   expect farm.send("PUBLISH a1 out") == "PUBLISHED"
-  before = farm.state.ledger.total()
+  before = farm.state.ledger.bytes()
 
   (tries, output_size) = (each(1, 2), each(146, 148))
   for n in 0..tries { expect farm.send("NEXT w1 m{n}").ends_with(" app x") }
 
   expect farm.send("PUBLISH a2 {"o".repeat(output_size)}") == "PUBLISHED"
-  expect (farm.state.ledger.total() == before) == (tries == 1 and output_size == 146)
+  expect (farm.state.ledger.bytes() == before) == (tries == 1 and output_size == 146)
 }

@@ -263,7 +263,7 @@ fn Observer.check_unknown(edit self, id: Str) {
 fn Observer.check_ledger(self) {
   var restarted = copy @farm.state
   restarted.count_memory()
-  expect restarted.ledger.total() == @farm.state.ledger.total()
+  expect restarted.ledger.bytes() == @farm.state.ledger.bytes()
 }
 
 fn Observer.check_outputs(edit self) {

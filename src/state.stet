@@ -194,7 +194,7 @@ fn State.allow(edit self, build: Name, bytes: Int, max_bytes: Int) {
   claim identical(self, State { ..old self, ledger: @ledger })
 
   if not @ledger.is_counted() { @count_memory() }
-  if @ledger.total() + bytes > max_bytes { fail Rejection.full }
+  if @ledger.bytes() + bytes > max_bytes { fail Rejection.full }
   @ledger.add(build, bytes)
 }
 
@@ -464,7 +464,7 @@ pub fn State.publish(edit self, place: Place, output: Output, now: Moment) -> Bo
   if stage_before is not :published {
     task = @task(place.key)
     added_bytes = @history.record(task.kind, task.attempts[place.at].run_time(), now)
-    @ledger.add_history(added_bytes)
+    @ledger.add_to_total(added_bytes)
     if task.running_original_of(place.at) is some(beaten) {
       @health.note_trouble(beaten.worker.machine, now)
     }

@@ -78,9 +78,9 @@ fn save(command: Command, clock: SteadyClock) -> Text {
   measured = memory.measure()
   reply = changes.save((state, tx) => {
     if not command.adds_work() { tx.allow_when_full() }
-    bytes_before = state.ledger.total()
+    bytes_before = state.ledger.bytes()
     answer = commands.run(edit state, command, measured, clock.now(), () => AttemptId(tx.new_id()))
-    if state.ledger.total() > max(bytes_before, measured.for_all_work()) {
+    if state.ledger.bytes() > max(bytes_before, measured.for_all_work()) {
       fail error.new(507, "tasks have gone too far beyond their allowance of memory")
     }
 
