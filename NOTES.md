@@ -1,7 +1,7 @@
 # Notes
 
 ## Open questions about the spec
-None.
+- Is a timeout long enough to wait for a server that's never idle? Rule 17 has no limit, but a server that's behind can't tell a silent worker from one whose report it has yet to read, and silent ones have to be presumed dead too. So it waits for all the requests that it has read, however long they take, and for up to one timeout for those that it hasn't. A report could still be missed behind more than that, as on a connection that a driver keeps full.
 
 ## Rules that must always hold
 1. At most one attempt's output is ever recorded for a task, even if a presumed-dead worker returns or the server crashes.
@@ -32,7 +32,7 @@ None.
 - Waiting tasks go out in the order that they were added, across all builds. A retry keeps its place, and so does a task that was blocked or skipped.
 - Giving way only lifts the bar on a later duplicate. The machine still waits 30 seconds for a retry of that task.
 - A beaten duplicate counts against the budget until it's told to stop or presumed dead, unless it had taken over. A presumed-dead one doesn't count.
-- A machine isn't given a retry of a task within 30 seconds of being heard from on it. Nor is it given the last try of a task that has failed or been lost on it, unless the same goes for every machine that has called within the timeout, and the server has been up that long.
+- A machine isn't given a retry of a task within 30 seconds of being heard from on it while its attempt was running. So one that returns after being presumed dead may get the task again at once. Nor is it given the last try of a task that has failed or been lost on it, unless the same goes for every machine that has called within the timeout, and the server has been up that long.
 - A machine gets the first waiting task that it may take. But once it has been passed over for 100 that aren't on their last tries, it looks no further, and its worker gets `WAIT`.
 - After a `RETRY`, that rule on the last try has to be met twice: counting all of the task's attempts, and counting just those that started since its latest `RETRY`. So a good machine that failed only before it is still waited for.
 - A task that's waiting after a `RETRY` holds up new duplicates as any retry does. If it has had an attempt, it makes no running duplicate give way.
@@ -60,4 +60,5 @@ None.
 - The times of the 100,000 most recently published kinds are remembered, even after their builds are dropped.
 - Data that was saved before duplicates could take over still opens. A duplicate that's running alone in it, for a task with no output, takes over with nothing saved for the time before, and one that gave way in it no longer bars its machine. The earlier program can't open what this one saves.
 - Data that was saved before tasks had needs still opens, and its tasks have none. The program of that time can't open what this one saves.
+- Data that was saved before builds were dropped in steps still opens. The program of that time can't be relied on to open what this one saves.
 - Data that was saved before `RETRY` still opens, and its tasks have the tries that they had left. The program of that time can't open what this one saves.

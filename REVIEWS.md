@@ -1,4 +1,5 @@
 # Reviews
+Each review describes the code as it was. Since then, the first review's bugs 1 and 2 and the second's 1 to 3 have been fixed, as have the hung machine and the time left in `STATUS`. README.md and NOTES.md now say what the program does in the other cases.
 
 ## 2027-01-07, of c6c3892 (after `RETRY`)
 I read the code and ran the built server. These went right:
