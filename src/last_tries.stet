@@ -31,7 +31,6 @@ fn listed(machines: Set<Name>) -> Text {
   for done, name in names {
     invariant every machine: Name { is_in(machine, text) == names[..done].has(machine) }
 
-    proof parts_join(text, ' ', name)
     text = "{text} {name}"
   }
 
