@@ -1,4 +1,4 @@
-import ./farm { farm_running, farm_with }
+import ./farm { Farm, farm_running, farm_with }
 import ./names { Name }
 
 test "a rejected request is told why" {
@@ -21,6 +21,18 @@ test "a rejected request is told why" {
   ] {
     expect farm.send(line) == "ERR {rejection}"
   }
+}
+
+test "the largest budget, name and output are accepted, and a longer output changes nothing" {
+  var farm = Farm {}
+  (task, output) = ("t".repeat(200), "o".repeat(1_000))
+  for line in ["BUILD b 10000", "TASK b {task} cc"] { expect farm.send(line) == "OK" }
+
+  expect farm.send("NEXT w m") == "RUN a1 b {task}"
+  expect farm.send("PUBLISH a1 {output}o") == "ERR bad"
+  expect farm.send("STATUS b {task}") == "OK running 1 0"
+  expect farm.send("PUBLISH a1 {output}") == "PUBLISHED"
+  expect farm.send("STATUS b {task}") == "OK published {output} m"
 }
 
 test "tasks are handed out once each, in the order that they were added to any build" {
@@ -108,6 +120,14 @@ test "a machine that fails a task leaves it to others for a while" {
   expect farm.send("NEXT w2 m1") == "WAIT"
   farm.wait(1)
   expect farm.send("NEXT w2 m1") == "RUN a2 app x"
+}
+
+test "machines whose names differ only in case are two machines" {
+  var farm = farm_with(["x"])
+  expect farm.send("NEXT w1 rack1") == "RUN a1 app x"
+  expect farm.send("FAIL a1") == "OK"
+  expect farm.send("NEXT w1 rack1") == "WAIT"
+  expect farm.send("NEXT w2 RACK1") == "RUN a2 app x"
 }
 
 test "a task is given up after five tries" {

@@ -47,6 +47,18 @@ test "a line that isn't a command closes the connection, and the lines after it 
   })
 }
 
+test "a connection is closed with no reply if its first line looks like a web request" {
+  with_server(() => {
+    for line in ["BUILD b 0", "TASK b HTTP/2 cc"] { expect send("driver", line) == "OK" }
+
+    expect send("driver", "STATUS b HTTP/2") == "OK waiting"
+    for n, line in ["STATUS b HTTP/2", "GET / HTTP/1.1"] {
+      reply = write_bytes("stranger{n}", "{line}\n", 1s)
+      expect reply.bytes().is_empty() and reply.is_closed()
+    }
+  })
+}
+
 test "a line may end in CR LF, and one that's too long is refused" {
   with_server(() => {
     expect send("driver", "BUILD app 2\r") == "OK"

@@ -8,13 +8,16 @@ from concurrent.futures import ThreadPoolExecutor
 PORT = int(os.environ["PORT"])
 
 
+def command_line(data, *options, port=PORT):
+    return [os.environ["PROGRAM"], "--listen", f"127.0.0.1:{port}", "--data", data, *options]
+
+
 class Server:
     """Runs the server on the given data folder for the length of a `with` block."""
 
     def __init__(self, data, *options, memory=None):
         self.env = dict(os.environ, STET_MEMORY=memory) if memory else None
-        self.command = [os.environ["PROGRAM"], "--listen", f"127.0.0.1:{PORT}", "--data", data]
-        self.command += options
+        self.command = command_line(data, *options)
 
     def __enter__(self):
         self.process = subprocess.Popen(self.command, stdout=subprocess.PIPE, text=True,
@@ -42,6 +45,10 @@ class Client:
 
     def send(self, line):
         return self.send_all([line])[0]
+
+    def close(self):
+        self.replies.close()
+        self.socket.close()
 
 
 def send_at_once(lines, connections=50):
