@@ -7,6 +7,9 @@ duplicate on BUILD-good.
 
 In data_v2.tar.gz, from before tasks had needs, the tasks of build app are named for their state.
 So they are in data_v3.tar.gz, from before RETRY, where task skipped needs given_up and published.
+
+In data_v4.tar.gz, from after builds were given an allowance, task last_try has failed four
+times, retried has failed once since a RETRY, and blocked needs retried.
 """
 import sys
 import tarfile
@@ -111,3 +114,16 @@ with tempfile.TemporaryDirectory() as data:
         assert client.send("STATUS app skipped") == "OK blocked 1"
         assert fail_while_waiting(client, "given_up") == 5
         assert client.send("STATUS app skipped") == "OK skipped"
+
+with tempfile.TemporaryDirectory() as data:
+    unpack("data_v4.tar.gz", data)
+    with Server(data):
+        client = Client()
+        assert client.send("REPORT app") == (
+            "OK running tasks=3 published=0 failed=0 duplicates=0 duplicates_won=0 elapsed_ms=0 "
+            "saved_ms=0 task_saved_ms=0 useful_ms=0 wasted_ms=2 wasted_by_duplicates_ms=0 skipped=0"
+        )
+        assert client.send("STATUS app blocked") == "OK blocked 1"
+        assert fail_while_waiting(client, "last_try") == 1
+        assert fail_while_waiting(client, "retried") == 4
+        assert client.send("STATUS app blocked") == "OK skipped"
