@@ -1,6 +1,5 @@
-// Saves changes to the State. Removing a large build at once could take more memory than there is,
-// so a DROP marks it, and it's then swept away in steps. Every other change waits for that. After a
-// crash or a failed write, the next one finishes the job.
+// Saves changes to the State. Each waits until any build that's being dropped has been swept away
+// (see state_dropping.stet), so after a crash or a failed write, the next one finishes that job.
 import error
 import semaphore
 import tasks
@@ -30,10 +29,10 @@ pub fn save<T: Copy + Owned, E: Copy + Owned>(
 pub fn finish_drop() {
   semaphore.with_permit(Sweeper, () => {
     while database.state().dropping is not none {
-      bytes = memory.measure().for_dropping()
+      measured = memory.measure()
       database.change(rules.no_caller(), (state, tx) => {
         tx.allow_when_full()
-        state.sweep(bytes)
+        state.sweep(measured)
       })
     }
   }) catch tasks.CancelReason(_) {

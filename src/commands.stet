@@ -1,5 +1,6 @@
 // The commands that write. Each one edits a draft of the State, which is discarded if the command
 // is rejected.
+import ./allowance
 import ./attempt { Worker }
 import ./dispatch
 import ./memory { Memory }
@@ -9,8 +10,24 @@ import ./rejection { Rejection }
 import ./state { counts_stay_right, Place, State, stays_within_budgets, TaskKey }
 import ./task { StopReason, Task }
 
-// Returns the reply.
+// Returns the reply. Besides a Rejection, it fails with an error if the command takes tasks too far
+// beyond their allowance of memory.
 pub fn run(
+  edit state: State,
+  command: Command,
+  memory: Memory,
+  now: Moment,
+  new_id: fn() -> AttemptId,
+) -> Text {
+  proved require state.dropping is none
+
+  bytes_before = state.ledger.bytes()
+  reply = apply(edit state, command, memory, now, new_id)
+  allowance.check_growth(bytes_before, state.ledger.bytes(), memory)
+  reply
+}
+
+fn apply(
   edit state: State,
   command: Command,
   memory: Memory,
@@ -67,15 +84,15 @@ pub fn run(
 
   match command {
     :open_build(build, budget) => {
-      state.open_build(build, budget, memory.for_new_work())
+      state.open_build(build, budget, memory)
       "OK"
     }
     :drop_build(build) => {
-      state.drop_build(build, memory.for_dropping())
+      state.drop_build(build, memory)
       "OK"
     }
     :add_task(key, kind, needs) => {
-      state.add_task(key, kind, needs, memory.for_new_work())
+      state.add_task(key, kind, needs, memory)
       "OK"
     }
     :retry_task(key) => {

@@ -1,10 +1,12 @@
 // A referee with no disk or network, for the tests of other modules.
+import error
 import ./commands
 import ./memory { Memory }
 import ./names { AttemptId }
 import ./patrol
 import ./protocol
 import ./queries
+import ./rejection { Rejection }
 import ./state { State }
 
 // Its attempts are named a1, a2 and so on, in the order that they start.
@@ -23,11 +25,14 @@ pub fn Farm.send(edit self, line: Str) -> Text {
     :query(query) => queries.run(draft, query, @now)
     :command(command) => commands.run(edit draft, command, @memory, @now, () => id)
   } catch e {
-    return "ERR {e.name}"
+    return match e {
+      Rejection(reason) => "ERR {reason.name}"
+      error.Error(_) => "ERR down"
+    }
   }
 
   @state = draft
-  while @state.dropping is not none { @state.sweep(@memory.for_dropping()) }
+  while @state.dropping is not none { @state.sweep(@memory) }
 
   if reply.starts_with("RUN") { @attempts_started += 1 }
   reply

@@ -1,7 +1,6 @@
 // How long the latest tasks of each kind took. It's shared by all builds, so a task that's the only
 // one of its kind in a build is compared with earlier builds.
 import server/store
-import ./memory
 import ./names { Name }
 
 const durations_per_kind = 15
@@ -22,21 +21,23 @@ pub fn History.new() -> History { History {} }
 
 pub fn History.durations(self, kind: Name) -> List<Duration> { @kinds.get(kind)?.durations else [] }
 
-pub fn History.bytes(self) -> Int {
+pub fn History.sum_over_kinds(self, amount: fn(Name) -> Int) -> Int {
   var total = 0
-  for row in @kinds.all() { total += memory.for_kind(row.key()) }
+  for row in @kinds.all() { total += amount(row.key()) }
 
   total
 }
 
-// Returns how much that has added to `bytes`.
-pub fn History.record(edit self, kind: Name, duration: Duration, now: Moment) -> Int {
+// How recording a duration has changed which kinds are remembered.
+pub data Turnover { added: Name?, forgotten: Name? }
+
+pub fn History.record(edit self, kind: Name, duration: Duration, now: Moment) -> Turnover {
   var durations = @durations(kind)
-  added = if durations.is_empty() { memory.for_kind(kind) } else { 0 }
+  added = if durations.is_empty() { some(kind) } else { none }
   if durations.size == durations_per_kind { _ = durations.remove(0) }
   durations.push(duration)
   @kinds.put(kind, Kind { durations, used_at: now })
-  if @kinds.size() <= max_kinds { return added }
-  forgotten = @kinds.remove_range_by(it => it.used_at, :all, limit: 1)
-  added - forgotten.sum(((name, _)) => memory.for_kind(name))
+  if @kinds.size() <= max_kinds { return Turnover { added, forgotten: none } }
+  stalest = @kinds.remove_range_by(it => it.used_at, :all, limit: 1)
+  Turnover { added, forgotten: stalest.first()?.0 }
 }

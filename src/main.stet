@@ -8,8 +8,8 @@ import semaphore
 import system
 import tasks
 import server/listener
-import server/rules
 import server/saved_state
+import ./allowance
 import ./changes { Sweeper }
 import ./clock { SteadyClock }
 import ./in_hand { Commands, InHand }
@@ -29,14 +29,7 @@ data Options is cli.Cli {
 const store_options: saved_state.Options = saved_state.Options { max_change_bytes: system.no_limit }
 
 fn serve(address: net.Address, timeout: Duration) {
-  // A server that's too full for this still has to start, so that a build can be dropped.
-  database.change(rules.no_caller(), (state, tx) => {
-    tx.allow_when_full()
-    state.count_memory()
-  }) catch e {
-    Log.line("can't count the builds' memory yet: {e}")
-  }
-
+  allowance.count_at_start()
   clock = SteadyClock(database.state().latest_time())
   has_listened = listener.serve(
     address.host,

@@ -19,7 +19,8 @@ pub type Command =
 // What a worker has to say about its attempt.
 pub type News = progress(Percent) | finished(Output) | failed
 
-// When memory or the disk is short, new work is refused first, so that what's there can finish.
+// When the disk is short, these are refused first, so that the work that's there can finish. What's
+// refused when memory is short is up to allowance.stet, and a RETRY never is.
 pub fn Command.adds_work(self) -> Bool {
   self is :open_build(_, _) | :add_task(_, _, _) | :retry_task(_)
 }

@@ -1,6 +1,7 @@
 // Random farms, watched by an observer who sees only the requests and replies. It's written from
 // the rules in NOTES.md and README.md, and calls none of the referee's code.
 import random
+import ./allowance
 import ./farm { Farm }
 import ./names { Name }
 
@@ -262,7 +263,7 @@ fn Observer.check_unknown(edit self, id: Str) {
 // A restart would find the same total.
 fn Observer.check_ledger(self) {
   var restarted = copy @farm.state
-  restarted.count_memory()
+  allowance.recount(edit restarted)
   expect restarted.ledger.bytes() == @farm.state.ledger.bytes()
 }
 

@@ -1,14 +1,14 @@
 // The stored data, and the rules that every change to it has to follow.
-part state_needs, state_terms, proofs/budgets, proofs/unmet_needs
+part state_dropping, state_needs, state_terms, proofs/budgets, proofs/unmet_needs
 
 import server/saved_state
 import server/store
+import ./allowance { Ledger }
 import ./attempt { Attempt, Worker }
 import ./health { Health }
 import ./history { History }
 import ./last_tries { Group, HeardKey }
-import ./ledger { Ledger }
-import ./memory
+import ./memory { Memory }
 import ./names { AttemptId, Budget, Name, Output }
 import ./needs { Needs }
 import ./ranking { Ranking }
@@ -96,7 +96,7 @@ pub type State {
   pub readonly tasks: store.Table<TaskKey, Task, store.InMemory, TaskIndexes> = store.Table(),
   pub readonly needs: Needs = Needs.new(),
   pub readonly history: History = History.new(),
-  pub readonly ledger: Ledger = Ledger.new(),
+  pub ledger: Ledger = Ledger.new(),
   pub roster: Roster = Roster.new(),
   pub health: Health = Health.new(),
   pub ranking: Ranking = Ranking.new(),
@@ -188,36 +188,12 @@ fn gains_duplicate(old_task: Task?, new_task: Task?) -> Bool {
   new_task?.is_running(:duplicate) == true and old_task?.is_running(:duplicate) != true
 }
 
-// ## Memory
-
-fn State.allow(edit self, build: Name, bytes: Int, max_bytes: Int) {
-  claim identical(self, State { ..old self, ledger: @ledger })
-
-  if not @ledger.is_counted() { @count_memory() }
-  if @ledger.bytes() + bytes > max_bytes { fail Rejection.full }
-  @ledger.add(build, bytes)
-}
-
-// Fills in the ledger, which is empty after a start.
-pub fn State.count_memory(edit self) {
-  claim identical(self, State { ..old self, ledger: @ledger })
-
-  @ledger.start(@history.bytes())
-  for name in @builds.all().keys() {
-    var bytes = memory.for_build(name)
-    for row in @tasks.all().under(name) { bytes += memory.for_task(row.key(), row.value()) }
-
-    @ledger.add(name, bytes)
-  }
-}
-
 // ## Builds
 
 pub fn State.has_build(self, name: Name) -> Bool { @builds.has(name) and @dropping != name }
 
 // Opening a build again with the same budget does nothing, so the request is safe to repeat.
-// The ledger has to stay within `max_bytes`.
-pub fn State.open_build(edit self, name: Name, budget: Budget, max_bytes: Int) {
+pub fn State.open_build(edit self, name: Name, budget: Budget, memory: Memory) {
   claim if succeeds { @may_follow(old self) and @records_nothing_since(old self) }
   claim @meets_no_need_since(old self)
 
@@ -227,54 +203,8 @@ pub fn State.open_build(edit self, name: Name, budget: Budget, max_bytes: Int) {
   }
 
   if @builds.size() >= max_builds { fail Rejection.full }
-  @allow(name, memory.for_build(name), max_bytes)
+  allowance.admit_build(edit self, name, memory)
   @builds.insert(name, Build { budget })
-}
-
-// Forgets a build, and sweeps away as much of it as `bytes` allow. Its attempts become unknown, so
-// they're told to stop.
-pub fn State.drop_build(edit self, name: Name, bytes: Int) {
-  proved require @dropping is none
-  claim if succeeds { @may_follow(old self) and @records_nothing_since(old self) }
-  claim if succeeds and (old self).counts_needs_right() { @counts_live_needs_right() }
-
-  if not @builds.has(name) { fail Rejection.missing }
-  @dropping = name
-  @ranking.clear()  // It may name this build's tasks. The next patrol finds the others again.
-  @sweep(bytes)
-}
-
-// Removes more of the build that's being dropped. It uses about `bytes` of memory, but always gets
-// somewhere.
-pub fn State.sweep(edit self, bytes: Int) {
-  claim @has_swept_since(old self)
-  claim if (old self).is_within_budgets() { @is_within_budgets() } by {
-    stays_within_budgets(old self, self)
-  }
-
-  claim if (old self).counts_live_needs_right() { @counts_live_needs_right() } by {
-    counts_follow_sweep(old self, self)
-  }
-
-  name = @dropping else return
-  if not @needs.drop_some(name, max(bytes / memory.to_drop_need, 1)) { return }
-  limit = 1 + @count_droppable(name, bytes)
-  if @tasks.remove_range(:under(name), limit).size >= limit { return }
-  @builds.remove(name)
-  @ledger.remove(name)
-  @dropping = none
-}
-
-// How many of the build's first tasks can be removed with this much memory.
-fn State.count_droppable(self, build: Name, bytes: Int) -> Size {
-  var count = 0, left = bytes
-  for row in @tasks.all().under(build) {
-    left -= memory.to_drop_task(row.value())
-    if left < 0 { break }
-    count += 1
-  }
-
-  count
 }
 
 pub fn State.duplicates_of(self, build: Name) -> Int {
@@ -291,8 +221,7 @@ pub fn State.has_budget_left(self, name: Name) -> Bool {
 // ## Tasks
 
 // Adding a task again with the same kind and needs does nothing, so the request is safe to repeat.
-// The ledger has to stay within `max_bytes`.
-pub fn State.add_task(edit self, key: TaskKey, kind: Name, named: [Name], max_bytes: Int) {
+pub fn State.add_task(edit self, key: TaskKey, kind: Name, named: [Name], memory: Memory) {
   claim if succeeds { @may_follow(old self) and @records_nothing_since(old self) }
   claim if succeeds and (old self).counts_needs_right() {
     @counts_needs_right() and @has_noted_needs(old self, key, named)
@@ -313,7 +242,7 @@ pub fn State.add_task(edit self, key: TaskKey, kind: Name, named: [Name], max_by
   }
 
   if @needs.size() + needs.size > max_needs { fail Rejection.full }
-  @allow(build, memory.for_task(key, task), max_bytes)
+  allowance.admit_task(edit self, key, task, memory)
   @tasks.insert(key, task)
   @needs.add(key, needs)
   @tasks_added += 1
@@ -342,9 +271,7 @@ pub fn State.task(self, key: TaskKey) -> Task {
 pub fn State.edit_task<T: Owned>(edit self, key: TaskKey, make_edit: fn(edit Task) -> T) -> T {
   var task = @task(key)
   had_duplicate = task.is_running(:duplicate)
-  bytes_before = memory.for_task(key, task)
-  answer = make_edit(edit task)
-  @ledger.add(key.0, memory.for_task(key, task) - bytes_before)
+  answer = @ledger.charge_for_edit(key, edit task, make_edit)
   if had_duplicate and not task.is_running(:duplicate) {
     // This task, or another that was waiting for the budget, may now get a duplicate.
     if task.can_be_duplicated() or not @has_budget_left(key.0) { @ranking.reconsider(key.0) }
@@ -463,8 +390,8 @@ pub fn State.publish(edit self, place: Place, output: Output, now: Moment) -> Bo
   has_published = @edit_task(place.key, task => task.publish(place.at, output, now))
   if stage_before is not :published {
     task = @task(place.key)
-    added_bytes = @history.record(task.kind, task.attempts[place.at].run_time(), now)
-    @ledger.add_to_total(added_bytes)
+    turnover = @history.record(task.kind, task.attempts[place.at].run_time(), now)
+    @ledger.charge_for_kinds(turnover)
     if task.running_original_of(place.at) is some(beaten) {
       @health.note_trouble(beaten.worker.machine, now)
     }

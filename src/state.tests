@@ -2,6 +2,9 @@
 import ./attempt { Worker }
 import ./farm { farm_running, farm_with }
 
+// With this, a step of a DROP removes just one task.
+const no_memory = Memory { limit: 0, in_use: 0 }
+
 fn is_allowed(before: State, make_edit: fn(edit State)) -> Bool {
   var after = copy before, tx = saved_state.fake_tx("", Moment.epoch())
   make_edit(edit after)
@@ -17,17 +20,17 @@ test "a task can't be removed, or started over once it has published, except wit
   expect not is_allowed(farm.state, state => state.tasks.remove(("app", "y")))
   expect not is_allowed(farm.state, state => state.tasks.remove(("app", "x")))
   expect not is_allowed(farm.state, state => state.tasks.put(("app", "x"), Task("cc", 0)))
-  bytes = each(0, 1_000_000)
-  expect is_allowed(farm.state, state => state.drop_build("app", bytes) catch _ {
+  spare = each(no_memory, memory.ample)
+  expect is_allowed(farm.state, state => state.drop_build("app", spare) catch _ {
     panic("it exists")
   })
 }
 
 test "a build that's partly swept away can't come back" {
   var farm = farm_with(["x", "y"])
-  farm.state.drop_build("app", bytes: 0)
+  farm.state.drop_build("app", no_memory)
   expect farm.state.tasks.size() == 1
-  expect is_allowed(farm.state, state => state.sweep(bytes: 0))
+  expect is_allowed(farm.state, state => state.sweep(no_memory))
   expect not is_allowed(farm.state, state => state.dropping = none)
   expect not is_allowed(farm.state, state => state.dropping = "lib")
 }

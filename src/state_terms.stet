@@ -170,6 +170,10 @@ spec fn State.only_tells_tasks_since(self, before: State) -> Bool {
     }
 }
 
+pub spec fn State.differs_only_in_ledger(self, before: State) -> Bool {
+  identical(self, State { ..before, ledger: @ledger })
+}
+
 pub spec fn State.records_nothing_since(self, before: State) -> Bool {
   every key: TaskKey {
     if before.publication(key) is none { @publication(key) is none }

@@ -78,13 +78,7 @@ fn save(command: Command, clock: SteadyClock) -> Text {
   measured = memory.measure()
   reply = changes.save((state, tx) => {
     if not command.adds_work() { tx.allow_when_full() }
-    bytes_before = state.ledger.bytes()
-    answer = commands.run(edit state, command, measured, clock.now(), () => AttemptId(tx.new_id()))
-    if state.ledger.bytes() > max(bytes_before, measured.for_all_work()) {
-      fail error.new(507, "tasks have gone too far beyond their allowance of memory")
-    }
-
-    answer
+    commands.run(edit state, command, measured, clock.now(), () => AttemptId(tx.new_id()))
   })
 
   if command is :drop_build(_) { changes.finish_drop() }

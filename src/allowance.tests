@@ -37,3 +37,20 @@ test "a task takes no more than it was allowed, unless it has more tries or more
   expect farm.send("PUBLISH a2 {"o".repeat(output_size)}") == "PUBLISHED"
   expect (farm.state.ledger.bytes() == before) == (tries == 1 and output_size == 146)
 }
+
+test "tasks may go beyond their allowance up to two thirds of the memory" {
+  var farm = full_farm()
+  output = "o".repeat(1_000)
+  var reply = "PUBLISHED", published = -1
+  while reply == "PUBLISHED" {
+    published += 1
+    expect farm.send("NEXT w m") == "RUN a{published + 1} app t{100 + published}"
+    reply = farm.send("PUBLISH a{published + 1} {output}")
+  }
+
+  // The 101 tasks took 39,901 bytes, their kind takes 206, and each of these outputs 1,278 more.
+  expect reply == "ERR down" and published == (80_000 / 3 * 2 - 39_901 - 206) / 1_278
+  expect farm.send("STATUS app t{100 + published}") == "OK running 1 0"
+  expect farm.send("PUBLISH a{published + 1} short") == "PUBLISHED"
+  expect farm.send("DROP app") == "OK"
+}
