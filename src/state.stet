@@ -1,5 +1,11 @@
 // The stored data, and the rules that every change to it has to follow.
-part state_dropping, state_needs, state_terms, proofs/budgets, proofs/unmet_needs
+part state_dropping
+part state_indexes
+part state_rules
+part state_needs
+part state_terms
+part proofs/budgets
+part proofs/unmet_needs
 
 import server/saved_state
 import server/store
@@ -28,69 +34,6 @@ pub type TaskKey = (Name, Name)
 
 pub const only_key = 0  // for an index that's only used for counting
 
-pub data TaskIndexes {
-  backlog: store.Index<Int>,      // by position, if it waits for any try but its last
-  unstarted: store.Index<Int>,    // under `only_key`, if it has yet to start
-  running: store.Index<Int>,      // by position, if any attempt is running
-  duplicated: store.Index<Name>,  // by build, if a duplicate is running
-  attempt: store.Index<AttemptId>,
-  worker: store.Index<Name>,  // by the workers that are running it
-
-  // These have the tasks that wait for their last tries.
-  last_try: store.Index<Int>,     // under `only_key`
-  last_try_at: store.Index<Int>,  // by position
-  group: store.Index<Group>,
-  group_at: store.Index<(u64, Int)>,  // by its group's hash, and position
-  heard_at: store.Index<HeardKey>,
-}
-
-pub TaskIndexes is store.Indexes<TaskKey, Task> {
-  fn add_keys(edit self, key: TaskKey, task: Task) {
-    claim every position: Int {
-      @backlog.has(position)
-        == ((old @backlog).has(position) or (task.is_in_backlog() and position == task.position))
-    }
-
-    claim @unstarted.has(only_key) == ((old @unstarted).has(only_key) or task.is_unstarted())
-    claim every build: Name {
-      @duplicated.has(build)
-        == ((old @duplicated).has(build) or (task.is_running(:duplicate) and build == key.0))
-    }
-
-    claim every id: AttemptId {
-      @attempt.has(id) == ((old @attempt).has(id) or task.attempts.any(attempt => attempt.id == id))
-    }
-
-    if task.is_in_backlog() { @backlog.add(task.position) }
-    if task.waits_for_last_try() {
-      group = last_tries.group_of(task)
-      hash = last_tries.hash_of(group)
-      @last_try.add(only_key)
-      @last_try_at.add(task.position)
-      @group.add(group)
-      @group_at.add((hash, task.position))
-      last_tries.add_heard_keys(edit @heard_at, hash, task)
-    }
-
-    if task.attempts.any(attempt => attempt.is_running()) { @running.add(task.position) }
-    if task.is_unstarted() { @unstarted.add(only_key) }
-    if task.is_running(:duplicate) { @duplicated.add(key.0) }
-    add_attempt_keys(edit @attempt, edit @worker, task)
-  }
-}
-
-// If this loop were in `add_keys`, a proof wouldn't know that a walk by an index misses no row.
-fn add_attempt_keys(edit ids: store.Index<AttemptId>, edit workers: store.Index<Name>, task: Task) {
-  claim every id: AttemptId {
-    ids.has(id) == ((old ids).has(id) or task.attempts.any(attempt => attempt.id == id))
-  }
-
-  for attempt in task.attempts {
-    ids.add_unique(attempt.id)
-    if attempt.is_running() { workers.add_unique(attempt.worker.name) }
-  }
-}
-
 pub type State {
   pub readonly builds: store.Table<Name, Build> = store.Table(),
   pub readonly tasks: store.Table<TaskKey, Task, store.InMemory, TaskIndexes> = store.Table(),
@@ -111,82 +54,6 @@ pub State is store.Tables
 pub const database = saved_state.Database<State>.new()
 
 pub fn State.new() -> State { State {} }
-
-pub State is saved_state.Stored {
-  // This runs after every change, and nothing is saved if a rule is broken.
-  fn rules(before: State, after: State, edit tx: saved_state.Tx) {
-    tasks_stay = after.tasks.all_changes(before.tasks, (key, old_task, new_task) => {
-      if new_task is none { return not after.has_build(key.0) }
-      old_task?.publication is none or new_task?.publication == old_task?.publication
-    })
-
-    kept_tasks_stay =
-      tx.keeps_rule("a task and its output stay until its build is dropped", tasks_stay)
-    proved require kept_tasks_stay
-
-    stays_dropped = before.dropping is not some(name) or not after.has_build(name)
-    kept_stays_dropped = tx.keeps_rule("what's left of a dropped build stays so", stays_dropped)
-    proved require kept_stays_dropped
-
-    // Most changes add no task or duplicate. Seeing that once saves a large drop two long walks.
-    adds_nothing = after.tasks.all_changes(before.tasks, (_, old_task, new_task) => {
-      old_task is not none and not gains_duplicate(old_task, new_task)
-    })
-
-    within_budget = adds_nothing
-      or after.tasks.all_changes(before.tasks, (key, old_task, new_task) => {
-        not gains_duplicate(old_task, new_task)
-          or (after.builds.get(key.0) is some(build) and after.duplicates_of(key.0) <= build.budget)
-      })
-
-    kept_within_budget = tx.keeps_rule("duplicates stay within their budget", within_budget)
-    proved require kept_within_budget
-
-    budgets_cover = after.builds.all_changes(before.builds, (name, old_build, new_build) => {
-      if old_build is not none and new_build is some(build) {
-        after.duplicates_of(name) <= build.budget
-      } else {
-        true
-      }
-    })
-
-    kept_budgets_cover = tx.keeps_rule("no budget is lowered below what's running", budgets_cover)
-    proved require kept_budgets_cover
-
-    added_to_builds = adds_nothing or after.tasks.all_changes(before.tasks, (key, old_task, _) => {
-      old_task is not none or after.builds.has(key.0)
-    })
-
-    none_left_behind = after.builds.all_changes(before.builds, (name, _, new_build) => {
-      new_build is not none or after.tasks.count_under(name) == 0
-    })
-
-    kept_tasks_have_builds =
-      tx.keeps_rule("every task has its build", added_to_builds and none_left_behind)
-    proved require kept_tasks_have_builds
-
-    nothing_waits = adds_nothing
-      or after.tasks.all_changes(before.tasks, (_, old_task, new_task) => {
-        not gains_duplicate(old_task, new_task) or not after.has_backlog()
-      })
-
-    kept_nothing_waits = tx.keeps_rule("no duplicate starts while there's a backlog", nothing_waits)
-    proved require kept_nothing_waits
-
-    // These are only proved, so they cost a change nothing.
-    if not tx.skips_proof {
-      proved require if before.is_within_budgets() { after.is_within_budgets() }
-      proved require if before.counts_live_needs_right() { after.counts_live_needs_right() }
-      proved require after.keeps_needs_of(before)
-      proved require after.starts_duplicates_only_on_healthy(before)
-      proved require after.starts_duplicates_only_after_waiting_tasks(before)
-    }
-  }
-}
-
-fn gains_duplicate(old_task: Task?, new_task: Task?) -> Bool {
-  new_task?.is_running(:duplicate) == true and old_task?.is_running(:duplicate) != true
-}
 
 // ## Builds
 

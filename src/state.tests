@@ -1,4 +1,4 @@
-// These tests break each rule in `State.rules` on purpose, which the commands never do.
+// These tests break each rule in state_rules.stet on purpose, which the commands never do.
 import ./attempt { Worker }
 import ./farm { farm_running, farm_with }
 
