@@ -13,6 +13,15 @@ pub spec fn State.duplicated_tasks(self, build: Name) -> SpecMap<TaskKey, Task> 
   @tasks.contents().filter((key, task) => key.0 == build and task.is_running(:duplicate))
 }
 
+pub spec fn State.unstarted_tasks(self) -> SpecMap<TaskKey, Task> {
+  @tasks.contents().filter((_, task) => task.is_unstarted())
+}
+
+// Says that more tasks have yet to start than there are idle workers. The store counts up to 2^50.
+pub spec fn State.is_short_of_workers(self) -> Bool {
+  min(@unstarted_tasks().size(), 1 << 50) > @roster.idle_count()
+}
+
 // What each command claims of its change. The rules are proved from this, which splits their proofs
 // into small ones.
 pub spec fn State.may_follow(self, before: State) -> Bool {
