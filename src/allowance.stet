@@ -9,7 +9,8 @@ import ./history { Turnover }
 import ./memory { Memory }
 import ./names { Name }
 import ./rejection { Rejection }
-import ./state { database, only_key, State, TaskKey }
+import ./state { database, State, TaskKey }
+import ./tables { only_key }
 import ./task { Task }
 
 // ## The limits

@@ -5,7 +5,8 @@ import fnv
 import server/store
 import ./names { Name }
 import ./proofs/counts { sizes_add_up }
-import ./state { is_last_try_kept_from, only_key, State, TaskKey }
+import ./state { is_last_try_kept_from, State, TaskKey }
+import ./tables { max_count, only_key }
 import ./task { retry_pause, Task }
 
 // One of the first few is usually free, and then the groups needn't be looked at.
@@ -130,7 +131,7 @@ pub fn are_all_kept_from(state: State, machine: Name, now: Moment) -> Bool {
   spec var left = all
   groups = all_groups(state)
   for group in groups {
-    invariant if all.size() < 1 << 50 { count + left.size() == all.size() }
+    invariant if all.size() < max_count { count + left.size() == all.size() }
     invariant every key: TaskKey {
       if left.has(key) { all.has(key) }
     }
@@ -153,7 +154,7 @@ pub fn are_all_kept_from(state: State, machine: Name, now: Moment) -> Bool {
     spec left = rest
   }
 
-  count < 1 << 50 and count == state.tasks.count_by(it => it.last_try, only_key)
+  count < max_count and count == state.tasks.count_by(it => it.last_try, only_key)
 }
 
 fn all_groups(state: State) -> Set<Group> {

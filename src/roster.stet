@@ -4,6 +4,7 @@ import server/store
 import ./attempt { Worker }
 import ./names { Name }
 import ./proofs/counts { sizes_add_up }
+import ./tables { max_count, only_key }
 
 const max_workers = 10_000
 
@@ -19,8 +20,6 @@ data PresenceIndexes {
   heard_at: store.Index<Moment>,
   idle: store.Index<Int>,
 }
-
-const only_key = 0  // for an index that's only used for counting, or a table that's a flag
 
 PresenceIndexes is store.Indexes<Name, Presence> {
   fn add_keys(edit self, _worker: Name, presence: Presence) {
@@ -90,9 +89,9 @@ pub fn Roster.is_all_on(self, machines: Set<Name>) -> Bool {
   @complete.has(only_key) and count == @workers.size()
 }
 
-// Says that every live worker is known and can be counted. The store counts up to 2^50.
+// Says that every live worker is known and can be counted.
 pub spec fn Roster.is_complete(self) -> Bool {
-  @complete.row(only_key) is not none and @workers.contents().size() <= 1 << 50
+  @complete.row(only_key) is not none and @workers.contents().size() <= max_count
 }
 
 pub spec fn Roster.machine_of(self, worker: Name) -> Name? { @workers.row(worker)?.machine }

@@ -17,14 +17,13 @@ import ./needs { Needs }
 import ./ranking { Ranking }
 import ./rejection { Rejection }
 import ./roster { Roster }
+import ./tables { max_count, only_key }
 import ./task { Publication, Task }
 
 pub data Build { budget: Budget }
 
 // The names of the build and of the task.
 pub type TaskKey = (Name, Name)
-
-pub const only_key = 0  // for an index that's only used for counting
 
 pub type State {
   pub readonly builds: store.Table<Name, Build> = store.Table(),
@@ -52,7 +51,7 @@ pub fn State.new() -> State { State {} }
 pub fn State.has_build(self, name: Name) -> Bool { @builds.has(name) and @dropping != name }
 
 pub fn State.duplicates_of(self, build: Name) -> Int {
-  claim result == min(@duplicated_tasks(build).size(), 1 << 50)
+  claim result == min(@duplicated_tasks(build).size(), max_count)
 
   @tasks.count_by(it => it.duplicated, build)
 }
@@ -90,7 +89,7 @@ pub fn State.has_backlog(self) -> Bool {
 }
 
 pub fn State.unstarted_count(self) -> Int {
-  claim result == min(@unstarted_tasks().size(), 1 << 50)
+  claim result == min(@unstarted_tasks().size(), max_count)
 
   @tasks.count_by(it => it.unstarted, only_key)
 }

@@ -17,9 +17,9 @@ pub spec fn State.unstarted_tasks(self) -> SpecMap<TaskKey, Task> {
   @tasks.contents().filter((_, task) => task.is_unstarted())
 }
 
-// Says that more tasks have yet to start than there are idle workers. The store counts up to 2^50.
+// Says that more tasks have yet to start than there are idle workers.
 pub spec fn State.is_short_of_workers(self) -> Bool {
-  min(@unstarted_tasks().size(), 1 << 50) > @roster.idle_count()
+  min(@unstarted_tasks().size(), max_count) > @roster.idle_count()
 }
 
 // What each command claims of its change. The rules are proved from this, which splits their proofs
