@@ -1,6 +1,7 @@
 // Decides what a worker that asks for work should do.
 import ./attempt { Worker }
 import ./last_tries
+import ./last_tries_check
 import ./names { AttemptId, Name }
 import ./state { gains_one_duplicate_at_most, State, TaskKey }
 import ./stragglers { Straggler }
@@ -72,7 +73,7 @@ fn assign_duplicate(
 
   if not state.health.is_healthy(worker.machine) { return :wait }
   key = worst_straggler(edit state, worker.machine, now) else return :wait
-  if not last_tries.are_all_kept_from(state, worker.machine, now) {
+  if not last_tries_check.are_all_kept_from(state, worker.machine, now) {
     panic("the search has found no last try for this machine")
   }
 

@@ -10,7 +10,7 @@ import ./allowance { Ledger }
 import ./attempt { Attempt, Worker }
 import ./health { Health }
 import ./history { History }
-import ./last_tries { Group, HeardKey }
+import ./last_try_groups { FailureKey, GroupKey }
 import ./memory { Memory }
 import ./names { AttemptId, Budget, Name, Output }
 import ./needs { Needs }

@@ -9,12 +9,12 @@ pub data TaskIndexes {
   attempt: store.Index<AttemptId>,
   worker: store.Index<Name>,  // by the workers that are running it
 
-  // These have the tasks that wait for their last tries.
-  last_try: store.Index<Int>,     // under `only_key`
-  last_try_at: store.Index<Int>,  // by position
-  group: store.Index<Group>,
-  group_at: store.Index<(u64, Int)>,  // by its group's hash, and position
-  heard_at: store.Index<HeardKey>,
+  // These have the tasks that wait for their last tries. See last_try_groups.stet.
+  last_try: store.Index<Int>,  // under `only_key`
+  last_try_by_position: store.Index<Int>,
+  last_try_by_group: store.Index<GroupKey>,
+  last_try_by_group_and_position: store.Index<(u64, Int)>,  // The group is given by its hash.
+  last_try_by_failure: store.Index<FailureKey>,
 }
 
 pub TaskIndexes is store.Indexes<TaskKey, Task> {
@@ -36,13 +36,13 @@ pub TaskIndexes is store.Indexes<TaskKey, Task> {
 
     if task.is_in_backlog() { @backlog.add(task.position) }
     if task.waits_for_last_try() {
-      group = last_tries.group_of(task)
-      hash = last_tries.hash_of(group)
+      group = last_try_groups.group_of(task)
+      hash = group.hash()
       @last_try.add(only_key)
-      @last_try_at.add(task.position)
-      @group.add(group)
-      @group_at.add((hash, task.position))
-      last_tries.add_heard_keys(edit @heard_at, hash, task)
+      @last_try_by_position.add(task.position)
+      @last_try_by_group.add(group.key())
+      @last_try_by_group_and_position.add((hash, task.position))
+      last_try_groups.add_failure_keys(edit @last_try_by_failure, hash, task)
     }
 
     if task.attempts.any(attempt => attempt.is_running()) { @running.add(task.position) }
