@@ -1,4 +1,4 @@
-// Workers that keep a steady pace and report each second, on a farm that's patrolled as they do.
+// Workers that keep a steady pace and report each second, while the farm is patrolled and surveyed.
 import ./farm { Farm, farm_with }
 
 // An attempt as its worker sees it. It takes `seconds` in all.

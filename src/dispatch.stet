@@ -95,7 +95,7 @@ fn assign_duplicate(
 }
 
 // Returns the worst straggler that this machine may duplicate. Those that no machine may are
-// dropped until the next patrol, so that each idle worker doesn't go through them again.
+// dropped until the next survey, so that each idle worker doesn't go through them again.
 fn worst_straggler(edit state: State, machine: Name, now: Moment) -> TaskKey? {
   claim identical(state.tasks, old state.tasks) and identical(state.builds, old state.builds)
   claim identical(state.health, old state.health) and identical(state.needs, old state.needs)
@@ -118,7 +118,7 @@ fn worst_straggler(edit state: State, machine: Name, now: Moment) -> TaskKey? {
   }
 }
 
-// The attempt may have ended or caught up since the patrol, so it's judged again.
+// The attempt may have ended or caught up since the survey, so it's judged again.
 fn deserves_duplicate(state: State, straggler: Straggler, now: Moment) -> Bool {
   (build, _) = straggler.place.key
   task = state.task(straggler.place.key)

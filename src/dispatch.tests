@@ -97,7 +97,7 @@ test "a waiting task of any build comes before a duplicate" {
   expect farm.send("NEXT s2 spare") == "RUN a4 app t2"
 }
 
-test "a straggler that has caught up or finished since the patrol isn't duplicated" {
+test "a straggler that has caught up or finished since the survey isn't duplicated" {
   var farm = farm_running([50, 5])
   expect farm.send(each("PROGRESS a2 90", "PUBLISH a2 out")) is "CONTINUE" | "PUBLISHED"
   expect farm.send("NEXT s1 spare") == "WAIT"

@@ -58,7 +58,7 @@ fn Model.ended_duplicates(self) -> Int { @duplicates().count(job => not @uses_bu
 // ## The rule
 
 // Notes the stragglers, when the referee has just looked for them.
-fn Model.survey(edit self) {
+fn Model.note_stragglers(edit self) {
   @ended_by_survey = @ended_duplicates()
   @has_dropped = false
   reporting = @crew.jobs.filter(job => {
@@ -230,13 +230,13 @@ fn Model.abandon(edit self, job: Job, has_restarted: Bool) {
 
 fn Model.work(edit self) {
   @crew.work(1)
-  @survey()
+  @note_stragglers()
   for job in @crew.finished_jobs() { @publish(job) }
 }
 
-fn Model.patrol(edit self) {
+fn Model.survey(edit self) {
   @crew.farm.wait(0)
-  @survey()
+  @note_stragglers()
 }
 
 // Adds a task more than there are idle workers, so a running duplicate has to give way. A second
@@ -278,7 +278,7 @@ test "a machine is refused a duplicate for just the three reasons, and for no lo
     var rng = random.new(seed), model = Model(budget: 10_000)
     for _ in 0..400 {
       model.take_step(edit rng)
-      model.patrol()
+      model.survey()
       model.check_machines()
     }
 
@@ -319,14 +319,14 @@ fn Model.take_crowded_step(edit self, edit rng: random.Rng) {
   }
 }
 
-// Returns how many checks had a choice between builds. Each second ends with a patrol anyway.
-fn check_crowded_farm(seed: Int, patrols_each_step: Bool) -> Int {
+// Returns how many checks had a choice between builds. Each second ends with a survey anyway.
+fn check_crowded_farm(seed: Int, surveys_each_step: Bool) -> Int {
   var rng = random.new(seed), model = Model(budget: 2)
   for build in builds[1..] { model.open_build(build, budget: 1) }
 
   for _ in 0..200 {
     model.take_crowded_step(edit rng)
-    if patrols_each_step { model.patrol() }
+    if surveys_each_step { model.survey() }
     model.check_machines()
   }
 
@@ -335,8 +335,8 @@ fn check_crowded_farm(seed: Int, patrols_each_step: Bool) -> Int {
 
 test "a duplicate is of the worst straggler of any kind, in any build that has budget left" {
   set_time_limit(120s)
-  patrols_each_step = each(true, false)
-  contested = List.filled_by(40, seed => check_crowded_farm(seed, patrols_each_step))
+  surveys_each_step = each(true, false)
+  contested = List.filled_by(40, seed => check_crowded_farm(seed, surveys_each_step))
 
   // The runs would show little if there were seldom a choice.
   expect contested.sum() >= 2_000
@@ -384,7 +384,7 @@ test "whatever became of a straggler's other attempts, a machine that may back i
     var rng = random.new(seed), model = Model(budget: 1)
     for _ in 0..300 {
       model.take_small_step(edit rng, is_steady: seed % 15 == 0)
-      model.patrol()
+      model.survey()
       model.check_machines()
     }
 

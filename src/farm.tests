@@ -8,6 +8,7 @@ import ./protocol
 import ./queries
 import ./rejection { Rejection }
 import ./state { State }
+import ./survey
 
 // Its attempts are named a1, a2 and so on, in the order that they start.
 pub data Farm {
@@ -38,11 +39,11 @@ pub fn Farm.send(edit self, line: Str) -> Text {
   reply
 }
 
-// Lets time pass, and then patrols as the server does, with its default timeout.
+// Lets time pass, and then patrols and surveys as the server does, with its default timeout.
 pub fn Farm.wait(edit self, seconds: Int) {
   @now += 1s * seconds
   patrol.lose_silent(edit @state, @now - 30s, @now)
-  patrol.survey(edit @state, @now)
+  survey.run(edit @state, @now)
 }
 
 // Returns a farm with one build, named app, whose tasks are all of the kind cc.

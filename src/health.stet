@@ -5,7 +5,7 @@ import ./names { Name }
 const recovery_time = 2m
 
 pub type Health {
-  // The machines that were running a straggler at the latest patrol. One slow attempt can't tell a
+  // The machines that were running a straggler at the latest survey. One slow attempt can't tell a
   // long task from a slow machine, so this leaves no mark.
   straggling: store.Table<Name, (), store.Unsaved> = store.Table(),
 

@@ -1,4 +1,6 @@
 // When the server could hear its workers, and so how long a silence counts against one.
+import tasks
+import ./clock { SteadyClock }
 
 pub type Hearing {
   pub readonly timeout: Duration,
@@ -19,6 +21,14 @@ pub fn Hearing.note_outage(edit self, ended: Moment) { @since = max(@since, ende
 // Notes that the server has just been held up for this long.
 pub fn Hearing.note_delay(edit self, delay: Duration, now: Moment) {
   if delay >= @timeout { @note_outage(now) } else if delay > @timeout / 4 { @stall_ends.push(now) }
+}
+
+// Sleeps, and notes how late it wakes. Returns false if it's canceled.
+pub fn Hearing.sleep(edit self, clock: SteadyClock, time: Duration) -> Bool {
+  due = clock.now() + time
+  has_woken = tasks.sleep(time) is :woke
+  @note_delay(clock.now() - due, clock.now())
+  has_woken
 }
 
 // A worker is overdue if it hasn't been heard from after this time. If it's none, no worker is.

@@ -10,11 +10,11 @@ import tasks
 import server/listener
 import server/saved_state
 import ./allowance
+import ./background
 import ./changes { Sweeper }
 import ./clock { SteadyClock }
-import ./in_hand { Commands, InHand }
+import ./inbox { Inbox, Traffic }
 import ./outage { LastOutage, Outage }
-import ./patrol
 import ./state { database }
 import ./talk
 
@@ -38,7 +38,7 @@ fn serve(address: net.Address, timeout: Duration) {
     port => Console.line("listening on {address.line_with_port(port)}"),
     connection => talk.handle_connection(edit connection, clock),
     talk.send_goodbye,
-    background: () => patrol.run(clock, timeout),
+    background: () => background.run(clock, timeout),
   )
   if not has_listened { tasks.quit(1) }
 }
@@ -55,7 +55,7 @@ fn main() {
   data: Path = options.data?.path() else "data"
   with saved_state.Store = database.open_in(data, store_options),
       Outage = LastOutage(),
-      InHand = Commands(),
+      Inbox = Traffic(),
       Sweeper = semaphore.Semaphore(1) {
     database.upkeep().run(() => serve(options.listen, options.timeout))
   }

@@ -1,4 +1,4 @@
-// The stragglers that the latest patrol found, worst first. An idle worker reads this and not every
+// The stragglers that the latest survey found, worst first. An idle worker reads this and not every
 // running task. It isn't saved.
 import server/store
 import ./names { Name }
@@ -7,7 +7,7 @@ import ./stragglers { Straggler }
 pub type Ranking {
   by_rank: store.Table<Int, Straggler, store.Unsaved> = store.Table(),
 
-  // The builds that have had a straggler passed over since the patrol.
+  // The builds that have had a straggler passed over since the survey.
   passed_over: store.Table<Name, (), store.Unsaved> = store.Table(),
 }
 
@@ -36,7 +36,7 @@ pub fn Ranking.pass_over(edit self, rank: Int, build: Name) {
 }
 
 // Call this when a straggler of this build that was passed over may now get a duplicate. The lesser
-// ones then wait for the next patrol too, or they'd take its turn.
+// ones then wait for the next survey too, or they'd take its turn.
 pub fn Ranking.reconsider(edit self, build: Name) {
   if @passed_over.has(build) { @clear() }
 }

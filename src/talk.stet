@@ -6,7 +6,7 @@ import server/listener
 import ./changes
 import ./clock { SteadyClock }
 import ./commands
-import ./in_hand { InHand }
+import ./inbox { Inbox }
 import ./memory
 import ./names { AttemptId }
 import ./outage { Outage }
@@ -16,7 +16,6 @@ import ./rejection { Rejection }
 import ./state { database }
 
 const max_line_size = 1_048_576  // A link can need thousands of files.
-const slow_request = 50ms
 
 pub const options: listener.Options = listener.Options {
   idle_timeout: 5m,
@@ -44,8 +43,7 @@ pub fn handle_connection(edit connection: listener.Connection, clock: SteadyCloc
       }
     }
 
-    is_slow = clock.now() - started >= slow_request
-    if is_slow and not connection.buffered().is_empty() { InHand.note_queue() }
+    Inbox.note_answer(clock.now() - started, has_more_behind: not connection.buffered().is_empty())
     connection.send("{reply}\n")
   }
 }
@@ -66,7 +64,7 @@ fn respond(line: [u8], clock: SteadyClock) -> Text {
 }
 
 fn carry_out(command: Command, clock: SteadyClock) -> Text {
-  _ticket = InHand.begin()
+  _ticket = Inbox.take_in_hand()
   save(command, clock) catch error.Error(failure) {
     // New work may be refused for a long time while workers are still heard.
     if not command.adds_work() { Outage.note(clock.now()) }
