@@ -57,7 +57,7 @@ test "the time left goes by the attempts that have made progress" {
 fn crew_with_second_duplicate() -> Crew {
   var crew = crew_with_duplicate()
   crew.hang(first_duplicate, 20)
-  crew.give_up(original)
+  crew.fail_attempt(original)
   crew.work(2)
   expect crew.take_on("t", "third", seconds: 5) == second_duplicate
   crew
@@ -111,17 +111,17 @@ test "a duplicate takes over however its original is lost, and frees the budget 
 
 test "a duplicate doesn't take over from an original that fails after there's an output" {
   var crew = crew_with_duplicate()
-  crew.give_up(first_duplicate)
+  crew.fail_attempt(first_duplicate)
   crew.work(1)
   expect crew.take_on("t", "third", seconds: 50) == second_duplicate
   expect crew.publish(first_duplicate) == "PUBLISHED"
-  crew.give_up(original)
+  crew.fail_attempt(original)
   expect crew.farm.state.duplicates_of("app") == 1
 }
 
 test "a duplicate that beats one that took over marks its machine, and saves its time left" {
   var crew = crew_with_duplicate(seconds: 50)
-  crew.give_up(original)
+  crew.fail_attempt(original)
   crew.work(2)
   expect crew.take_on("t", "third", seconds: 1) == second_duplicate
   crew.work(1)
@@ -137,17 +137,17 @@ test "a duplicate that beats one that took over marks its machine, and saves its
 test "a RETRY gives a task no more duplicates, and one that has taken over is none of the five" {
   var crew = crew_with_second_duplicate()
   expect crew.farm.send("RETRY app t") == "OK"
-  for id in [first_duplicate, second_duplicate] { crew.give_up(id) }
+  for id in [first_duplicate, second_duplicate] { crew.fail_attempt(id) }
 
   retry = crew.take_on("t", "fourth", stuck)
   crew.work(121)  // The machines that failed are healthy again, but still barred.
   for machine in ["slow", "good", "third"] { expect crew.ask(machine) == "WAIT" }
 
-  crew.give_up(crew.take_on("t", "fifth", stuck))
+  crew.fail_attempt(crew.take_on("t", "fifth", stuck))
   crew.work(2)
   expect crew.ask("sixth") == "WAIT"
-  crew.give_up(retry)
-  for n in 2..=5 { crew.give_up(crew.take_on("t", "m{n}", stuck)) }
+  crew.fail_attempt(retry)
+  for n in 2..=5 { crew.fail_attempt(crew.take_on("t", "m{n}", stuck)) }
 
   expect crew.farm.send("STATUS app t") == "OK failed"
   expect_report(edit crew, "failed", "duplicates=3 duplicates_won=0")
@@ -158,14 +158,14 @@ test "a duplicate that takes over is one of the task's three, and none of its fi
   var running = copy original
   for n in 0..3 {
     duplicate = crew.take_on("t", "spare{n}", stuck)
-    crew.give_up(running)
+    crew.fail_attempt(running)
     running = duplicate
     crew.work(2)
   }
 
   expect crew.ask("good") == "WAIT"
-  crew.give_up(running)
-  for n in 2..=5 { crew.give_up(crew.take_on("t", "m{n}", stuck)) }
+  crew.fail_attempt(running)
+  for n in 2..=5 { crew.fail_attempt(crew.take_on("t", "m{n}", stuck)) }
 
   expect crew.farm.send("STATUS app t") == "OK failed"
   expect_report(edit crew, "failed", "duplicates=3 duplicates_won=0")
@@ -219,7 +219,7 @@ test "a task gets ten duplicates at most, counting those that gave way" {
 test "a duplicate that takes over and publishes saves the time that it had run by then" {
   var crew = crew_with_duplicate(seconds: 4)
   crew.work(3)
-  crew.give_up(original)
+  crew.fail_attempt(original)
   crew.farm.now += 500ms
   expect crew.publish(first_duplicate) == "PUBLISHED"
   expect_report(edit crew, "done", "duplicates=1 duplicates_won=1")
@@ -238,7 +238,7 @@ test "a rescue counts until the original was presumed dead, and not until it was
 test "a duplicate that takes over in turn saves just its own time" {
   var crew = crew_with_second_duplicate()
   crew.work(4)
-  crew.give_up(first_duplicate)
+  crew.fail_attempt(first_duplicate)
   crew.work(1)
   expect crew.publish(second_duplicate) == "PUBLISHED"
   expect_report(edit crew, "done", "saved_ms=4000 task_saved_ms=4000")
@@ -247,7 +247,7 @@ test "a duplicate that takes over in turn saves just its own time" {
 test "one that took over, but ended before it published, saves only what a retry has left" {
   var crew = crew_with_duplicate(seconds: 50)
   crew.work(3)
-  for id in [original, first_duplicate] { crew.give_up(id) }
+  for id in [original, first_duplicate] { crew.fail_attempt(id) }
 
   is_retried = each(false, true)
   if is_retried { _ = crew.take_on("t", "third", seconds: 10) }
@@ -262,7 +262,7 @@ test "one that took over, but ended before it published, saves only what a retry
 fn rescue(edit crew: Crew, task: Str, straggler: Str) {
   duplicate = crew.take_on(task, "good", seconds: 1)
   crew.work(1)
-  crew.give_up(straggler)
+  crew.fail_attempt(straggler)
   expect crew.publish(duplicate) == "PUBLISHED"
 }
 
@@ -287,7 +287,7 @@ test "a task is held up by its need with the latest late finish, from its first 
 
   expect crew.ask("idle") == "WAIT"
   crew.work(10)
-  crew.give_up(original)
+  crew.fail_attempt(original)
   expect crew.publish(first_duplicate) == "PUBLISHED"
   crew.work(2)
   expect crew.publish(other) == "PUBLISHED"
@@ -295,7 +295,7 @@ test "a task is held up by its need with the latest late finish, from its first 
   // Without the rescue, t would publish in 8 seconds. Neither the retry nor v makes that up.
   failed = crew.take_on("u", "m1", seconds: 5)
   crew.work(3)
-  crew.give_up(failed)
+  crew.fail_attempt(failed)
   for task in ["u", "v"] {
     id = crew.take_on(task, "m2", seconds: 5)
     crew.work(5)
@@ -309,7 +309,7 @@ test "a task is held up by its need with the latest late finish, from its first 
 test "a worker gets a last try that it may take, and not a duplicate" {
   var crew = crew_with_straggler()
   expect crew.farm.send("TASK app u cc") == "OK"
-  for n in 1..=4 { crew.give_up(crew.take_on("u", "m{n}", seconds: 1)) }
+  for n in 1..=4 { crew.fail_attempt(crew.take_on("u", "m{n}", seconds: 1)) }
 
   expect crew.ask("good") == "u"
   expect crew.ask("third") == "t"
@@ -327,7 +327,7 @@ fn crew_with_last_tries(count: Int) -> Crew {
       copy crew.jobs[crew.jobs.size - 1].id
     })
 
-    for id in ids { crew.give_up(id) }
+    for id in ids { crew.fail_attempt(id) }
   }
 
   crew.work(120)
@@ -370,7 +370,7 @@ test "a skipped task holds up no duplicate, and makes none give way" {
   var crew = crew_with_straggler()
   for task in ["u link", "v cc u", "w cc u"] { expect crew.farm.send("TASK app {task}") == "OK" }
 
-  for n in 1..=5 { crew.give_up(crew.take_on("u", "m{n}", seconds: 1)) }
+  for n in 1..=5 { crew.fail_attempt(crew.take_on("u", "m{n}", seconds: 1)) }
 
   crew.work(30)  // Those five workers are no longer idle.
   expect crew.farm.send("STATUS app v") == "OK skipped"
@@ -381,13 +381,13 @@ test "a skipped task holds up no duplicate, and makes none give way" {
 test "a task that's retried holds up new duplicates, but makes none give way" {
   var crew = crew_with_straggler(budget: 2)
   expect crew.farm.send("TASK app bad link") == "OK"
-  for n in 0..5 { crew.give_up(crew.take_on("bad", "m{n}", seconds: 1)) }
+  for n in 0..5 { crew.fail_attempt(crew.take_on("bad", "m{n}", seconds: 1)) }
 
   crew.work(121)  // Those five machines are healthy again, and their workers no longer idle.
   duplicate = crew.take_on("t", "good", seconds: 2)
   expect crew.farm.send("RETRY app bad") == "OK"
   expect crew.farm.send("PROGRESS {duplicate} 1") == "CONTINUE"
-  crew.give_up(duplicate)
+  crew.fail_attempt(duplicate)
   crew.work(1)
   expect crew.ask("m0") == "bad"
   expect crew.ask("m1") == "t"

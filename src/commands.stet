@@ -170,7 +170,8 @@ fn take_news(edit state: State, place: Place, news: News, now: Moment) -> Text {
     }
     :finished(output) => if state.publish(place, output, now) { "PUBLISHED" } else { stop(:beaten) }
     :failed => {
-      state.give_up(place, now)
+      // One that has already ended stays as it is.
+      if state.attempt(place).is_running() { state.end_attempt(place, :failed, now) }
       "OK"
     }
   }

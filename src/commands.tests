@@ -49,7 +49,7 @@ test "tasks are handed out once each, in the order that they were added to any b
   expect farm.send("NEXT w4 m2") == "WAIT"
 }
 
-test "a worker that asks again has given up its attempt" {
+test "a worker that asks again has lost its attempt" {
   var farm = farm_with(["x", "y"])
   expect farm.send("NEXT w1 m1") == "RUN a1 app x"
   expect farm.send("NEXT w1 m1") == "RUN a2 app y"

@@ -60,7 +60,7 @@ pub fn Crew.hang(edit self, id: Str, percent: Int) {
 
 pub fn Crew.publish(edit self, id: Str) -> Text { @send_last(id, "PUBLISH {id} out") }
 
-pub fn Crew.give_up(edit self, id: Str) { expect @send_last(id, "FAIL {id}") == "OK" }
+pub fn Crew.fail_attempt(edit self, id: Str) { expect @send_last(id, "FAIL {id}") == "OK" }
 
 pub fn Crew.fall_silent(edit self, id: Str) {
   for edit job in @jobs {

@@ -25,7 +25,7 @@ pub fn assign(
   claim state.records_nothing_since(old state) and state.meets_no_need_since(old state)
 
   // A worker that asks is idle. If it had an attempt, it has restarted or missed our reply.
-  if state.find_running_on(worker.name) is some(place) { state.lose(place, now) }
+  if state.find_running_on(worker.name) is some(place) { state.end_attempt(place, :lost, now) }
 
   match search_queue(state, worker.machine, now) {
     :found(key) => {

@@ -216,7 +216,7 @@ fn Model.abandon(edit self, job: Job, has_restarted: Bool) {
   if job.is_running and has_restarted {
     @ask(job.machine, 50, worker: job.worker.trim_prefix("{job.machine}-"))
   } else {
-    @crew.give_up(job.id)
+    @crew.fail_attempt(job.id)
   }
 
   // Any retry is started at once, since no duplicate starts while a task is waiting. It takes a new

@@ -68,7 +68,7 @@ test "a machine whose duplicate failed gets no other" {
   _ = crew.start("small", "slug", seconds: 100)
   crew.work(2)
   duplicate = crew.take_on("small", "bee", seconds: 2)
-  crew.give_up(duplicate)
+  crew.fail_attempt(duplicate)
 
   _ = crew.start("other", "snail", seconds: 100)
   crew.work(2)
@@ -87,10 +87,10 @@ test "a duplicate that returns and publishes marks its own original's machine, b
   original = crew.start("small", "slug", seconds: 100)
   crew.work(2)
   duplicate = crew.take_on("small", "bee", seconds: 2)
-  crew.give_up(duplicate)
+  crew.fail_attempt(duplicate)
   is_retried = each(false, true)
   if is_retried {
-    crew.give_up(original)
+    crew.fail_attempt(original)
     _ = crew.take_on("small", "ant", seconds: 100)
   }
 

@@ -16,7 +16,9 @@ pub fn lose_silent(edit state: State, cutoff: Moment, now: Moment) {
     invariant state.only_ends_attempts_of(old state)
 
     for at, attempt in busy.attempts {
-      if attempt.is_running() and attempt.heard_at <= cutoff { state.lose(Place { key, at }, now) }
+      if attempt.is_running() and attempt.heard_at <= cutoff {
+        state.end_attempt(Place { key, at }, :lost, now)
+      }
     }
   }
 

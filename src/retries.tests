@@ -59,7 +59,7 @@ test "a last try that's kept for a stuck machine doesn't keep that one's task fr
   original = crew.start("hung", "slug", seconds: 100_000)
   expect crew.farm.send("TASK app bad cc") == "OK"
   for _ in 0..4 {
-    crew.give_up(crew.take_on("bad", "ant", seconds: 2))
+    crew.fail_attempt(crew.take_on("bad", "ant", seconds: 2))
     crew.work(30)
   }
 
@@ -74,7 +74,7 @@ test "a machine that may have a last try gets that, and not a duplicate" {
   var crew = Crew()
   _ = crew.start("hung", "slug", seconds: 100_000)
   expect crew.farm.send("TASK app bad cc") == "OK"
-  for n in 0..4 { crew.give_up(crew.take_on("bad", "m{n}", seconds: 2)) }
+  for n in 0..4 { crew.fail_attempt(crew.take_on("bad", "m{n}", seconds: 2)) }
 
   crew.work(2)
   expect crew.ask("ant") == "bad"
@@ -86,7 +86,7 @@ fn work_if_idle(edit crew: Crew, machine: Str, seconds: Int) {
   if crew.jobs.any(job => job.is_running and job.machine == machine) { return }
   task = crew.ask(machine, seconds)
   if task != "WAIT" and (task.starts_with("bad") or machine.starts_with("broken")) {
-    crew.give_up("a{crew.farm.attempts_started}")
+    crew.fail_attempt("a{crew.farm.attempts_started}")
   }
 }
 
@@ -95,7 +95,7 @@ fn retry_after_outage(edit crew: Crew, machines: [Text], names: [Text]) {
   while crew.farm.send("REPORT app").starts_with("OK running") {
     expect crew.second < 1_000
     for machine in machines {
-      if crew.ask(machine) != "WAIT" { crew.give_up("a{crew.farm.attempts_started}") }
+      if crew.ask(machine) != "WAIT" { crew.fail_attempt("a{crew.farm.attempts_started}") }
     }
 
     crew.work(1)
@@ -143,7 +143,7 @@ test "a build with broken machines gives up just the tasks that fail everywhere"
 fn fail_on(edit crew: Crew, machines: [Str]) {
   for machine in machines {
     expect crew.ask(machine, worker: "2") == "x"
-    crew.give_up("a{crew.farm.attempts_started}")
+    crew.fail_attempt("a{crew.farm.attempts_started}")
     crew.work(30)
   }
 }
@@ -169,7 +169,7 @@ test "a machine whose attempt was running at the RETRY, and then failed, is stil
   var crew = crew_with_good_busy()
   expect crew.ask("good", worker: "2") == "x"
   expect crew.farm.send("RETRY app x") == "OK"
-  crew.give_up("a2")
+  crew.fail_attempt("a2")
   fail_on(edit crew, ["broken"; 4])
   expect crew.ask("broken") == "WAIT"
   expect crew.ask("good", worker: "2") == "x"

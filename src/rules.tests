@@ -207,7 +207,7 @@ fn Observer.publish(edit self, at: Size) {
   @revived += skipped_before - @skipped().size
 }
 
-fn Observer.give_up(edit self, at: Size) {
+fn Observer.fail_attempt(edit self, at: Size) {
   expect @farm.send("FAIL a{at + 1}") == "OK"
   @called_at[@attempts[at].worker] = @second
   if not @attempts[at].is_running { return }
@@ -244,7 +244,7 @@ fn Observer.take_step(edit self, edit rng: random.Rng) {
       if @attempts[at].is_dropped { return @check_unknown("a{at + 1}") }
       match rng.below(3) {
         0 => @publish(at)
-        1 => @give_up(at)
+        1 => @fail_attempt(at)
         else => @report_progress(at, 1)
       }
     }
@@ -388,7 +388,7 @@ fn Observer.add_dependent(edit self, edit rng: random.Rng, build: Str) {
 // Here most tasks have needs. Three nearly always fail, but an ended attempt may publish them.
 fn Observer.take_step_with_needs(edit self, edit rng: random.Rng) {
   broken = @attempts.find_where(seen => seen.is_running and seen.task.name is "t2" | "t7" | "t15")
-  if broken is some(at) and rng.below(4) > 0 { return @give_up(at) }
+  if broken is some(at) and rng.below(4) > 0 { return @fail_attempt(at) }
   if rng.below(12) > 0 { return @take_step(edit rng) }
   @add_dependent(edit rng, copy @budgets.keys()[rng.below(@budgets.size)])
 }

@@ -18,7 +18,7 @@ import ./ranking { Ranking }
 import ./rejection { Rejection }
 import ./roster { Roster }
 import ./tables { max_count, only_key }
-import ./task { Publication, Task }
+import ./task { Mishap, Publication, Task }
 
 pub data Build { budget: Budget }
 

@@ -26,24 +26,12 @@ pub fn State.find_running_on(self, worker: Name) -> Place? {
 
 pub fn State.attempt(self, place: Place) -> Attempt { @task(place.key).attempts[place.at] }
 
-// Presumes a running attempt's worker dead.
-pub fn State.lose(edit self, place: Place, now: Moment) {
+// Ends a running attempt that has come to nothing.
+pub fn State.end_attempt(edit self, place: Place, mishap: Mishap, now: Moment) {
   claim @only_ends_attempts_of(old self) and identical(@roster, old @roster)
 
-  @edit_task(place.key, task => task.lose(place.at, now))
+  @edit_task(place.key, task => task.end_attempt(place.at, mishap, now))
   @health.note_trouble(@attempt(place).worker.machine, now)
-  prove @only_ends_attempts_of(old self)
-  @skip_dependents_if_given_up(place.key)
-}
-
-// Ends an attempt whose worker can't finish it. One that has already ended stays as it is.
-pub fn State.give_up(edit self, place: Place, now: Moment) {
-  claim @only_ends_attempts_of(old self)
-
-  attempt = @attempt(place)
-  if not attempt.is_running() { return }
-  @edit_task(place.key, task => task.give_up(place.at, now))
-  @health.note_trouble(attempt.worker.machine, now)
   prove @only_ends_attempts_of(old self)
   @skip_dependents_if_given_up(place.key)
 }

@@ -25,6 +25,11 @@ pub type StopReason =
   | ended    // This one has ended, or its worker was presumed dead.
   | unknown  // There's no such attempt.
 
+// How a running attempt can come to nothing, other than by being told to stop.
+pub type Mishap =
+  | failed  // Its worker says that it can't finish.
+  | lost    // Its worker is presumed dead, or has asked for other work.
+
 pub data Publication {
   by: Size,  // The attempt's place in the task's list.
   output: Output,
@@ -302,21 +307,16 @@ pub fn Task.hear(
   none
 }
 
-// Stops waiting for a running attempt, whose worker is presumed dead.
-pub fn Task.lose(edit self, at: Size, now: Moment) {
+// Ends a running attempt that has come to nothing.
+pub fn Task.end_attempt(edit self, at: Size, mishap: Mishap, now: Moment) {
   require at < @attempts.size and @attempts[at].is_running()
   claim @has_handed_over(old self, at, now)
 
-  @attempts[at].status = :lost
-  if @publication is none { hand_over(edit @attempts, now) }
-}
+  match mishap {
+    :failed => @attempts[at].end(:failed, now)
+    :lost => @attempts[at].status = :lost  // Its end is when it was last heard from.
+  }
 
-// Ends a running attempt whose worker can't finish it.
-pub fn Task.give_up(edit self, at: Size, now: Moment) {
-  require at < @attempts.size and @attempts[at].is_running()
-  claim @has_handed_over(old self, at, now)
-
-  @attempts[at].end(:failed, now)
   if @publication is none { hand_over(edit @attempts, now) }
 }
 
