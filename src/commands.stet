@@ -104,7 +104,7 @@ fn apply(
       place = state.find_attempt(id) else return stop(:unknown)
       reply = take_news(edit state, place, news, now)
       worker = state.attempt(place).worker
-      state.hear_worker(worker, state.roster.is_held_back(worker.name), now)
+      state.hear_worker(worker, state.roster.readiness_of(worker.name), now)
       reply
     }
   }
@@ -136,9 +136,16 @@ fn next(edit state: State, worker: Worker, now: Moment, new_id: fn() -> AttemptI
   claim state.meets_no_need_since(old state)
 
   if not state.roster.has_room_for(worker.name) { fail Rejection.full }
-  assigned = dispatch.assign(edit state, worker, now, new_id)
-  state.hear_worker(worker, is_held_back: assigned is :held_back, now: now)
-  if assigned is :run(id, (build, task)) { "RUN {id} {build} {task}" } else { "WAIT" }
+  match dispatch.assign(edit state, worker, now, new_id) {
+    :run(id, (build, task)) => {
+      state.hear_worker(worker, :ready, now)
+      "RUN {id} {build} {task}"
+    }
+    :wait(readiness) => {
+      state.hear_worker(worker, readiness, now)
+      "WAIT"
+    }
+  }
 }
 
 fn take_news(edit state: State, place: Place, news: News, now: Moment) -> Text {

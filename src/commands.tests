@@ -152,7 +152,7 @@ test "an attempt can't take back its output by failing" {
 test "a new worker is refused while there are too many" {
   var farm = farm_with([])
   for n in 0..10_000 {
-    farm.state.hear_worker(Worker { name: Name("w{n}"), machine: "m1" }, false, farm.now)
+    farm.state.hear_worker(Worker { name: Name("w{n}"), machine: "m1" }, :ready, farm.now)
   }
 
   expect farm.send("NEXT new m1") == "ERR full"

@@ -3,16 +3,17 @@ import ./attempt { Worker }
 import ./last_tries
 import ./last_tries_check
 import ./names { AttemptId, Name }
+import ./roster { Readiness }
 import ./state { gains_one_duplicate_at_most, State, TaskKey }
 import ./stragglers { Straggler }
 
-// A machine that has just failed this many of the backlog's tasks gets no more for a while.
+// A machine that has just failed this many of the backlog's tasks is held back, and its worker
+// would have to wait even if a task were added.
 const max_just_failed = 100
 
 pub type Assignment =
   | run(AttemptId, TaskKey)  // This attempt has started.
-  | wait                     // There's nothing for the worker just now.
-  | held_back                // It has to wait, and would even if a task were added.
+  | wait(Readiness)          // There's nothing for the worker just now.
 
 // Making an id costs a write to the disk, so `new_id` is only called when one is needed.
 pub fn assign(
@@ -35,17 +36,15 @@ pub fn assign(
       state.edit_task(key, task => task.start_original(id, worker, now))
       :run(id, key)
     }
-    :nothing if not state.has_backlog() => assign_duplicate(edit state, worker, now, new_id)
-    :nothing => :wait
-    :held_back => :held_back
+    :nothing(:ready) if not state.has_backlog() => assign_duplicate(edit state, worker, now, new_id)
+    :nothing(readiness) => :wait(readiness)
   }
 }
 
 // What the waiting tasks hold for a machine.
 type Search =
-  | found(TaskKey)  // This is the first that it may take.
-  | nothing         // It may take none of them.
-  | held_back       // It has just failed too many of them to look any further.
+  | found(TaskKey)      // This is the first that it may take.
+  | nothing(Readiness)  // It may take none of them, or was held back before the end.
 
 fn search_queue(state: State, machine: Name, now: Moment) -> Search {
   last_try = last_tries.first_for(state, machine, now)
@@ -55,10 +54,10 @@ fn search_queue(state: State, machine: Name, now: Moment) -> Search {
     if last_try is some(first) and first.position < task.position { break }
     if not task.avoids(machine, now) { return :found(row.key()) }
     just_failed += 1
-    if just_failed == max_just_failed { return :held_back }
+    if just_failed == max_just_failed { return :nothing(:held_back) }
   }
 
-  if last_try is some(first) { :found(first.key) } else { :nothing }
+  if last_try is some(first) { :found(first.key) } else { :nothing(:ready) }
 }
 
 fn assign_duplicate(
@@ -71,8 +70,8 @@ fn assign_duplicate(
   claim state.may_follow(old state)
   claim state.records_nothing_since(old state) and state.meets_no_need_since(old state)
 
-  if not state.health.is_healthy(worker.machine) { return :wait }
-  key = worst_straggler(edit state, worker.machine, now) else return :wait
+  if not state.health.is_healthy(worker.machine) { return :wait(:ready) }
+  key = worst_straggler(edit state, worker.machine, now) else return :wait(:ready)
   if not last_tries_check.are_all_kept_from(state, worker.machine, now) {
     panic("the search has found no last try for this machine")
   }

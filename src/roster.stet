@@ -8,12 +8,12 @@ import ./tables { max_count, only_key }
 
 const max_workers = 10_000
 
-pub type Activity =
-  | busy       // It has an attempt running.
-  | idle       // It would be given a new task.
+// Whether a worker that has no attempt running would be given a new task.
+pub type Readiness =
+  | ready
   | held_back  // At its latest NEXT, its machine had just failed too many tasks to be given more.
 
-data Presence { machine: Name, heard_at: Moment, activity: Activity }
+data Presence { machine: Name, heard_at: Moment, is_busy: Bool, readiness: Readiness }
 
 data PresenceIndexes {
   machine: store.Index<Name>,
@@ -25,7 +25,7 @@ PresenceIndexes is store.Indexes<Name, Presence> {
   fn add_keys(edit self, _worker: Name, presence: Presence) {
     @machine.add(presence.machine)
     @heard_at.add(presence.heard_at)
-    if presence.activity is :idle { @idle.add(only_key) }
+    if not presence.is_busy and presence.readiness is :ready { @idle.add(only_key) }
   }
 }
 
@@ -46,8 +46,8 @@ pub fn Roster.has_room_for(self, worker: Name) -> Bool {
 
 pub fn Roster.idle_count(self) -> Int { @workers.count_by(it => it.idle, only_key) }
 
-pub fn Roster.is_held_back(self, worker: Name) -> Bool {
-  @workers.get(worker)?.activity == :held_back
+pub fn Roster.readiness_of(self, worker: Name) -> Readiness {
+  @workers.get(worker)?.readiness else :ready
 }
 
 // Whether any live worker is on a machine that passes this test.
@@ -96,8 +96,8 @@ pub spec fn Roster.is_complete(self) -> Bool {
 
 pub spec fn Roster.machine_of(self, worker: Name) -> Name? { @workers.row(worker)?.machine }
 
-pub fn Roster.hear(edit self, worker: Worker, activity: Activity, now: Moment) {
-  @workers.put(worker.name, Presence { machine: worker.machine, heard_at: now, activity })
+pub fn Roster.hear(edit self, worker: Worker, is_busy: Bool, readiness: Readiness, now: Moment) {
+  @workers.put(worker.name, Presence { machine: worker.machine, heard_at: now, is_busy, readiness })
 }
 
 // The server has to have been listening ever since `since`.

@@ -16,7 +16,7 @@ import ./names { AttemptId, Budget, Name, Output }
 import ./needs { Needs }
 import ./ranking { Ranking }
 import ./rejection { Rejection }
-import ./roster { Roster }
+import ./roster { Readiness, Roster }
 import ./tables { max_count, only_key }
 import ./task { Mishap, Publication, Task }
 

@@ -84,11 +84,11 @@ pub fn State.publish(edit self, place: Place, output: Output, now: Moment) -> Bo
 }
 
 // Notes that a worker has called, after its request has been carried out.
-pub fn State.hear_worker(edit self, worker: Worker, is_held_back: Bool, now: Moment) {
+pub fn State.hear_worker(edit self, worker: Worker, readiness: Readiness, now: Moment) {
   claim identical(self, State { ..old self, roster: @roster })
 
   is_busy = @tasks.count_by(it => it.worker, worker.name) > 0
-  @roster.hear(worker, if is_busy { :busy } else if is_held_back { :held_back } else { :idle }, now)
+  @roster.hear(worker, is_busy, readiness, now)
 }
 
 // The latest time that any attempt was heard from.
