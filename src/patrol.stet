@@ -3,7 +3,7 @@ import ./state { counts_stay_right, Place, State, stays_within_budgets }
 
 // Presumes dead each worker that hasn't been heard from after `cutoff`.
 pub fn lose_silent(edit state: State, cutoff: Moment, now: Moment) {
-  claim state.only_ends_attempts_of(old state)
+  claim state.starts_and_records_nothing_since(old state)
   claim if (old state).is_within_budgets() { state.is_within_budgets() } by {
     stays_within_budgets(old state, state)
   }
@@ -13,7 +13,7 @@ pub fn lose_silent(edit state: State, cutoff: Moment, now: Moment) {
   }
 
   for (key, busy) in state.busy_tasks() {
-    invariant state.only_ends_attempts_of(old state)
+    invariant state.starts_and_records_nothing_since(old state)
 
     for at, attempt in busy.attempts {
       if attempt.is_running() and attempt.heard_at <= cutoff {

@@ -28,11 +28,11 @@ pub fn State.attempt(self, place: Place) -> Attempt { @task(place.key).attempts[
 
 // Ends a running attempt that has come to nothing.
 pub fn State.end_attempt(edit self, place: Place, mishap: Mishap, now: Moment) {
-  claim @only_ends_attempts_of(old self) and identical(@roster, old @roster)
+  claim @starts_and_records_nothing_since(old self) and identical(@roster, old @roster)
 
   @edit_task(place.key, task => task.end_attempt(place.at, mishap, now))
   @health.note_trouble(@attempt(place).worker.machine, now)
-  prove @only_ends_attempts_of(old self)
+  prove @starts_and_records_nothing_since(old self)
   @skip_dependents_if_given_up(place.key)
 }
 

@@ -27,32 +27,57 @@ pub spec fn State.is_short_of_workers(self) -> Bool {
 pub spec fn State.may_follow(self, before: State) -> Bool {
   @starts_duplicates_only_on_healthy(before)
     and @starts_duplicates_only_after_waiting_tasks(before)
+    and @gains_duplicates_only_within_budget(before)
+    and @gains_duplicates_only_without_backlog(before)
     and @keeps_needs_of(before)
-    and every key: TaskKey {
-      if @tasks.row(key) is none {
-        before.tasks.row(key) is none or @builds.row(key.0) is none or @dropping == key.0
-      } else {
-        before.publication(key) is none or @publication(key) == before.publication(key)
-      }
+    and @keeps_tasks_and_outputs_of(before)
+    and @keeps_builds_of(before)
+    and @adds_tasks_only_to_builds(before)
+}
+
+spec fn State.gains_duplicates_only_within_budget(self, before: State) -> Bool {
+  every key: TaskKey {
+    if gains_duplicate(before.tasks.row(key), @tasks.row(key)) {
+      @builds.row(key.0) is some(build) and @duplicated_tasks(key.0).size() <= build.budget
     }
-    and every key: TaskKey {
-      if gains_duplicate(before.tasks.row(key), @tasks.row(key)) {
-        @builds.row(key.0) is some(build)
-          and @duplicated_tasks(key.0).size() <= build.budget
-          and every other: TaskKey { @tasks.row(other)?.is_in_backlog() != true }
-      }
+  }
+}
+
+spec fn State.gains_duplicates_only_without_backlog(self, before: State) -> Bool {
+  every key: TaskKey {
+    if gains_duplicate(before.tasks.row(key), @tasks.row(key)) {
+      every other: TaskKey { @tasks.row(other)?.is_in_backlog() != true }
     }
-    and every key: TaskKey {
-      if before.tasks.row(key) is none and @tasks.row(key) is not none {
-        @builds.row(key.0) is not none
-      }
+  }
+}
+
+// Says that a task has only gone if its build is dropped, and that the others keep their outputs.
+spec fn State.keeps_tasks_and_outputs_of(self, before: State) -> Bool {
+  every key: TaskKey {
+    if @tasks.row(key) is none {
+      before.tasks.row(key) is none or @builds.row(key.0) is none or @dropping == key.0
+    } else {
+      before.publication(key) is none or @publication(key) == before.publication(key)
     }
-    and every name: Name {
-      before.builds.row(name) is none
-        or @builds.row(name) == before.builds.row(name)
-        or (@builds.row(name) is none
-          and every key: TaskKey { key.0 != name or @tasks.row(key) is none })
+  }
+}
+
+// Says that each build is as it was, or has gone along with all of its tasks.
+spec fn State.keeps_builds_of(self, before: State) -> Bool {
+  every name: Name {
+    before.builds.row(name) is none
+      or @builds.row(name) == before.builds.row(name)
+      or (@builds.row(name) is none
+        and every key: TaskKey { key.0 != name or @tasks.row(key) is none })
+  }
+}
+
+spec fn State.adds_tasks_only_to_builds(self, before: State) -> Bool {
+  every key: TaskKey {
+    if before.tasks.row(key) is none and @tasks.row(key) is not none {
+      @builds.row(key.0) is not none
     }
+  }
 }
 
 // Says that nothing has changed but that rows of the build that was being dropped have gone. It
@@ -158,7 +183,7 @@ pub spec fn State.starts_nothing_since(self, before: State) -> Bool {
 }
 
 // Says the same, and that no output has been recorded either.
-pub spec fn State.only_ends_attempts_of(self, before: State) -> Bool {
+pub spec fn State.starts_and_records_nothing_since(self, before: State) -> Bool {
   @starts_nothing_since(before)
     and @meets_no_need_since(before)
     and every key: TaskKey { @publication(key) == before.publication(key) }
@@ -231,31 +256,22 @@ pub spec fn State.has_retried(self, before: State, key: TaskKey) -> Bool {
 
 // ## Needs
 
-// Each task's count of unmet needs is right, and no need is of or by a task that isn't there.
-pub spec fn State.counts_needs_right(self) -> Bool {
-  every key: TaskKey {
-    if @tasks.row(key) is some(task) { task.unmet_needs == @unmet_needs_of(key).size() }
-  }
-    and every key: TaskKey {
-      every need: Name {
-        if @needs.holds(key, need) {
-          @tasks.row(key) is not none and @tasks.row((key.0, need)) is not none
-        }
-      }
-    }
-}
+pub spec fn State.counts_needs_right(self) -> Bool { @counts_needs_right_outside(none) }
 
-// Says the same, except of a build that's being dropped.
-pub spec fn State.counts_live_needs_right(self) -> Bool {
-  build = @dropping else return @counts_needs_right()
+// A build that's being dropped loses its needs before its tasks, so it's left out.
+pub spec fn State.counts_live_needs_right(self) -> Bool { @counts_needs_right_outside(@dropping) }
+
+// Says that in every other build, each task's count of unmet needs is right, and no need is of or
+// by a task that isn't there.
+spec fn State.counts_needs_right_outside(self, build: Name?) -> Bool {
   every key: TaskKey {
-    if key.0 != build and @tasks.row(key) is some(task) {
+    if build != key.0 and @tasks.row(key) is some(task) {
       task.unmet_needs == @unmet_needs_of(key).size()
     }
   }
     and every key: TaskKey {
       every need: Name {
-        if key.0 != build and @needs.holds(key, need) {
+        if build != key.0 and @needs.holds(key, need) {
           @tasks.row(key) is not none and @tasks.row((key.0, need)) is not none
         }
       }

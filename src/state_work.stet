@@ -52,7 +52,7 @@ pub fn State.add_task(edit self, key: TaskKey, kind: Name, named: [Name], memory
 
 // Gives a task a new round of tries. If it was given up, that no longer skips its dependents.
 pub fn State.retry_task(edit self, key: TaskKey) {
-  claim @only_ends_attempts_of(old self)
+  claim @starts_and_records_nothing_since(old self)
   claim succeeds == (old self).may_retry(key)
   claim if succeeds { @has_retried(old self, key) }
 

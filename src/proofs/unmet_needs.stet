@@ -1,7 +1,7 @@
 // Lemmas for the proof that each task's count of unmet needs stays right, and what follows from it.
 part of state
 
-pub proof fn new_state_counts_needs_right() { claim State.new().counts_live_needs_right() }
+pub proof fn new_state_counts_live_needs_right() { claim State.new().counts_live_needs_right() }
 
 pub proof fn right_counts_keep_the_rules(state: State, key: TaskKey) {
   require state.counts_needs_right()
