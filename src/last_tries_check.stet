@@ -79,6 +79,18 @@ fn is_group_kept_from(state: State, group: Group, machine: Name, now: Moment) ->
     }
 
     task = row.value()
+
+    // The group's other tasks have failed on the same machines as this one.
+    prove every key: TaskKey {
+      if state.tasks.rows_with(it => it.last_try_by_group, group.key()).get(key) is some(other) {
+        every name: Name {
+          other.has_failed_on(name, 0) == task.has_failed_on(name, 0)
+            and other.has_failed_on(name, other.round_start)
+              == task.has_failed_on(name, task.round_start)
+        }
+      }
+    }
+
     if is_kept_for_others(state, task, machine) { return true }
     if not task.avoids(machine, now) { return false }
   }
