@@ -10,9 +10,9 @@ import ./rejection { Rejection }
 import ./state { counts_stay_right, Place, State, stays_within_budgets, TaskKey }
 import ./task { StopReason, Task }
 
-// Returns the reply. Besides a Rejection, it fails with an error if the command takes tasks too far
-// beyond their allowance of memory.
-pub fn run(
+// Runs a command, but fails with an error if it takes tasks too far beyond their allowance of
+// memory.
+pub fn run_within_allowance(
   edit state: State,
   command: Command,
   memory: Memory,
@@ -22,12 +22,13 @@ pub fn run(
   proved require state.dropping is none
 
   bytes_before = state.ledger.bytes()
-  reply = apply(edit state, command, memory, now, new_id)
+  reply = run(edit state, command, memory, now, new_id)
   allowance.check_growth(bytes_before, state.ledger.bytes(), memory)
   reply
 }
 
-fn apply(
+// Returns the reply.
+fn run(
   edit state: State,
   command: Command,
   memory: Memory,

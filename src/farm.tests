@@ -24,7 +24,7 @@ pub fn Farm.send(edit self, line: Str) -> Text {
   id = AttemptId("a{@attempts_started + 1}")
   reply = match protocol.parse(line) {
     :query(query) => queries.run(draft, query, @now)
-    :command(command) => commands.run(edit draft, command, @memory, @now, () => id)
+    :command(command) => commands.run_within_allowance(edit draft, command, @memory, @now, () => id)
   } catch e {
     return match e {
       Rejection(reason) => "ERR {reason.name}"

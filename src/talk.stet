@@ -76,7 +76,13 @@ fn save(command: Command, clock: SteadyClock) -> Text {
   measured = memory.measure()
   reply = changes.save((state, tx) => {
     if not command.adds_work() { tx.allow_when_full() }
-    commands.run(edit state, command, measured, clock.now(), () => AttemptId(tx.new_id()))
+    commands.run_within_allowance(
+      edit state,
+      command,
+      measured,
+      clock.now(),
+      () => AttemptId(tx.new_id()),
+    )
   })
 
   if command is :drop_build(_) { changes.finish_drop() }
