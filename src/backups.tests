@@ -1,38 +1,16 @@
 // What becomes of a straggler's backups when an attempt ends without an output.
-import ./crew { Crew }
-import ./farm { farm_with }
+import ./crew { Crew, crew_with_straggler, stuck }
 
-const stuck = 100_000  // An attempt that takes this many seconds keeps reporting 1%.
-
-// The attempts at task t, in the order that they start.
+// The attempts at task t of `crew_with_straggler`, in the order that they start.
 const original = "a4"
 const first_duplicate = "a5"
 const second_duplicate = "a6"
-
-// Machine good has published three tasks in a second each, and t is stuck on slow.
-fn crew_with_straggler(budget: Int = 1) -> Crew {
-  var crew = Crew { farm: farm_with([], budget) }
-  for n in 0..3 {
-    id = crew.start("first{n}", "good", seconds: 1)
-    crew.work(1)
-    expect crew.publish(id) == "PUBLISHED"
-  }
-
-  expect crew.start("t", "slow", stuck) == original
-  crew.work(1)
-  crew
-}
 
 // The worker on good has just been given a duplicate of t, which will take `seconds`.
 fn crew_with_duplicate(seconds: Int = 1) -> Crew {
   var crew = crew_with_straggler()
   expect crew.take_on("t", "good", seconds) == first_duplicate
   crew
-}
-
-fn expect_report(edit crew: Crew, status: Str, figures: Str) {
-  report = crew.farm.send("REPORT app")
-  expect report.starts_with("OK {status} ") and report.contains(" {figures} ")
 }
 
 test "the time left goes by the attempts that have made progress" {
@@ -68,7 +46,7 @@ test "a duplicate that outlives its original and hangs gets a duplicate of its o
   expect crew.ask("good", worker: "2") == "WAIT"
   expect crew.publish(second_duplicate) == "PUBLISHED"
   expect crew.farm.send("PROGRESS {first_duplicate} 20") == "STOP beaten"
-  expect_report(edit crew, "done", "duplicates=2 duplicates_won=1")
+  crew.farm.expect_report("done", "duplicates=2 duplicates_won=1")
 }
 
 test "a duplicate that has taken over never gives way, but its own duplicate does" {
@@ -126,7 +104,7 @@ test "a duplicate that beats one that took over marks its machine, and saves its
   expect crew.take_on("t", "third", seconds: 1) == second_duplicate
   crew.work(1)
   expect crew.publish(second_duplicate) == "PUBLISHED"
-  expect_report(edit crew, "running", "saved_ms=47000 task_saved_ms=47000")
+  crew.farm.expect_report("running", "saved_ms=47000 task_saved_ms=47000")
 
   _ = crew.start("u", "snail", stuck)
   crew.work(2)
@@ -150,7 +128,7 @@ test "a RETRY gives a task no more duplicates, and one that has taken over is no
   for n in 2..=5 { crew.fail_attempt(crew.take_on("t", "m{n}", stuck)) }
 
   expect crew.farm.send("STATUS app t") == "OK failed"
-  expect_report(edit crew, "failed", "duplicates=3 duplicates_won=0")
+  crew.farm.expect_report("failed", "duplicates=3 duplicates_won=0")
 }
 
 test "a duplicate that takes over is one of the task's three, and none of its five tries" {
@@ -168,7 +146,7 @@ test "a duplicate that takes over is one of the task's three, and none of its fi
   for n in 2..=5 { crew.fail_attempt(crew.take_on("t", "m{n}", stuck)) }
 
   expect crew.farm.send("STATUS app t") == "OK failed"
-  expect_report(edit crew, "failed", "duplicates=3 duplicates_won=0")
+  crew.farm.expect_report("failed", "duplicates=3 duplicates_won=0")
 }
 
 test "a duplicate that's stuck while its original still runs gets no backup" {
@@ -196,7 +174,7 @@ test "a machine whose duplicate gave way gets another once it's free" {
   crew.work(1)
   expect crew.publish(again) == "PUBLISHED"
   expect crew.farm.send("STATUS app t") == "OK published out good"
-  expect_report(edit crew, "running", "duplicates=2 duplicates_won=1")
+  crew.farm.expect_report("running", "duplicates=2 duplicates_won=1")
 }
 
 test "a task gets ten duplicates at most, counting those that gave way" {
@@ -209,7 +187,7 @@ test "a task gets ten duplicates at most, counting those that gave way" {
 
   crew.work(2)
   expect crew.ask(each("good", "third")) == "WAIT"
-  expect_report(edit crew, "running", "duplicates=10 duplicates_won=0")
+  crew.farm.expect_report("running", "duplicates=10 duplicates_won=0")
   expect crew.farm.send("REPORT app")
     .ends_with(" wasted_ms=10000 wasted_by_duplicates_ms=10000 skipped=0")
 }
@@ -222,8 +200,8 @@ test "a duplicate that takes over and publishes saves the time that it had run b
   crew.fail_attempt(original)
   crew.farm.now += 500ms
   expect crew.publish(first_duplicate) == "PUBLISHED"
-  expect_report(edit crew, "done", "duplicates=1 duplicates_won=1")
-  expect_report(edit crew, "done", "saved_ms=3000 task_saved_ms=3000")
+  crew.farm.expect_report("done", "duplicates=1 duplicates_won=1")
+  crew.farm.expect_report("done", "saved_ms=3000 task_saved_ms=3000")
 }
 
 test "a rescue counts until the original was presumed dead, and not until it was last heard from" {
@@ -232,7 +210,7 @@ test "a rescue counts until the original was presumed dead, and not until it was
   crew.fall_silent(original)
   crew.work(45)
   expect crew.publish(first_duplicate) == "PUBLISHED"
-  expect_report(edit crew, "done", "saved_ms=35000 task_saved_ms=35000")
+  crew.farm.expect_report("done", "saved_ms=35000 task_saved_ms=35000")
 }
 
 test "a duplicate that takes over in turn saves just its own time" {
@@ -241,7 +219,7 @@ test "a duplicate that takes over in turn saves just its own time" {
   crew.fail_attempt(first_duplicate)
   crew.work(1)
   expect crew.publish(second_duplicate) == "PUBLISHED"
-  expect_report(edit crew, "done", "saved_ms=4000 task_saved_ms=4000")
+  crew.farm.expect_report("done", "saved_ms=4000 task_saved_ms=4000")
 }
 
 test "one that took over, but ended before it published, saves only what a retry has left" {
@@ -277,7 +255,7 @@ test "a rescue brings forward a task that needs it, unless that had to wait for 
   straggler = crew.take_on("u", "slow2", stuck)
   crew.work(1)
   rescue(edit crew, "u", straggler)
-  expect_report(edit crew, "done", "saved_ms={saved_ms} task_saved_ms=2000")
+  crew.farm.expect_report("done", "saved_ms={saved_ms} task_saved_ms=2000")
 }
 
 test "a task is held up by its need with the latest late finish, from its first attempt's start" {

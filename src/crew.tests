@@ -1,6 +1,8 @@
 // Workers that keep a steady pace and report each second, while the farm is patrolled and surveyed.
 import ./farm { Farm, farm_with }
 
+pub const stuck = 100_000  // An attempt that takes this many seconds keeps reporting 1%.
+
 // An attempt as its worker sees it. It takes `seconds` in all.
 pub data Job {
   id: Text,
@@ -24,6 +26,20 @@ pub fn Crew.new(budget: Int = 2) -> Crew {
   crew.work(2)
   for id in ids { expect crew.publish(id) == "PUBLISHED" }
 
+  crew
+}
+
+// Machine good has published three tasks in a second each, and t is stuck on slow.
+pub fn crew_with_straggler(budget: Int = 1) -> Crew {
+  var crew = Crew { farm: farm_with([], budget) }
+  for n in 0..3 {
+    id = crew.start("first{n}", "good", seconds: 1)
+    crew.work(1)
+    expect crew.publish(id) == "PUBLISHED"
+  }
+
+  expect crew.start("t", "slow", stuck) == "a4"
+  crew.work(1)
   crew
 }
 

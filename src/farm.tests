@@ -46,6 +46,42 @@ pub fn Farm.wait(edit self, seconds: Int) {
   survey.run(edit @state, @now)
 }
 
+// ## Steps that many tests take, all in the build named app
+
+// Each of these is a task's name, its kind and its needs.
+pub fn Farm.add_tasks(edit self, tasks: [Str]) {
+  for task in tasks { expect @send("TASK app {task}") == "OK" }
+}
+
+// A worker on a new machine has to be given this task. Returns the attempt's id.
+pub fn Farm.start_try(edit self, task: Str) -> Text {
+  n = @attempts_started + 1
+  expect @send("NEXT w{n} m{n}") == "RUN a{n} app {task}"
+  "a{n}"
+}
+
+// The task fails on this many new machines. Each try takes a second.
+pub fn Farm.fail_tries(edit self, task: Str, count: Int) {
+  for _ in 0..count {
+    id = @start_try(task)
+    @wait(1)
+    expect @send("FAIL {id}") == "OK"
+  }
+}
+
+pub fn Farm.expect_statuses(edit self, tasks: [Str], status: Str) {
+  for task in tasks { expect @send("STATUS app {task}") == "OK {status}" }
+}
+
+// The report has to have this status, and these figures in this order, as in "failed=1 skipped=2".
+pub fn Farm.expect_report(edit self, status: Str, figures: Str) {
+  report = @send("REPORT app")
+  expect report.starts_with("OK {status} ")
+  expect report.words().filter(word => figures.words().has(word)).join(" ") == figures
+}
+
+// ## Farms to start from
+
 // Returns a farm with one build, named app, whose tasks are all of the kind cc.
 pub fn farm_with(task_names: [Str], budget: Int = 1) -> Farm {
   var farm = Farm {}

@@ -1,7 +1,5 @@
-import ./crew { Crew }
+import ./crew { Crew, stuck }
 import ./farm { farm_with }
-
-const stuck = 100_000  // An attempt that takes this many seconds keeps reporting 1%.
 
 test "a long task that nothing beat leaves no mark on its machine, or on its duplicate's" {
   var crew = Crew()

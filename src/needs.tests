@@ -1,13 +1,8 @@
 import ./farm { Farm, farm_with }
 
-// Each of these is a task's name, its kind and its needs.
-fn add_tasks(edit farm: Farm, tasks: [Str]) {
-  for task in tasks { expect farm.send("TASK app {task}") == "OK" }
-}
-
 fn farm_with_link() -> Farm {
   var farm = farm_with(["a", "c"])
-  add_tasks(edit farm, ["link ld a c a", "z cc"])
+  farm.add_tasks(["link ld a c a", "z cc"])
   farm
 }
 
@@ -49,7 +44,7 @@ test "a dropped build's needs are forgotten, and another build's are kept" {
   }
 
   expect farm.send("TASK app link ld a") == "ERR missing"
-  add_tasks(edit farm, ["a cc", "link ld", "link ld"])
+  farm.add_tasks(["a cc", "link ld", "link ld"])
   expect farm.send("NEXT w1 m1") == "RUN a1 ap a"
   expect farm.send("NEXT w2 m2") == "RUN a2 app a"
   expect farm.send("PUBLISH a2 out") == "PUBLISHED"
@@ -76,12 +71,12 @@ test "a task is blocked until its needs have published, and then has its place i
 
 test "any recorded output meets a need, once, and also for a task that's added later" {
   var farm = farm_with(["a", "c"])
-  add_tasks(edit farm, ["link ld a c"])
+  farm.add_tasks(["link ld a c"])
   expect farm.send("NEXT w1 m1") == "RUN a1 app a"
   expect farm.send("NEXT w1 m2") == "RUN a2 app a"
   expect farm.send("PUBLISH a1 presumed-dead") == "PUBLISHED"
   expect farm.send("PUBLISH a2 out") == "STOP beaten"
-  add_tasks(edit farm, ["late ld a c", "ready ld a"])
+  farm.add_tasks(["late ld a c", "ready ld a"])
   for name in ["link", "late"] { expect farm.send("STATUS app {name}") == "OK blocked 1" }
 
   expect farm.send("STATUS app ready") == "OK waiting"
@@ -89,88 +84,69 @@ test "any recorded output meets a need, once, and also for a task that's added l
 
 // ## Skipped
 
-// The next task in the queue fails on each of five machines. Returns its first attempt's id.
-fn use_up_tries(edit farm: Farm, task: Str) -> Text {
-  first = farm.attempts_started + 1
-  for n in first..first + 5 {
-    expect farm.send("NEXT w{n} m{n}") == "RUN a{n} app {task}"
-    expect farm.send("FAIL a{n}") == "OK"
-  }
-
-  "a{first}"
-}
-
-fn expect_statuses(edit farm: Farm, tasks: [Str], status: Str) {
-  for task in tasks { expect farm.send("STATUS app {task}") == "OK {status}" }
-}
-
-fn expect_report(edit farm: Farm, start: Str, skipped: Int) {
-  report = farm.send("REPORT app")
-  expect report.starts_with("OK {start} ") and report.ends_with(" skipped={skipped}")
-}
-
 // Task a has been given up, and p has published.
 fn farm_with_skipped() -> Farm {
   var farm = farm_with(["a", "p"])
-  add_tasks(edit farm, ["mid cc a", "top cc mid p"])
-  _ = use_up_tries(edit farm, "a")
+  farm.add_tasks(["mid cc a", "top cc mid p"])
+  farm.fail_tries("a", 5)
   expect farm.send("NEXT w6 m6") == "RUN a6 app p"
-  add_tasks(edit farm, ["late cc top"])
-  expect_statuses(edit farm, ["mid", "top", "late"], "skipped")
+  farm.add_tasks(["late cc top"])
+  farm.expect_statuses(["mid", "top", "late"], "skipped")
   expect farm.send("NEXT w7 m7") == "WAIT"
-  expect_report(edit farm, "running tasks=5 published=0 failed=1", skipped: 3)
+  farm.expect_report("running", "tasks=5 published=0 failed=1 skipped=3")
   expect farm.send("PUBLISH a6 out") == "PUBLISHED"
   farm
 }
 
 test "all that depends on a task that's given up is skipped, and the build fails once it's over" {
   var farm = farm_with_skipped()
-  expect_report(edit farm, "failed tasks=5 published=1 failed=1", skipped: 3)
+  farm.expect_report("failed", "tasks=5 published=1 failed=1 skipped=3")
 }
 
 test "skipped tasks carry on if an ended attempt publishes the task that was given up" {
   var farm = farm_with_skipped()
   expect farm.send("PUBLISH a1 out") == "PUBLISHED"
-  expect_statuses(edit farm, ["mid"], "waiting")
-  expect_statuses(edit farm, ["top", "late"], "blocked 1")
-  expect_report(edit farm, "running tasks=5 published=2 failed=0", skipped: 0)
+  farm.expect_statuses(["mid"], "waiting")
+  farm.expect_statuses(["top", "late"], "blocked 1")
+  farm.expect_report("running", "tasks=5 published=2 failed=0 skipped=0")
   for i, task in ["mid", "top", "late"] {
     expect farm.send("NEXT w7 m7") == "RUN a{i + 7} app {task}"
     expect farm.send("PUBLISH a{i + 7} out") == "PUBLISHED"
   }
 
-  expect_report(edit farm, "done tasks=5 published=5 failed=0", skipped: 0)
+  farm.expect_report("done", "tasks=5 published=5 failed=0 skipped=0")
 }
 
 test "a task is skipped however its need's last try ends, and a repeat changes nothing" {
   var farm = farm_with(["a"])
-  add_tasks(edit farm, ["top cc a"])
+  farm.add_tasks(["top cc a"])
   for n in 1..=5 { expect farm.send("NEXT roamer m{n}") == "RUN a{n} app a" }
 
-  expect_statuses(edit farm, ["top"], "blocked 1")
+  farm.expect_statuses(["top"], "blocked 1")
   match each(0..3) {
     0 => expect farm.send("FAIL a5") == "OK"
     1 => expect farm.send("NEXT roamer m6") == "WAIT"
     else => farm.wait(30)
   }
 
-  expect_statuses(edit farm, ["top"], "skipped")
-  add_tasks(edit farm, ["other cc", "both cc top other"])
+  farm.expect_statuses(["top"], "skipped")
+  farm.add_tasks(["other cc", "both cc top other"])
   expect farm.send("FAIL a5") == "OK"
   for _ in 0..2 { expect farm.send("PUBLISH a5 out") == "PUBLISHED" }
 
-  expect_statuses(edit farm, ["top"], "waiting")
-  expect_statuses(edit farm, ["both"], "blocked 2")
+  farm.expect_statuses(["top"], "waiting")
+  farm.expect_statuses(["both"], "blocked 2")
 }
 
 test "a task stays skipped until every failure that it depends on has been published" {
   var farm = farm_with(["a", "c"])
-  add_tasks(edit farm, ["left cc a", "right cc a c", "top cc left right a"])
-  ids = [use_up_tries(edit farm, "a"), use_up_tries(edit farm, "c")]
-  expect farm.send("PUBLISH {ids[0]} out") == "PUBLISHED"
-  expect_statuses(edit farm, ["left"], "waiting")
-  expect_statuses(edit farm, ["right", "top"], "skipped")
-  expect farm.send("PUBLISH {ids[1]} out") == "PUBLISHED"
-  expect_statuses(edit farm, ["right"], "waiting")
-  expect_statuses(edit farm, ["top"], "blocked 2")
+  farm.add_tasks(["left cc a", "right cc a c", "top cc left right a"])
+  for task in ["a", "c"] { farm.fail_tries(task, 5) }
+
+  expect farm.send("PUBLISH a1 out") == "PUBLISHED"
+  farm.expect_statuses(["left"], "waiting")
+  farm.expect_statuses(["right", "top"], "skipped")
+  expect farm.send("PUBLISH a6 out") == "PUBLISHED"
+  farm.expect_statuses(["right"], "waiting")
+  farm.expect_statuses(["top"], "blocked 2")
 }

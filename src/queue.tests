@@ -1,27 +1,13 @@
 // What a machine gets when many of the waiting tasks are ones that it may not take.
-import ./crew { Crew }
-import ./farm { farm_with }
+import ./crew { Crew, crew_with_straggler }
 import ./health { Health }
 import ./roster { Roster }
 
 const machines: List<Text> = ["m0", "m1", "m2", "m3"]
 
-// Task t hangs on stuck, which keeps reporting. Build x has no tasks yet.
-fn crew_with_stuck_machine() -> Crew {
-  var crew = Crew { farm: farm_with([], budget: 2) }
-  for n in 0..3 {
-    id = crew.start("first{n}", "good", seconds: 1)
-    crew.work(1)
-    expect crew.publish(id) == "PUBLISHED"
-  }
-
-  _ = crew.start("t", "stuck", seconds: 100_000)
-  crew.work(1)
+// Opens build x, with tasks u0, u1 and so on.
+fn add_other_build(edit crew: Crew, count: Int) {
   expect crew.farm.send("BUILD x 0") == "OK"
-  crew
-}
-
-fn add_tasks(edit crew: Crew, count: Int) {
   for n in 0..count { expect crew.farm.send("TASK x u{n} cc") == "OK" }
 }
 
@@ -47,9 +33,9 @@ fn fail_in_turn(edit crew: Crew, worker: Str, machine: Str, count: Int) {
 }
 
 test "last tries that are kept from a machine don't keep it from a new task" {
-  var crew = crew_with_stuck_machine()
+  var crew = crew_with_straggler(budget: 2)
   count = each(100, 101)  // test/last_tries.py has 2,000.
-  add_tasks(edit crew, count)
+  add_other_build(edit crew, count)
   for machine in machines { fail_together(edit crew, machine, count) }
 
   crew.work(each(0, 31))
@@ -60,8 +46,8 @@ test "last tries that are kept from a machine don't keep it from a new task" {
 }
 
 test "last tries that are kept from a machine don't keep it from a duplicate" {
-  var crew = crew_with_stuck_machine()
-  add_tasks(edit crew, 101)
+  var crew = crew_with_straggler(budget: 2)
+  add_other_build(edit crew, 101)
   for machine in machines { fail_together(edit crew, machine, 101) }
 
   // This is what a restart forgets.
@@ -73,9 +59,9 @@ test "last tries that are kept from a machine don't keep it from a duplicate" {
 }
 
 test "a worker that has just failed a hundred tasks doesn't keep a duplicate from giving way" {
-  var crew = crew_with_stuck_machine()
+  var crew = crew_with_straggler(budget: 2)
   duplicate = crew.take_on("t", "good", seconds: 100)
-  add_tasks(edit crew, 100)
+  add_other_build(edit crew, 100)
   fail_in_turn(edit crew, "broken-1", "broken", 100)
   last_failure = "FAIL a{crew.farm.attempts_started}"
 
@@ -92,9 +78,9 @@ test "a worker that has just failed a hundred tasks doesn't keep a duplicate fro
 }
 
 test "a worker that has just failed a hundred last tries is there for a new task" {
-  var crew = crew_with_stuck_machine()
+  var crew = crew_with_straggler(budget: 2)
   duplicate = crew.take_on("t", "good", seconds: 100)
-  add_tasks(edit crew, 100)
+  add_other_build(edit crew, 100)
   for machine in ["m1", "m2", "m3", "broken"] { fail_in_turn(edit crew, "broken-1", machine, 100) }
 
   expect crew.ask("broken") == "WAIT"

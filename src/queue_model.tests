@@ -1,7 +1,7 @@
 // Random farms on which hundreds of tasks fail, checked against a plain model of which task a
 // machine gets and which workers are there for a new one. It's written from NOTES.md.
 import random
-import ./crew { Crew }
+import ./crew { Crew, stuck }
 import ./health { Health }
 import ./names { Name }
 
@@ -14,7 +14,7 @@ fn Queued.has_failed_on(self, machine: Text, start: Size) -> Bool {
   @failures[start..].any(failure => failure.machine == machine)
 }
 
-// Each machine has one worker, which ends its attempts at once. The machine stuck hangs on task t.
+// Each machine has one worker, which ends its attempts at once. Machine slow is stuck on task t.
 data Model {
   crew: Crew,
   tasks: List<Queued> = [],  // Those that have no output.
@@ -29,7 +29,7 @@ const machines: List<Text> = ["m", "m0", "m1", "m10"]
 
 fn Model.new(has_stuck_machine: Bool) -> Model {
   var crew = Crew()
-  if has_stuck_machine { _ = crew.start("t", "stuck", seconds: 100_000) }
+  if has_stuck_machine { _ = crew.start("t", "slow", seconds: stuck) }
   crew.work(30)
   Model { crew }
 }

@@ -1,6 +1,6 @@
 // Who gets a task's tries, when some machines can't finish anything.
 import random
-import ./crew { Crew }
+import ./crew { Crew, stuck }
 import ./farm { Farm, farm_with }
 
 test "a broken machine doesn't use up a task's tries while a good one is busy" {
@@ -56,7 +56,7 @@ test "a last try isn't kept for a machine that has gone silent" {
 
 test "a last try that's kept for a stuck machine doesn't keep that one's task from a duplicate" {
   var crew = Crew()
-  original = crew.start("hung", "slug", seconds: 100_000)
+  original = crew.start("hung", "slug", seconds: stuck)
   expect crew.farm.send("TASK app bad cc") == "OK"
   for _ in 0..4 {
     crew.fail_attempt(crew.take_on("bad", "ant", seconds: 2))
@@ -72,7 +72,7 @@ test "a last try that's kept for a stuck machine doesn't keep that one's task fr
 
 test "a machine that may have a last try gets that, and not a duplicate" {
   var crew = Crew()
-  _ = crew.start("hung", "slug", seconds: 100_000)
+  _ = crew.start("hung", "slug", seconds: stuck)
   expect crew.farm.send("TASK app bad cc") == "OK"
   for n in 0..4 { crew.fail_attempt(crew.take_on("bad", "m{n}", seconds: 2)) }
 
@@ -151,7 +151,7 @@ fn fail_on(edit crew: Crew, machines: [Str]) {
 // Task x is waiting, and a worker on good is busy with another.
 fn crew_with_good_busy() -> Crew {
   var crew = Crew { farm: farm_with([], budget: 0) }
-  _ = crew.start("long", "good", seconds: 100_000)
+  _ = crew.start("long", "good", seconds: stuck)
   expect crew.farm.send("TASK app x cc") == "OK"
   crew
 }
