@@ -192,6 +192,25 @@ test "a task gets ten duplicates at most, counting those that gave way" {
     .ends_with(" wasted_ms=10000 wasted_by_duplicates_ms=10000 skipped=0")
 }
 
+test "a worker that has just failed a hundred tasks doesn't keep a duplicate from giving way" {
+  var crew = crew_with_straggler(budget: 2)
+  duplicate = crew.take_on("t", "good", seconds: 100)
+  crew.add_other_build(100)
+  crew.fail_in_turn("broken-1", "broken", 100)
+  last_failure = "FAIL a{crew.farm.attempts_started}"
+
+  // It may be told WAIT before the task is added, and may repeat itself afterwards.
+  for request in each(
+    ["TASK x new cc", "NEXT broken-1 broken", "TASK x new cc"],
+    ["NEXT broken-1 broken", "TASK x new cc", "TASK x new cc"],
+    ["TASK x new cc", "NEXT broken-1 broken", last_failure[..]],
+  ) {
+    expect crew.farm.send(request) == if request.starts_with("NEXT") { "WAIT" } else { "OK" }
+  }
+
+  expect crew.farm.send("PROGRESS {duplicate} 1") == "STOP needed"
+}
+
 // ## What a rescue saves
 
 test "a duplicate that takes over and publishes saves the time that it had run by then" {
@@ -280,46 +299,6 @@ test "a task is held up by its need with the latest late finish, from its first 
     expect crew.publish(id) == "PUBLISHED"
     expect crew.farm.send("REPORT app").contains(" saved_ms=8000 task_saved_ms=10000 ")
   }
-}
-
-// ## Last tries come first
-
-test "a worker gets a last try that it may take, and not a duplicate" {
-  var crew = crew_with_straggler()
-  expect crew.farm.send("TASK app u cc") == "OK"
-  for n in 1..=4 { crew.fail_attempt(crew.take_on("u", "m{n}", seconds: 1)) }
-
-  expect crew.ask("good") == "u"
-  expect crew.ask("third") == "t"
-}
-
-// These many tasks wait for their last tries. The first hundred have failed on good, so they're
-// kept from it, but it may take any others.
-fn crew_with_last_tries(count: Int) -> Crew {
-  var crew = crew_with_straggler()
-  for n in 0..count { expect crew.farm.send("TASK app u{n} cc") == "OK" }
-
-  for machine in ["good", "m2", "m3", "m4"] {
-    ids = List.filled_by(count, n => {
-      expect crew.ask(if n < 100 { machine } else { "other-{machine}" }, worker: "{n}") == "u{n}"
-      copy crew.jobs[crew.jobs.size - 1].id
-    })
-
-    for id in ids { crew.fail_attempt(id) }
-  }
-
-  crew.work(120)
-  crew
-}
-
-test "a hundred last tries that are kept from a machine don't keep it from a duplicate" {
-  var crew = crew_with_last_tries(100)
-  expect crew.ask("good") == "t"
-}
-
-test "a worker gets a last try that waits behind a hundred others, and not a duplicate" {
-  var crew = crew_with_last_tries(101)
-  expect crew.ask("good") == "u100"
 }
 
 // ## Tasks that wait for their needs

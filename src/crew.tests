@@ -111,3 +111,32 @@ pub fn Crew.work(edit self, seconds: Int) {
 pub fn Crew.finished_jobs(self) -> List<Job> {
   @jobs.filter(job => job.is_running and @second == job.started + job.seconds)
 }
+
+// ## Failing many tasks
+
+// Opens build x, with tasks u0, u1 and so on.
+pub fn Crew.add_other_build(edit self, count: Int) {
+  expect @farm.send("BUILD x 0") == "OK"
+  for n in 0..count { expect @farm.send("TASK x u{n} cc") == "OK" }
+}
+
+// The machine has a worker for each of those tasks, and they take them all before failing them.
+pub fn Crew.fail_together(edit self, machine: Str, count: Int) {
+  ids = List.filled_by(count, n => @take_briefly("{machine}-{n}", machine, "u{n}"))
+  for id in ids { expect @farm.send("FAIL {id}") == "OK" }
+}
+
+// One worker takes and fails each of them in turn.
+pub fn Crew.fail_in_turn(edit self, worker: Str, machine: Str, count: Int) {
+  for n in 0..count {
+    id = @take_briefly(worker, machine, "u{n}")
+    expect @farm.send("FAIL {id}") == "OK"
+  }
+}
+
+// The worker has to be given `task`, and won't report on it. Returns the attempt's id.
+fn Crew.take_briefly(edit self, worker: Str, machine: Str, task: Str) -> Text {
+  reply = @farm.send("NEXT {worker} {machine}")
+  expect reply.starts_with("RUN ") and reply.ends_with(" {task}")
+  "a{@farm.attempts_started}"
+}

@@ -1,193 +1,176 @@
-// Who gets a task's tries, when some machines can't finish anything.
-import random
-import ./crew { Crew, stuck }
+// The RETRY command, which gives a task a new round of tries.
 import ./farm { Farm, farm_with }
 
-test "a broken machine doesn't use up a task's tries while a good one is busy" {
-  var farm = farm_with(["long", "x"])
-  expect farm.send("NEXT w1 good") == "RUN a1 app long"
-  for _ in 0..10 {
-    if farm.send("NEXT w2 broken").starts_with("RUN") {
-      expect farm.send("FAIL a{farm.attempts_started}") == "OK"
-    }
-
-    for _ in 0..2 {
-      farm.wait(15)
-      expect farm.send("PROGRESS a1 0") == "CONTINUE"
-    }
-  }
-
-  expect farm.send("PUBLISH a1 out") == "PUBLISHED"
-  expect farm.send("STATUS app x") == "OK waiting"
-  expect farm.send("NEXT w1 good").ends_with(" app x")
+// Each of these is a task's name, its kind and its needs. None gets a duplicate.
+fn farm_of(tasks: [Str]) -> Farm {
+  var farm = farm_with([], budget: 0)
+  farm.add_tasks(tasks)
+  farm
 }
 
-// Task x has failed four times on m1, while m2 keeps working on another.
-fn farm_with_one_try_left() -> Farm {
-  var farm = farm_with(["long", "x"])
-  expect farm.send("NEXT w2 m2") == "RUN a1 app long"
-  for n in 2..=5 {
-    expect farm.send("NEXT w1 m1") == "RUN a{n} app x"
-    expect farm.send("FAIL a{n}") == "OK"
-    for _ in 0..2 {
-      farm.wait(15)
-      expect farm.send("PROGRESS a1 0") == "CONTINUE"
-    }
+// The task is waiting until it has failed this many more times, and is then given up.
+fn expect_tries_left(edit farm: Farm, task: Str, count: Int) {
+  for _ in 0..count {
+    expect farm.send("STATUS app {task}") == "OK waiting"
+    farm.fail_tries(task, 1)
+  }
+
+  expect farm.send("STATUS app {task}") == "OK failed"
+}
+
+// ## Tasks that were given up
+
+// Task a has been given up and retried. Mid needs it, and top needs mid.
+fn farm_with_retried_chain() -> Farm {
+  var farm = farm_of(["a cc", "mid cc a", "top cc mid"])
+  farm.fail_tries("a", 5)
+  farm.expect_report("failed", "failed=1 wasted_ms=5000 skipped=2")
+  expect farm.send("RETRY app a") == "OK"
+  farm
+}
+
+test "a task that was given up runs again, and then so do those that were skipped" {
+  var farm = farm_with_retried_chain()
+  farm.expect_statuses(["a"], "waiting")
+  farm.expect_statuses(["mid", "top"], "blocked 1")
+  farm.expect_report("running", "failed=0 skipped=0")
+  for task in ["a", "mid", "top"] {
+    id = farm.start_try(task)
+    farm.wait(1)
+    expect farm.send("PUBLISH {id} out") == "PUBLISHED"
+  }
+
+  farm.expect_report("done", "tasks=3 published=3 wasted_ms=5000")
+}
+
+test "a task stays skipped until every failure that it depends on has been retried" {
+  var farm = farm_of(["a cc", "c cc", "link ld a c"])
+  for task in ["a", "c"] { farm.fail_tries(task, 5) }
+
+  for _ in 0..2 {
+    expect farm.send("RETRY app a") == "OK"
+    farm.expect_statuses(["link"], "skipped")
+    farm.expect_report("running", "failed=1 skipped=1")
+  }
+
+  expect farm.send("RETRY app c") == "OK"
+  farm.expect_statuses(["link"], "blocked 2")
+}
+
+test "a retried task keeps its place, and a machine that was just on it still has to wait" {
+  var farm = farm_of(["a cc"])
+  farm.fail_tries("a", 5)
+  for line in ["TASK app z cc", "RETRY app a"] { expect farm.send(line) == "OK" }
+
+  expect farm.send("NEXT w5 m5") == "RUN a6 app z"
+  expect farm.send("TASK app y cc") == "OK"
+  expect farm.send("NEXT w7 m7") == "RUN a7 app a"
+}
+
+test "an attempt from before a RETRY may still be the first to publish" {
+  var farm = farm_with_retried_chain()
+  id = farm.start_try("a")
+  expect farm.send("PUBLISH a1 out") == "PUBLISHED"
+  expect farm.send("PROGRESS {id} 50") == "STOP beaten"
+  farm.expect_statuses(["mid"], "waiting")
+  farm.expect_statuses(["top"], "blocked 1")
+}
+
+test "if the new tries come to nothing, the task's dependents are skipped again" {
+  var farm = farm_with_retried_chain()
+  expect_tries_left(edit farm, "a", 5)
+  farm.expect_statuses(["mid", "top"], "skipped")
+  farm.expect_report("failed", "failed=1 wasted_ms=10000 skipped=2")
+}
+
+// ## Counting tries
+
+test "the five new tries take the place of any that were left" {
+  var farm = farm_of(["a cc"])
+  farm.fail_tries("a", each(0..=5))
+  for _ in 0..2 { expect farm.send("RETRY app a") == "OK" }
+
+  expect_tries_left(edit farm, "a", 5)
+}
+
+test "an attempt that's running carries on, and isn't one of the five" {
+  var farm = farm_of(["a cc"])
+  farm.fail_tries("a", each(2, 4))
+  id = farm.start_try("a")
+  expect farm.send("RETRY app a") == "OK"
+  expect farm.send("PROGRESS {id} 50") == "CONTINUE"
+  expect farm.send("NEXT other other") == "WAIT"
+  expect farm.send("FAIL {id}") == "OK"
+  expect_tries_left(edit farm, "a", 5)
+}
+
+// Task a has failed 15 times, and has just been retried for the third time.
+fn farm_in_fourth_round() -> Farm {
+  var farm = farm_of(["a cc", "top cc a"])
+  for _ in 0..3 {
+    expect_tries_left(edit farm, "a", 5)
+    expect farm.send("RETRY app a") == "OK"
   }
 
   farm
 }
 
-test "a machine that's refused a last try still gets other tasks" {
-  var farm = farm_with_one_try_left()
-  expect farm.send("NEXT w1 m1") == "WAIT"
-  expect farm.send("TASK app y cc") == "OK"
-  expect farm.send("NEXT w1 m1") == "RUN a6 app y"
+test "a task gets 20 tries at most" {
+  var farm = farm_in_fourth_round()
+  expect_tries_left(edit farm, "a", 5)
+  expect farm.send("RETRY app a") == "ERR full"
+  farm.expect_statuses(["a"], "failed")
+  farm.expect_statuses(["top"], "skipped")
+  expect farm.send("NEXT other other") == "WAIT"
 }
 
-test "a last try isn't kept for a machine that has gone silent" {
-  var farm = farm_with_one_try_left()
+test "a RETRY is refused once the 16th try has started, and the task keeps those that it had" {
+  var farm = farm_in_fourth_round()
+  id = farm.start_try("a")
+  expect farm.send("RETRY app a") == "ERR full"
+  expect farm.send("FAIL {id}") == "OK"
+  expect farm.send("RETRY app a") == "ERR full"
+  expect_tries_left(edit farm, "a", 4)
+}
+
+// ## Other refusals
+
+test "a RETRY that's malformed or names no task is refused as a STATUS is" {
+  var farm = farm_of(["a cc"])
+  for (words, rejection) in [
+    ("app nowhere", "missing"),
+    ("nowhere a", "missing"),
+    ("", "args"),
+    ("app", "args"),
+    ("app a a", "args"),
+    ("app {"x".repeat(201)}", "bad"),
+    ("é a", "bad"),
+  ] {
+    for command in ["RETRY", "STATUS"] {
+      expect farm.send("{command} {words}") == "ERR {rejection}"
+    }
+  }
+
+  expect farm.send("RETRY app a") == "OK"
+  farm.expect_statuses(["a"], "waiting")
+}
+
+test "a task that has published can't be retried, however many tries it had" {
+  var farm = if each(true, false) { farm_in_fourth_round() } else { farm_of(["a cc"]) }
+  id = farm.start_try("a")
   expect farm.send("PUBLISH a1 out") == "PUBLISHED"
-  farm.wait(29)
-  expect farm.send("NEXT w1 m1") == "WAIT"
-  farm.wait(1)
-  expect farm.send("NEXT w1 m1") == "RUN a6 app x"
+  expect farm.send("RETRY app a") == "ERR published"
+  expect farm.send("PUBLISH {id} other") == "STOP beaten"
+  expect farm.send("RETRY app a") == "ERR published"
+  farm.expect_statuses(["a"], "published out m1")
 }
 
-test "a last try that's kept for a stuck machine doesn't keep that one's task from a duplicate" {
-  var crew = Crew()
-  original = crew.start("hung", "slug", seconds: stuck)
-  expect crew.farm.send("TASK app bad cc") == "OK"
-  for _ in 0..4 {
-    crew.fail_attempt(crew.take_on("bad", "ant", seconds: 2))
-    crew.work(30)
-  }
-
-  crew.work(90)
-  duplicate = crew.take_on("hung", "ant", seconds: 2)
-  expect crew.publish(duplicate) == "PUBLISHED"
-  expect crew.publish(original) == "STOP beaten"
-  expect crew.ask("slug") == "bad"
-}
-
-test "a machine that may have a last try gets that, and not a duplicate" {
-  var crew = Crew()
-  _ = crew.start("hung", "slug", seconds: stuck)
-  expect crew.farm.send("TASK app bad cc") == "OK"
-  for n in 0..4 { crew.fail_attempt(crew.take_on("bad", "m{n}", seconds: 2)) }
-
-  crew.work(2)
-  expect crew.ask("ant") == "bad"
-  expect crew.ask("bee") == "hung"
-}
-
-// A task whose name starts with "bad" fails wherever it runs, and so does any on a broken machine.
-fn work_if_idle(edit crew: Crew, machine: Str, seconds: Int) {
-  if crew.jobs.any(job => job.is_running and job.machine == machine) { return }
-  task = crew.ask(machine, seconds)
-  if task != "WAIT" and (task.starts_with("bad") or machine.starts_with("broken")) {
-    crew.fail_attempt("a{crew.farm.attempts_started}")
-  }
-}
-
-// Every attempt fails, on any machine, until all the tasks are given up. Then they're retried.
-fn retry_after_outage(edit crew: Crew, machines: [Text], names: [Text]) {
-  while crew.farm.send("REPORT app").starts_with("OK running") {
-    expect crew.second < 1_000
-    for machine in machines {
-      if crew.ask(machine) != "WAIT" { crew.fail_attempt("a{crew.farm.attempts_started}") }
-    }
-
-    crew.work(1)
-  }
-
-  for name in names { expect crew.farm.send("RETRY app {name}") == "OK" }
-}
-
-test "a build with broken machines gives up just the tasks that fail everywhere" {
-  set_time_limit(120s)
-  (good_count, broken_count, has_outage) = (each(1, 3), each(0..=4), each(false, true))
-  var rng = random.new(each(0..3)), crew = Crew { farm: farm_with([]) }
-  var machines =
-    List.filled_by(good_count, n => "good{n}") + List.filled_by(broken_count, n => "broken{n}")
-  names = List.filled_by(8, n => if rng.below(4) == 0 { "bad{n}" } else { "sound{n}" })
-  for name in names { expect crew.farm.send("TASK app {name} cc") == "OK" }
-
-  if has_outage { retry_after_outage(edit crew, machines, names) }
-  tries = if has_outage { 10 } else { 5 }
-  while crew.farm.send("REPORT app").starts_with("OK running") {
-    expect crew.second < 3_000
-    rng.shuffle(edit machines)
-    for machine in machines {
-      work_if_idle(edit crew, machine, seconds: 1 + rng.below(200))
-    }
-
-    crew.work(1)
-    for job in crew.finished_jobs() { _ = crew.publish(job.id) }
-  }
-
-  for name in names {
-    status = crew.farm.send("STATUS app {name}")
-    if name.starts_with("bad") {
-      expect status == "OK failed" and crew.jobs.count(job => job.task == name) == tries
-    } else {
-      expect status.starts_with("OK published out good")
-    }
-  }
-}
-
-// ## After a RETRY
-
-// Task x fails once on each of these machines in turn, and each then waits out its pause.
-// Meanwhile good keeps working on another task.
-fn fail_on(edit crew: Crew, machines: [Str]) {
-  for machine in machines {
-    expect crew.ask(machine, worker: "2") == "x"
-    crew.fail_attempt("a{crew.farm.attempts_started}")
-    crew.work(30)
-  }
-}
-
-// Task x is waiting, and a worker on good is busy with another.
-fn crew_with_good_busy() -> Crew {
-  var crew = Crew { farm: farm_with([], budget: 0) }
-  _ = crew.start("long", "good", seconds: stuck)
-  expect crew.farm.send("TASK app x cc") == "OK"
-  crew
-}
-
-test "a broken machine doesn't use up the new tries, though the good one failed before the RETRY" {
-  var crew = crew_with_good_busy()
-  fail_on(edit crew, ["good", "broken", "good", "broken", "good"])
-  expect crew.farm.send("RETRY app x") == "OK"
-  fail_on(edit crew, ["broken"; 4])
-  expect crew.ask("broken") == "WAIT"
-  expect crew.ask("good", worker: "2") == "x"
-}
-
-test "a machine whose attempt was running at the RETRY, and then failed, is still waited for" {
-  var crew = crew_with_good_busy()
-  expect crew.ask("good", worker: "2") == "x"
-  expect crew.farm.send("RETRY app x") == "OK"
-  crew.fail_attempt("a2")
-  fail_on(edit crew, ["broken"; 4])
-  expect crew.ask("broken") == "WAIT"
-  expect crew.ask("good", worker: "2") == "x"
-}
-
-test "a machine that failed before the RETRY leaves the last try to one that never has" {
-  var crew = crew_with_good_busy()
-  fail_on(edit crew, ["broken"])
-  expect crew.farm.send("RETRY app x") == "OK"
-  fail_on(edit crew, ["m1", "m2", "m3", "m4"])
-  expect crew.ask("broken") == "WAIT"
-  expect crew.ask("good", worker: "2") == "x"
-}
-
-test "once every machine has failed since the RETRY, any may have the last try" {
-  var crew = crew_with_good_busy()
-  fail_on(edit crew, ["broken"])
-  expect crew.farm.send("RETRY app x") == "OK"
-  fail_on(edit crew, ["good", "broken", "broken", "broken", each("good", "broken")])
-  expect crew.farm.send("STATUS app x") == "OK failed"
+test "a task that's blocked or skipped can't be retried" {
+  var farm = farm_of(["a cc", "top cc a"])
+  expect farm.send("RETRY app top") == "ERR blocked"
+  farm.expect_statuses(["top"], "blocked 1")
+  farm.fail_tries("a", 5)
+  expect farm.send("RETRY app top") == "ERR blocked"
+  farm.expect_statuses(["top"], "skipped")
+  expect farm.send("NEXT other other") == "WAIT"
 }
