@@ -1,6 +1,5 @@
 #!/usr/bin/env python3
 """Pauses the server across the deadlines of thousands of workers, who all report meanwhile."""
-import resource
 import signal
 import sys
 import tempfile
@@ -10,7 +9,7 @@ from pathlib import Path
 
 sys.dont_write_bytecode = True
 sys.path.insert(0, str(Path(__file__).parent.parent / "test"))
-from referee import Client, Server, send_at_once
+from helpers.referee import Client, Server, allow_most_files, send_at_once
 
 TIMEOUT = 20
 
@@ -21,8 +20,7 @@ def ask_all(clients, lines):
     return (client.replies.readline().strip() for client in clients)
 
 
-_, most_files = resource.getrlimit(resource.RLIMIT_NOFILE)
-resource.setrlimit(resource.RLIMIT_NOFILE, (most_files, most_files))
+allow_most_files()
 
 # The system only queues so many new connections.
 for workers, connects_again in [(9_900, False), (4_000, True)]:

@@ -10,13 +10,12 @@ from pathlib import Path
 
 sys.dont_write_bytecode = True
 sys.path.insert(0, str(Path(__file__).parent.parent / "test"))
-from referee import Client, Server, send_at_once
-from shapes import TASKS, timed
+from helpers.referee import Client, Server, padded, print_peak_memory, send_at_once
 
-ROOTS = 20
+TASKS, ROOTS = 100_000, 20
 
 build = "b" * 200
-names = [f"{n}".rjust(200, "_") for n in range(TASKS)]
+names = [padded(n) for n in range(TASKS)]
 with tempfile.TemporaryDirectory() as data:
     with Server(data, "--timeout", "10m"):
         client = Client()
@@ -27,9 +26,7 @@ with tempfile.TemporaryDirectory() as data:
         assert set(send_at_once(requests)) == {"OK"}
         tries = client.send_all([f"NEXT w{w} m{w}-{n}" for w in range(ROOTS) for n in range(5)])
 
-    started = time.monotonic()
-    with Server(data, "--timeout", "5s") as server:
-        print(f"  restart: {time.monotonic() - started:.2f} s")
+    with Server(data, "--timeout", "5s", times_start=True) as server:
         client, longest = Client(), 0
         for _ in range(300):
             started = time.monotonic()
@@ -39,11 +36,11 @@ with tempfile.TemporaryDirectory() as data:
                 break
             time.sleep(0.1)
         print(f"  the patrol: {longest:.2f} s")
-        report = timed(client, f"REPORT {build}")
+        report = client.send_timed(f"REPORT {build}")
         assert report.startswith(f"OK failed tasks={TASKS} published=0 failed={ROOTS} "), report
 
-        assert timed(client, f"RETRY {build} {names[1]}") == "OK"
-        assert timed(client, f"PUBLISH {tries[0].split()[1]} out") == "PUBLISHED"
+        assert client.send_timed(f"RETRY {build} {names[1]}") == "OK"
+        assert client.send_timed(f"PUBLISH {tries[0].split()[1]} out") == "PUBLISHED"
         assert client.send(f"STATUS {build} {names[-1]}") == "OK skipped"
-        assert timed(client, f"DROP {build}") == "OK"
-        print(*(line for line in open(f"/proc/{server.pid}/status") if "VmHWM" in line), end="")
+        assert client.send_timed(f"DROP {build}") == "OK"
+        print_peak_memory(server)

@@ -5,25 +5,19 @@ Every hundredth connects again for each report. None is ever silent for the time
 presumed dead.
 """
 import asyncio
-import resource
 import sys
 import tempfile
 import time
 from collections import Counter
-from concurrent.futures import ThreadPoolExecutor
 from pathlib import Path
 
 sys.dont_write_bytecode = True
 sys.path.insert(0, str(Path(__file__).parent.parent / "test"))
-from referee import PORT, Client, Server
+from helpers.referee import PORT, Client, Server, allow_most_files, send_at_once
 
-TASKS, WORKERS, CONNECTIONS = 20_000, 9_900, 50
+TASKS, WORKERS = 20_000, 9_900
 TIMEOUT, START_WITHIN, PERIOD = 10, 5, 3  # in seconds
 waits = []
-
-
-def add_tasks(first):
-    return Client().send_all([f"TASK app t{n} cc" for n in range(first, TASKS, CONNECTIONS)])
 
 
 async def send(connection, line):
@@ -57,12 +51,10 @@ async def work_all():
     return await asyncio.gather(*(work(n, until) for n in range(WORKERS)))
 
 
-_, most_files = resource.getrlimit(resource.RLIMIT_NOFILE)
-resource.setrlimit(resource.RLIMIT_NOFILE, (most_files, most_files))
+allow_most_files()
 with tempfile.TemporaryDirectory() as data, Server(data, "--timeout", f"{TIMEOUT}s"):
     assert Client().send("BUILD app 0") == "OK"
-    with ThreadPoolExecutor(CONNECTIONS) as pool:
-        assert sum(pool.map(add_tasks, range(CONNECTIONS)), []) == ["OK"] * TASKS
+    assert send_at_once([f"TASK app t{n} cc" for n in range(TASKS)]) == ["OK"] * TASKS
 
     replies = Counter(asyncio.run(work_all()))
     print(f"{dict(replies)}, and the longest wait was {max(waits):.2f} s")

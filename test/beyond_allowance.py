@@ -4,7 +4,7 @@ import sys
 import tempfile
 
 sys.dont_write_bytecode = True
-from referee import Client, Server, name, send_until_refused
+from helpers.referee import Client, Server, name, send_until_refused
 
 BUILDS = 4
 

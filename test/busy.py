@@ -6,7 +6,7 @@ import tempfile
 import time
 
 sys.dont_write_bytecode = True
-from referee import Client, Server
+from helpers.referee import Client, Server
 
 FILES = 200
 

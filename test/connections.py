@@ -5,7 +5,7 @@ import sys
 import tempfile
 
 sys.dont_write_bytecode = True
-from referee import Client, Server
+from helpers.referee import Client, Server
 
 FILES, WORKERS = 1_000, 600
 

@@ -10,7 +10,7 @@ import tempfile
 from concurrent.futures import ThreadPoolExecutor
 
 sys.dont_write_bytecode = True
-from referee import Client, Server, name, send_until_refused
+from helpers.referee import Client, Server, name, send_until_refused
 
 BUILDS = 3
 

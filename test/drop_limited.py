@@ -6,7 +6,7 @@ import tempfile
 import time
 
 sys.dont_write_bytecode = True
-from referee import Client, Server, name, send_at_once
+from helpers.referee import Client, Server, name, send_at_once
 
 TASKS = 100_000
 

@@ -4,7 +4,7 @@ import sys
 import tempfile
 
 sys.dont_write_bytecode = True
-from referee import Client, Server
+from helpers.referee import Client, Server
 
 # Half of what 16M leaves is 4,194,304 bytes. The build takes 303, r takes 372, and each task that
 # needs r takes 1,228. Once r has published, its kind takes 206.

@@ -9,7 +9,7 @@ import time
 from concurrent.futures import ThreadPoolExecutor
 
 sys.dont_write_bytecode = True
-from referee import Client, Server
+from helpers.referee import Client, Server
 
 TASKS = [f"part{n}.o" for n in range(7)]
 SECONDS_PER_TASK = {"slug": 60, "ant": 1, "bee": 1, "wasp": 1}

@@ -10,7 +10,7 @@ import tempfile
 
 sys.dont_write_bytecode = True
 from finish_limited import publish_all
-from referee import Client, Server, name, send_until_refused
+from helpers.referee import Client, Server, name, send_until_refused
 
 
 def fill(builds, rng):

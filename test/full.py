@@ -2,11 +2,10 @@
 """Fills the server with as many builds and tasks as it takes, and checks that it still works."""
 import sys
 import tempfile
-import time
 from concurrent.futures import ThreadPoolExecutor
 
 sys.dont_write_bytecode = True
-from referee import Client, Server
+from helpers.referee import Client, Server, print_peak_memory
 
 BUILDS, TASKS_PER_BUILD = 10_000, 100
 
@@ -22,10 +21,8 @@ with tempfile.TemporaryDirectory() as data:
     with Server(data), ThreadPoolExecutor(50) as pool:
         list(pool.map(fill, [range(first, BUILDS, 50) for first in range(50)]))
 
-    started = time.monotonic()
-    with Server(data) as server:
-        print(f"restart: {time.monotonic() - started:.2f} s")
-        print(*(line for line in open(f"/proc/{server.pid}/status") if "VmHWM" in line), end="")
+    with Server(data, times_start=True) as server:
+        print_peak_memory(server)
         client = Client()
         assert client.send_all(["BUILD extra 1", "TASK b1 extra cc"]) == ["ERR full"] * 2
         assert client.send("NEXT w1 m1").startswith("RUN ")

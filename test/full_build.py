@@ -2,22 +2,16 @@
 """Checks that a build takes 100,000 tasks and refuses one more, even after a restart."""
 import sys
 import tempfile
-from concurrent.futures import ThreadPoolExecutor
 
 sys.dont_write_bytecode = True
-from referee import Client, Server
+from helpers.referee import Client, Server, send_at_once
 
-TASKS, CONNECTIONS = 100_000, 50
-
-
-def add_tasks(first):
-    return Client().send_all([f"TASK app t{n} cc" for n in range(first, TASKS, CONNECTIONS)])
-
+TASKS = 100_000
 
 with tempfile.TemporaryDirectory() as data:
-    with Server(data), ThreadPoolExecutor(CONNECTIONS) as pool:
+    with Server(data):
         assert Client().send("BUILD app 1") == "OK"
-        assert sum(pool.map(add_tasks, range(CONNECTIONS)), []) == ["OK"] * TASKS
+        assert send_at_once([f"TASK app t{n} cc" for n in range(TASKS)]) == ["OK"] * TASKS
         assert Client().send("TASK app extra cc") == "ERR full"
 
     with Server(data):

@@ -4,7 +4,7 @@ import sys
 import tempfile
 
 sys.dont_write_bytecode = True
-from referee import Client, Server
+from helpers.referee import Client, Server
 
 FILES = [f"f{n}" for n in range(2_000)]
 LINKS = {"app": 899, "lib": 100}  # Each needs all of its build's files.

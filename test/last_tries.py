@@ -5,7 +5,7 @@ import tempfile
 import time
 
 sys.dont_write_bytecode = True
-from referee import Client, Server, send_at_once
+from helpers.referee import Client, Server, send_at_once
 
 WORKERS = 2_000  # on each machine
 

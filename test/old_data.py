@@ -18,7 +18,7 @@ import time
 from pathlib import Path
 
 sys.dont_write_bytecode = True
-from referee import Client, Server
+from helpers.referee import Client, Server
 
 ALONE = "0664764d3b4b50094804822c70289db5"  # Its original has failed.
 BESIDE = "0664764d56da00d8d6e50e15407e2dc2"  # Its original is still running.

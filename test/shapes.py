@@ -6,19 +6,11 @@ A chain's tasks each wait for the disk, so that's left to slow/shapes_in_full.py
 """
 import sys
 import tempfile
-import time
 
 sys.dont_write_bytecode = True
-from referee import Client, Server, send_at_once
+from helpers.referee import Client, Server, send_at_once
 
 TASKS = 100_000
-
-
-def timed(client, line):
-    started = time.monotonic()
-    reply = client.send(line)
-    print(f"  {line.split()[0]}: {time.monotonic() - started:.2f} s", flush=True)
-    return reply
 
 
 def add_chain(client, build, names):
@@ -32,7 +24,7 @@ def add_fan_out(client, build, names):
 
 def add_fan_in(client, build, names):
     assert set(send_at_once([f"TASK {build} {name} cc" for name in names[1:-1]])) == {"OK"}
-    assert timed(client, f"TASK {build} {names[-1]} ld {' '.join(names[:-1])}") == "OK"
+    assert client.send_timed(f"TASK {build} {names[-1]} ld {' '.join(names[:-1])}") == "OK"
 
 
 # How a shape is added, how many tasks its first can skip, and its last's status once that's undone.
@@ -49,9 +41,9 @@ def fail_and_revive(data, shape, build, names):
         assert client.send_all([f"BUILD {build} 1", f"TASK {build} {names[0]} cc"]) == ["OK"] * 2
         add(client, build, names)
         tries = [reply.split()[1] for reply in client.send_all([f"NEXT w m{n}" for n in range(5)])]
-        assert timed(client, f"FAIL {tries[-1]}") == "OK"
+        assert client.send_timed(f"FAIL {tries[-1]}") == "OK"
 
-        assert timed(client, f"RETRY {build} {names[0]}") == "OK"
+        assert client.send_timed(f"RETRY {build} {names[0]}") == "OK"
         assert client.send(f"STATUS {build} {names[-1]}").startswith("OK blocked ")
         assert client.send(f"REPORT {build}").endswith(" skipped=0")
         last = client.send_all([f"NEXT w m{n}" for n in range(5, 10)])[-1].split()[1]
@@ -60,12 +52,12 @@ def fail_and_revive(data, shape, build, names):
     with Server(data):
         client = Client()
         assert client.send(f"STATUS {build} {names[-1]}") == "OK skipped"
-        report = timed(client, f"REPORT {build}")
+        report = client.send_timed(f"REPORT {build}")
         status = "failed" if skipped == TASKS - 1 else "running"
         assert report.startswith(f"OK {status} tasks={TASKS} published=0 failed=1 "), report
         assert report.endswith(f" skipped={skipped}"), report
 
-        assert timed(client, f"PUBLISH {tries[0]} out") == "PUBLISHED"
+        assert client.send_timed(f"PUBLISH {tries[0]} out") == "PUBLISHED"
         assert client.send(f"STATUS {build} {names[-1]}") == last_status
         assert client.send(f"REPORT {build}").endswith(" skipped=0")
 
@@ -75,4 +67,4 @@ if __name__ == "__main__":
         with tempfile.TemporaryDirectory() as data:
             fail_and_revive(data, shape, "app", [f"t{n}" for n in range(TASKS)])
             with Server(data):
-                assert timed(Client(), "DROP app") == "OK"
+                assert Client().send_timed("DROP app") == "OK"

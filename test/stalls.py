@@ -12,7 +12,7 @@ import time
 from concurrent.futures import ThreadPoolExecutor
 
 sys.dont_write_bytecode = True
-from referee import Client, Server
+from helpers.referee import Client, Server
 
 TIMEOUT, WORKERS = 4, 60
 

@@ -7,7 +7,7 @@ import tempfile
 from pathlib import Path
 
 sys.dont_write_bytecode = True
-from referee import PORT, Client, Server, command_line
+from helpers.referee import PORT, Client, Server, command_line
 
 
 def exit_code(command):

@@ -4,7 +4,7 @@ import sys
 import tempfile
 
 sys.dont_write_bytecode = True
-from referee import Client, Server
+from helpers.referee import Client, Server
 
 FILES = [f"{n}".rjust(40, "o") for n in range(2_000)]
 

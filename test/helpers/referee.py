@@ -1,9 +1,12 @@
-"""Starts the built server and talks to it, for the scripts beside this file."""
+"""Starts the built server and talks to it, for the scripts in test/ and slow/."""
 import hashlib
 import os
+import resource
 import socket
 import subprocess
+import time
 from concurrent.futures import ThreadPoolExecutor
+from contextlib import contextmanager, nullcontext
 
 PORT = int(os.environ["PORT"])
 
@@ -15,14 +18,16 @@ def command_line(data, *options, port=PORT):
 class Server:
     """Runs the server on the given data folder for the length of a `with` block."""
 
-    def __init__(self, data, *options, memory=None):
+    def __init__(self, data, *options, memory=None, times_start=False):
         self.env = dict(os.environ, STET_MEMORY=memory) if memory else None
         self.command = command_line(data, *options)
+        self.timer = timed("start") if times_start else nullcontext()
 
     def __enter__(self):
-        self.process = subprocess.Popen(self.command, stdout=subprocess.PIPE, text=True,
-                                        env=self.env)
-        assert self.process.stdout.readline().startswith("listening"), "it didn't start"
+        with self.timer:
+            self.process = subprocess.Popen(self.command, stdout=subprocess.PIPE, text=True,
+                                            env=self.env)
+            assert self.process.stdout.readline().startswith("listening"), "it didn't start"
         return self.process
 
     def __exit__(self, *_):
@@ -46,16 +51,25 @@ class Client:
     def send(self, line):
         return self.send_all([line])[0]
 
+    def send_timed(self, line):
+        with timed(line.split()[0]):
+            return self.send(line)
+
     def close(self):
         self.replies.close()
         self.socket.close()
 
 
 def send_at_once(lines, connections=50):
-    """Shares the lines among many connections, and returns the replies in no particular order."""
+    """Shares the lines among many connections, and returns the replies in the lines' order."""
+    replies = [None] * len(lines)
+
+    def send_part(first):
+        replies[first::connections] = Client().send_all(lines[first::connections])
+
     with ThreadPoolExecutor(connections) as pool:
-        parts = [lines[first::connections] for first in range(connections)]
-        return sum(pool.map(lambda part: Client().send_all(part), parts), [])
+        list(pool.map(send_part, range(min(connections, len(lines)))))
+    return replies
 
 
 def send_until_refused(lines, connections=50):
@@ -77,6 +91,30 @@ def send_until_refused(lines, connections=50):
         return sum(pool.map(send_part, [lines[first::connections] for first in range(connections)]))
 
 
-def name(seed, size):
+def name(seed, size=200):
     """Returns a name that shares little with any other, and so takes the most memory."""
     return (hashlib.sha256(str(seed).encode()).hexdigest() * 16)[:size]
+
+
+def padded(text, size=200):
+    """Returns a name that differs from others only at its end, and so is the slowest to compare."""
+    return str(text).rjust(size, "_")
+
+
+@contextmanager
+def timed(what):
+    """Prints how long a `with` block takes."""
+    started = time.monotonic()
+    yield
+    print(f"  {what}: {time.monotonic() - started:.2f} s", flush=True)
+
+
+def print_peak_memory(server):
+    with open(f"/proc/{server.pid}/status") as status:
+        print(*(line for line in status if "VmHWM" in line), end="")
+
+
+def allow_most_files():
+    """Lets this script, and any server that it starts, open as many files as the system allows."""
+    _, most = resource.getrlimit(resource.RLIMIT_NOFILE)
+    resource.setrlimit(resource.RLIMIT_NOFILE, (most, most))
