@@ -6,7 +6,7 @@ from pathlib import Path
 
 sys.dont_write_bytecode = True
 sys.path.insert(0, str(Path(__file__).parent.parent / "test"))
-from last_tries import check
+from helpers.last_tries import check_last_tries
 
 with tempfile.TemporaryDirectory() as data:
-    check(data, 98_000)
+    check_last_tries(data, 98_000)

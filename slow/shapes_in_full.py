@@ -7,7 +7,7 @@ from pathlib import Path
 sys.dont_write_bytecode = True
 sys.path.insert(0, str(Path(__file__).parent.parent / "test"))
 from helpers.referee import Client, Server, padded, timed
-from shapes import CHAIN, FAN_IN, FAN_OUT, TASKS, fail_and_revive
+from helpers.shapes import CHAIN, FAN_IN, FAN_OUT, TASKS, fail_and_revive
 
 build = "b" * 200
 for shape in [CHAIN, FAN_OUT, FAN_IN]:

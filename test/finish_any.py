@@ -9,8 +9,8 @@ import sys
 import tempfile
 
 sys.dont_write_bytecode = True
-from finish_limited import publish_all
 from helpers.referee import Client, Server, name, send_until_refused
+from helpers.workers import publish_all
 
 
 def fill(builds, rng):
@@ -44,6 +44,5 @@ def check(seed, memory):
             assert Client().send(f"DROP {names[0]}") == "OK", seed
 
 
-if __name__ == "__main__":
-    for seed in range(5):
-        check(seed, "32M")
+for seed in range(5):
+    check(seed, "32M")

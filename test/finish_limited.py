@@ -2,12 +2,10 @@
 """Gives a server with little memory all the small builds that it takes, and runs them all."""
 import sys
 import tempfile
-from concurrent.futures import ThreadPoolExecutor
 
 sys.dont_write_bytecode = True
-from helpers.referee import Client, Server, name, send_until_refused
-
-MACHINES = 16
+from helpers.referee import Client, Server, send_until_refused
+from helpers.workers import publish_all
 
 
 def add_build(build, tasks):
@@ -17,34 +15,15 @@ def add_build(build, tasks):
     return send_until_refused([f"TASK {build} {task}" for task in tasks], connections=20)
 
 
-def publish_all(output_size, name_size=8):
-    """Runs tasks until none is waiting, and returns how many were published."""
+with tempfile.TemporaryDirectory() as data, Server(data, memory="128M"):
+    tasks, counts = [f"src/module/part{n}.o cc" for n in range(2_000)], []
+    while len(counts) < 200 and set(counts) <= {len(tasks)}:
+        counts.append(add_build(f"b{len(counts)}", tasks))
 
-    def work(machine):
-        client, published = Client(), 0
-        requests = [f"NEXT {name((machine, n), name_size)} {name(machine, name_size)}"
-                    for n in range(10)]
-        while replies := [reply for reply in client.send_all(requests) if reply != "WAIT"]:
-            assert all(reply.startswith("RUN ") for reply in replies), (published, set(replies))
-            outputs = [f"PUBLISH {run.split()[1]} {name(run, output_size)}" for run in replies]
-            assert (replies := client.send_all(outputs)) == ["PUBLISHED"] * len(outputs), replies
-            published += len(outputs)
-        return published
-
-    with ThreadPoolExecutor(MACHINES) as pool:
-        return sum(pool.map(work, range(MACHINES)))
-
-
-if __name__ == "__main__":
-    with tempfile.TemporaryDirectory() as data, Server(data, memory="128M"):
-        tasks, counts = [f"src/module/part{n}.o cc" for n in range(2_000)], []
-        while len(counts) < 200 and set(counts) <= {len(tasks)}:
-            counts.append(add_build(f"b{len(counts)}", tasks))
-
-        print(sum(counts), "tasks were accepted")
-        assert sum(counts) >= 100_000 and publish_all(output_size=71) == sum(counts)
-        client = Client()
-        for n, count in enumerate(counts):
-            if count > 0:
-                assert client.send(f"REPORT b{n}").startswith(f"OK done tasks={count} ")
-                assert client.send(f"DROP b{n}") == "OK"
+    print(sum(counts), "tasks were accepted")
+    assert sum(counts) >= 100_000 and publish_all(output_size=71) == sum(counts)
+    client = Client()
+    for n, count in enumerate(counts):
+        if count > 0:
+            assert client.send(f"REPORT b{n}").startswith(f"OK done tasks={count} ")
+            assert client.send(f"DROP b{n}") == "OK"
