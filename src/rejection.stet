@@ -1,4 +1,4 @@
-// Why a request was rejected. The caller gets "ERR" and the case's name.
+// Why a request was rejected. The caller gets "ERR" and the case's name, which README.md explains.
 pub type Rejection =
   | unknown    // There's no such command.
   | args       // It has the wrong number of arguments.

@@ -284,7 +284,7 @@ pub fn Task.hear(
   claim if @publication is some(first) and first.by != at { result == :beaten }
   claim (result is none) == @attempts[at].is_running()
 
-  // **Giving way.** A duplicate gives up a worker that's needed, unless it has taken over.
+  // **Giving way.** A duplicate frees a worker that's needed, unless it has taken over.
   claim if is_worker_needed and @attempts[at].role is :duplicate { result is not none }
   claim @attempts[at].has_given_way == (old @attempts[at].has_given_way or result == :needed)
 
