@@ -1,5 +1,5 @@
 // Who may have a task's last try, and the search for the first that a machine may take.
-import ./last_try_groups { group_of }
+import ./last_try_groups { Group, group_of }
 import ./names { Name }
 import ./state { State, TaskKey }
 import ./tables { only_key }
@@ -73,7 +73,7 @@ fn search_groups(state: State, machine: Name, now: Moment) -> LastTry? {
       // That goes for every group with these failures since a RETRY, whatever came before it.
       next = last_try_groups.member_of_next_unlike_group(state, group)
     } else {
-      if first_in_group_of(state, member, machine, now) is some(first) { found.push(first) }
+      if first_in_group(state, group, member, machine, now) is some(first) { found.push(first) }
       next = last_try_groups.member_of_next_group(state, group)
     }
   }
@@ -81,11 +81,17 @@ fn search_groups(state: State, machine: Name, now: Moment) -> LastTry? {
   found.min_by(last_try => last_try.position)
 }
 
-fn first_in_group_of(state: State, member: Task, machine: Name, now: Moment) -> LastTry? {
+fn first_in_group(
+  state: State,
+  group: Group,
+  member: Task,
+  machine: Name,
+  now: Moment,
+) -> LastTry? {
   if is_kept_for_others(state, member, machine) { return none }
 
   // If the machine has just been on every one of them, none has to be read.
-  hash = group_of(member).hash()
+  hash = group.hash()
   if member.failed_on(0).has(machine) and count_past_pause(state, hash, machine, now) == 0 {
     return none
   }
